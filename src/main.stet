@@ -2,6 +2,7 @@
 import cli
 import io
 import ./blocks { File }
+import ./catalog
 import ./problems { Refused }
 
 // Writes SQL and a data dictionary from shared metric definitions.
@@ -18,10 +19,7 @@ fn read_files(files: [cli.File]) -> List<File> {
 
 fn run(command: Command) {
   match command {
-    :check(files) => {
-      found = blocks.read_all(read_files(files))
-      Console.print("ok: {found.size.with_noun("definition", "definitions")}")
-    }
+    :check(files) => Console.print("ok: {catalog.read(read_files(files)).summary()}")
   }
 }
 

@@ -1,0 +1,14 @@
+// Helpers for tests that start from the text of some definitions.
+import ./blocks { File }
+import ./catalog { Catalog }
+
+pub fn catalog_of(text: Str) -> Catalog { catalog.read([File { name: "test", text }]) }
+
+// Returns the problems' messages, one on each line.
+pub fn refusal(text: Str) -> Text {
+  _ = catalog_of(text) catch refused {
+    return refused.problems.map(problem => problem.message).join("\n")
+  }
+
+  "accepted"
+}
