@@ -1,18 +1,24 @@
 // All the definitions, once they've been checked against each other.
-import ./blocks { File }
+import ./blocks { Block, File, Kind }
+import ./links { Link }
 import ./problems { read_each }
 import ./tables { Tables }
 
-pub data Catalog { tables: Tables }
+pub data Catalog { tables: Tables, links: List<Link> }
 
 // Each kind of definition relies on the kinds before it. So this stops after the first kind that
 // has problems, and one mistake isn't reported again by everything that uses it.
 pub fn read(files: [File]) -> Catalog {
   all = blocks.read_all(files)
-  described = read_each(all.filter(block => block.kind is :table), block => tables.read(block))
+  described = read_each(of_kind(all, :table), block => tables.read(block))
   known_tables = Map.of(described, table => (table.name, Frozen.of(table)))
+  known_links = read_each(of_kind(all, :link), block => links.read(block, known_tables))
 
-  Catalog { tables: known_tables }
+  Catalog { tables: known_tables, links: known_links }
 }
 
-pub fn Catalog.summary(self) -> Text { @tables.size.with_noun("table", "tables") }
+fn of_kind(all: [Block], kind: Kind) -> List<Block> { all.filter(block => block.kind == kind) }
+
+pub fn Catalog.summary(self) -> Text {
+  [@tables.size.with_noun("table", "tables"), @links.size.with_noun("link", "links")].join(", ")
+}
