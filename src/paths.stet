@@ -1,0 +1,144 @@
+// Finds the ways from one table to another, and whether there's more than one.
+
+// A link that may be followed in one direction, between two tables.
+pub data Edge { link: Text, from: Text, to: Text }
+
+pub type JoinPath = List<Edge>
+
+pub data Arrival { table: Text, path: JoinPath }
+
+// Whether `path` goes from one table to the other along `edges`, with no gaps.
+pub spec fn leads(edges: [Edge], from: Str, path: [Edge], to: Str) -> Bool {
+  if path.size == 0 { return from == to }
+
+  path[0].from == from
+    and path[path.size - 1].to == to
+    and (every edge in path { edges.has(edge) })
+    and (every i in 1..path.size { path[i - 1].to == path[i].from })
+}
+
+pub spec fn uses_link(path: [Edge], link: Str) -> Bool {
+  any edge in path { edge.link == link }
+}
+
+spec fn is_reached(arrivals: [Arrival], table: Str) -> Bool {
+  any arrival in arrivals { arrival.table == table }
+}
+
+// Whether no edge leads on from these tables to a new one, other than by the avoided link.
+spec fn is_closed(edges: [Edge], avoided: Str?, arrivals: [Arrival]) -> Bool {
+  every edge in edges {
+    if avoided != edge.link and is_reached(arrivals, edge.from) { is_reached(arrivals, edge.to) }
+  }
+}
+
+spec fn avoids(path: [Edge], avoided: Str?) -> Bool {
+  every edge in path { avoided != edge.link }
+}
+
+// Returns each table that `start` leads to without the avoided link, and a shortest path to it.
+pub fn explore(edges: [Edge], start: Str, avoided: Str? = none) -> List<Arrival> {
+  claim every arrival in result {
+    leads(edges, start, arrival.path, arrival.table) and avoids(arrival.path, avoided)
+  }
+
+  claim is_reached(result, start) and is_closed(edges, avoided, result)
+
+  var arrivals: List<Arrival> = [Arrival { table: start, path: [] }], done = 0
+  while done < arrivals.size {
+    invariant 0 <= done <= arrivals.size and arrivals.size > 0 and arrivals[0].table == start
+    invariant every arrival in arrivals {
+      leads(edges, start, arrival.path, arrival.table) and avoids(arrival.path, avoided)
+    }
+
+    invariant every i in 0..done {
+      every edge in edges {
+        if avoided != edge.link and edge.from == arrivals[i].table { is_reached(arrivals, edge.to) }
+      }
+    }
+
+    here = copy arrivals[done]
+    add_neighbors(edit arrivals, edges, here, avoided)
+    done += 1
+  }
+
+  arrivals
+}
+
+fn add_neighbors(edit arrivals: List<Arrival>, edges: [Edge], here: Arrival, avoided: Str?) {
+  for edge in edges {
+    if edge.from != here.table or avoided == edge.link { continue }
+    if not arrivals.any(arrival => arrival.table == edge.to) {
+      arrivals.push(Arrival { table: edge.to, path: here.path + [edge] })
+    }
+  }
+}
+
+proof fn paths_stay_inside(
+  edges: [Edge],
+  avoided: Str?,
+  arrivals: [Arrival],
+  from: Str,
+  path: [Edge],
+  to: Str,
+) {
+  require is_reached(arrivals, from), is_closed(edges, avoided, arrivals)
+
+  claim if leads(edges, from, path, to) and avoids(path, avoided) { is_reached(arrivals, to) }
+
+  if path.last() is some(last) {
+    paths_stay_inside(edges, avoided, arrivals, from, path[..path.size - 1], last.from)
+  }
+}
+
+pub fn shortest(edges: [Edge], from: Str, to: Str, avoided: Str? = none) -> JoinPath? {
+  claim if result is some(path) { leads(edges, from, path, to) and avoids(path, avoided) }
+  claim if result is none {
+    every path: [Edge] { not (leads(edges, from, path, to) and avoids(path, avoided)) }
+  }
+
+  arrivals = explore(edges, from, avoided)
+  prove every path: [Edge] {
+    if leads(edges, from, path, to) and avoids(path, avoided) { is_reached(arrivals, to) }
+  } by {
+    paths_stay_inside(edges, avoided, arrivals, from, path, to)
+  }
+
+  (try arrivals.first_where(arrival => arrival.table == to)).path
+}
+
+// Whether every way from one table to the other uses all of this path's links. Any other way is
+// then this path with a loop added, which comes back to a table that it had already reached.
+pub spec fn is_only_way(edges: [Edge], from: Str, path: [Edge], to: Str) -> Bool {
+  every edge in path {
+    every other: [Edge] {
+      if leads(edges, from, other, to) { uses_link(other, edge.link) }
+    }
+  }
+}
+
+// Returns no paths, the only one, or two if there are at least two. There may be far too many to
+// list, so this finds one and then tries to get around each of its links.
+pub fn up_to_two(edges: [Edge], from: Str, to: Str) -> List<JoinPath> {
+  claim every path in result { leads(edges, from, path, to) }
+  claim if result.size == 0 {
+    every path: [Edge] { not leads(edges, from, path, to) }
+  }
+
+  claim if result.size == 1 { is_only_way(edges, from, result[0], to) }
+  claim if result.size > 1 {
+    any edge in result[0] { not uses_link(result[1], edge.link) }
+  }
+
+  first = shortest(edges, from, to) else return []
+  for at, edge in first {
+    invariant is_only_way(edges, from, first[..at], to)
+
+    if shortest(edges, from, to, edge.link) is some(second) { return [first, second] }
+  }
+
+  [first]
+}
+
+// Writes a path as a `via` does, such as `buyer.home`.
+pub fn spell(path: [Edge]) -> Text { path.map(edge => edge.link).join(".") }

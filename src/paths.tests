@@ -1,0 +1,39 @@
+type Node = a | b | c | d | e
+
+// Lists every path that doesn't come back to a table.
+fn all_paths(edges: [Edge], visited: [Text], to: Str) -> List<JoinPath> {
+  here = visited[visited.size - 1]
+  if here == to { return [[]] }
+  var found = List<JoinPath>()
+  for edge in edges {
+    if edge.from != here or visited.has(edge.to) { continue }
+    for rest in all_paths(edges, visited + [edge.to], to) { found.push([edge] + rest) }
+  }
+
+  found
+}
+
+test "the search agrees with a list of all the paths" (links: List<(Node, Node, Bool)>, to: Node) {
+  var edges = List<Edge>()
+  for index, (many, one, is_one_to_one) in links {
+    edges.push(Edge { link: "l{index}", from: many.name, to: one.name })
+    if is_one_to_one {
+      edges.push(Edge { link: "l{index}", from: one.name, to: many.name })
+    }
+  }
+
+  expected = all_paths(edges, ["a"], to.name)
+  found = up_to_two(edges, "a", to.name)
+  expect found.size == min(expected.size, 2)
+  expect found.all(path => expected.has(path))
+}
+
+test "2^100 paths don't have to be listed" {
+  var edges = List<Edge>()
+  for i in 0..200 {
+    edges.push(Edge { link: "l{i}", from: "t{i / 2}", to: "t{i / 2 + 1}" })
+  }
+
+  expect up_to_two(edges, "t0", "t100").size == 2
+  expect up_to_two(edges, "t0", "elsewhere").is_empty()
+}
