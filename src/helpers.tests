@@ -12,3 +12,8 @@ pub fn refusal(text: Str) -> Text {
 
   "accepted"
 }
+
+const shop_bytes: [u8] = embed "../example/tables.metrics"
+
+// Returns the example's tables and links, followed by more definitions.
+pub fn with_shop(more: Str) -> Text { "{shop_bytes.utf8_lossy()}\n{more}" }

@@ -1,0 +1,77 @@
+import ./helpers { catalog_of, with_shop }
+import ./problems { Place }
+
+const staff = """
+  table staff
+    key id
+    column id number
+    column manager_id number
+    column store_id number
+  table badges
+    key staff_id
+    column staff_id number
+  table weather
+  link manager: one staff(id) to many staff(manager_id)
+  link workplace: one stores(id) to many staff(store_id)
+  link badge: one staff(id) to one badges(staff_id)
+  """
+
+// Returns the chosen path, or the reason why there's none.
+fn route(from: Str, to: Str, via: Str = "") -> Text {
+  routes = Routes(catalog_of(with_shop(staff)).links)
+  var line = Line(Place { file: "test", line: 1 }, via)
+  named = routes.read_via(edit line, to) catch problem { return problem.message }
+  path = routes.choose(from, to, named) catch refusal { return refusal.reason }
+  expect routes.steps(path).map(step => edge_of(step)) == path
+  spell(path)
+}
+
+test "the only path is found" {
+  expect route("orders", "orders") == ""
+  expect route("items", "customers") == "item_order.buyer"
+  expect route("staff", "badges") == "badge" and route("badges", "stores") == "badge.workplace"
+}
+
+test "two paths are refused until one is named, however far from the start they split" {
+  expect route("orders", "regions")
+    == "more than one join path leads from orders to regions. "
+      + "Name one, such as `via buyer.home` or `via seller.location`"
+  expect route("items", "regions").starts_with("more than one join path")
+  expect route("orders", "regions", "via seller.location") == "seller.location"
+  expect route("orders", "regions", "via home, location").starts_with("more than one join path")
+}
+
+test "one named path serves the tables before it and along it" {
+  expect route("items", "regions", "via buyer.home") == "item_order.buyer.home"
+  expect route("items", "regions", "via home") == "item_order.buyer.home"
+  expect route("customers", "regions", "via buyer.home") == "home"
+  expect route("regions", "regions", "via buyer.home") == ""
+}
+
+test "a table never falls back on a path that wasn't named" {
+  expect route("customers", "regions", "via seller.location")
+    == "no path that `via` names can be reached from customers. Add one, such as `home`"
+  expect route("customers", "regions", "via seller.location, home") == "home"
+  expect route("orders", "regions", "via seller.location, home") == "seller.location"
+}
+
+test "a link back to the same table is followed only if it's named" {
+  expect route("staff", "staff") == "" and route("staff", "stores") == "workplace"
+  expect route("staff", "staff", "via manager.manager") == "manager.manager"
+  expect route("badges", "stores", "via manager.workplace") == "badge.manager.workplace"
+}
+
+test "a path that would repeat rows is refused, even if it's named" {
+  expect route("orders", "products")
+    == "one row of orders has many rows of items (link item_order), "
+      + "so rows of orders would be counted more than once"
+  expect route("orders", "products", "via item_order.item_product")
+    == "following item_order to items would repeat rows of orders"
+}
+
+test "missing links are refused" {
+  expect route("orders", "weather") == "no links connect orders to weather"
+  expect route("orders", "regions", "via road") == "there's no link named road"
+  expect route("orders", "regions", "via buyer")
+    == "buyer doesn't lead to regions: it links orders to customers"
+}
