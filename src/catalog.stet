@@ -1,10 +1,11 @@
 // All the definitions, once they've been checked against each other.
 import ./blocks { Block, File, Kind }
 import ./links { Link }
+import ./metrics { Metrics }
 import ./problems { read_each }
 import ./tables { Tables }
 
-pub data Catalog { tables: Tables, links: List<Link> }
+pub data Catalog { tables: Tables, links: List<Link>, metrics: Metrics }
 
 // Each kind of definition relies on the kinds before it. So this stops after the first kind that
 // has problems, and one mistake isn't reported again by everything that uses it.
@@ -13,12 +14,17 @@ pub fn read(files: [File]) -> Catalog {
   described = read_each(of_kind(all, :table), block => tables.read(block))
   known_tables = Map.of(described, table => (table.name, Frozen.of(table)))
   known_links = read_each(of_kind(all, :link), block => links.read(block, known_tables))
+  known_metrics = metrics.read_all(of_kind(all, :metric), known_tables)
 
-  Catalog { tables: known_tables, links: known_links }
+  Catalog { tables: known_tables, links: known_links, metrics: known_metrics }
 }
 
 fn of_kind(all: [Block], kind: Kind) -> List<Block> { all.filter(block => block.kind == kind) }
 
 pub fn Catalog.summary(self) -> Text {
-  [@tables.size.with_noun("table", "tables"), @links.size.with_noun("link", "links")].join(", ")
+  [
+    @tables.size.with_noun("table", "tables"),
+    @links.size.with_noun("link", "links"),
+    @metrics.size.with_noun("metric", "metrics"),
+  ].join(", ")
 }

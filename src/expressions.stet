@@ -1,0 +1,90 @@
+// Arithmetic, which is done either on the columns of one row or on the totals of a group.
+import ./lines { Line }
+
+pub table Operator | symbol: Str | precedence: Int {
+  add              | "+"         | 1
+  subtract         | "-"         | 1
+  multiply         | "*"         | 2
+  divide           | "/"         | 2
+}
+
+pub type Expression = number(Text) | name(Text) | operation(Expression, Operator, Expression)
+
+// Databases limit how deep an expression may be, SQLite to this. It also bounds the recursion here.
+pub const max_size = 1000
+
+// `read_name` reads an operand that isn't a number or in parentheses.
+pub fn read<E>(edit line: Line, read_name: fn(edit Line) -> Text fails E) -> Expression {
+  if line.tokens_left() > max_size {
+    fail line.problem("a calculation can't have more than {max_size} parts")
+  }
+
+  read_operations(edit line, 1, read_name)
+}
+
+fn read_operations<E>(
+  edit line: Line,
+  lowest_precedence: Int,
+  read_name: fn(edit Line) -> Text fails E,
+) -> Expression {
+  var left = read_operand(edit line, read_name)
+  while eat_operator(edit line, lowest_precedence) is some(operator) {
+    right = read_operations(edit line, operator.precedence + 1, read_name)
+    left = :operation(left, operator, right)
+  }
+
+  left
+}
+
+fn eat_operator(edit line: Line, lowest_precedence: Int) -> Operator? {
+  for operator in Operator.all {
+    if operator.precedence >= lowest_precedence and line.eat(operator.symbol) { return operator }
+  }
+
+  none
+}
+
+fn read_operand<E>(edit line: Line, read_name: fn(edit Line) -> Text fails E) -> Expression {
+  if line.eat_number() is some(digits) { return :number(digits) }
+  if line.eat("-") {
+    return :operation(:number("0"), :subtract, read_operand(edit line, read_name))
+  }
+
+  if not line.eat("(") { return :name(read_name(edit line)) }
+  inner = read_operations(edit line, 1, read_name)
+  line.skip(")")
+  inner
+}
+
+pub fn Expression.divides(self) -> Bool {
+  :operation(left, operator, right) = self else return false
+  operator is :divide or left.divides() or right.divides()
+}
+
+// Returns the names from left to right, with any repeats.
+pub fn Expression.names(self) -> List<Text> {
+  match self {
+    :number(_) => []
+    :name(name) => [name]
+    :operation(left, _, right) => left.names() + right.names()
+  }
+}
+
+// Writes the expression with only the parentheses that it needs.
+pub fn Expression.write(self, write_name: fn(Str) -> Text) -> Text {
+  match self {
+    :number(digits) => digits
+    :name(name) => write_name(name)
+    :operation(left, operator, right) => {
+      left_text = left.write_operand(operator.precedence, write_name)
+      right_text = right.write_operand(operator.precedence + 1, write_name)
+      "{left_text} {operator.symbol} {right_text}"
+    }
+  }
+}
+
+fn Expression.write_operand(self, lowest_precedence: Int, write_name: fn(Str) -> Text) -> Text {
+  text = @write(write_name)
+  needs_parentheses = self is :operation(_, operator, _) and operator.precedence < lowest_precedence
+  if needs_parentheses { "({text})" } else { text }
+}

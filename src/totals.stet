@@ -1,0 +1,57 @@
+// Totals: the sums, counts and extremes that are taken over the rows of one table.
+import ./expressions { Expression }
+import ./lines { Line }
+import ./tables { Table, Tables }
+
+pub type Aggregate = sum | count | count_distinct | min | max
+
+// What each row contributes. Its names are columns of the table that's totaled.
+pub type Amount { pub readonly expression: Expression }
+  claim not @expression.divides()
+
+// A count of rows has no amount.
+pub data Total { name: Text, table: Frozen<Table>, aggregate: Aggregate, amount: Amount? }
+
+// Reads what follows `sum(`, `count(` or the like, through the closing parenthesis.
+pub fn read(edit line: Line, name: Str, aggregate: Aggregate, known_tables: Tables) -> Total {
+  var ahead = copy line
+  if aggregate is :count and ahead.eat_word() is not none and ahead.eat(")") {
+    table = tables.read_name(edit line, known_tables)
+    line.skip(")")
+    return Total { name, table, aggregate, amount: none }
+  }
+
+  (table, amount) = read_amount(edit line, known_tables)
+  line.skip(")")
+  is_plain_column = amount.expression is :name(_)
+  if aggregate is :sum or not is_plain_column { require_numbers(amount, table, line) }
+  Total { name, table, aggregate, amount }
+}
+
+fn read_amount(edit line: Line, known_tables: Tables) -> (Frozen<Table>, Amount) {
+  var used = Set<Text>()
+  expression = expressions.read(edit line, (edit rest) => {
+    table = tables.read_name(edit rest, known_tables)
+    rest.skip(".")
+    used.add(table.name)
+    table.column(rest.name("a column"), rest).name
+  })
+
+  [only] = used.keys() else fail line.problem(
+    "a total needs columns of exactly one table, since a join would repeat another table's values"
+  )
+
+  if expression.divides() {
+    fail line.problem("rows can't be divided. Define each total as a metric, and divide those")
+  }
+
+  (known_tables[only], Amount { expression })
+}
+
+fn require_numbers(amount: Amount, table: Table, line: Line) {
+  for name in amount.expression.names() {
+    if table.column(name, line).kind is not :number {
+      fail line.problem("{table.name}.{name} isn't a number")
+    }
+  }
+}
