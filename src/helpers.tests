@@ -17,3 +17,8 @@ const shop_bytes: [u8] = embed "../example/tables.metrics"
 
 // Returns the example's tables and links, followed by more definitions.
 pub fn with_shop(more: Str) -> Text { "{shop_bytes.utf8_lossy()}\n{more}" }
+
+const metric_bytes: [u8] = embed "../example/metrics.metrics"
+
+// The same, with the example's metrics too.
+pub fn with_metrics(more: Str) -> Text { with_shop("{metric_bytes.utf8_lossy()}\n{more}") }

@@ -16,7 +16,7 @@ fn with_tool(scene: fn()) {
 test "check exits with 0, with 1 for mistakes, and with 2 if it can't read" with scenarios {
   with_tool(() => {
     expect run_command("check shop")
-      == CommandResult { stdout: "ok: 1 table, 0 links, 0 metrics\n" }
+      == CommandResult { stdout: "ok: 1 table, 0 links, 0 metrics, 0 reports\n" }
     expect run_command("check shop bad") == CommandResult {
       exit_code: 1,
       stderr: "bad:1: expected a name for the table, but found `1`\n"
