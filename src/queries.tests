@@ -1,0 +1,67 @@
+import ./helpers { catalog_of, with_metrics }
+
+fn query(definitions: Str) -> Text { write(catalog_of(with_metrics(definitions)).reports[0]) }
+
+test "two sources are totaled apart, and then stacked" {
+  expect query("report r\n show refunded, customer_count\n by customers.segment") == """
+    WITH "totals_of_refunds" AS (
+      SELECT
+        "customers"."segment" AS "segment",
+        COALESCE(SUM("refunds"."amount"), 0) AS "refunded"
+      FROM "refunds"
+      LEFT JOIN "orders" ON "orders"."id" = "refunds"."order_id"
+      LEFT JOIN "customers" ON "customers"."id" = "orders"."customer_id"
+      GROUP BY 1
+    ),
+    "totals_of_customers" AS (
+      SELECT
+        "customers"."segment" AS "segment",
+        COUNT(*) AS "customer_count"
+      FROM "customers"
+      GROUP BY 1
+    ),
+    "totals" AS (
+      SELECT
+        "segment",
+        SUM("refunded") AS "refunded",
+        SUM("customer_count") AS "customer_count"
+      FROM (
+        SELECT "segment", "refunded", 0 AS "customer_count" FROM "totals_of_refunds"
+        UNION ALL
+        SELECT "segment", 0 AS "refunded", "customer_count" FROM "totals_of_customers"
+      ) AS stacked
+      GROUP BY 1
+    )
+    SELECT
+      "segment",
+      "refunded",
+      "customer_count"
+    FROM "totals"
+    ORDER BY "segment" NULLS LAST;
+
+    """
+}
+
+test "paths share their first joins, and a table that's reached twice gets two names" {
+  text = query("""
+    report r
+      show item_sales
+      by regions.name as lives via home
+      by regions.name as shops via location
+    """)
+  expect text.contains(`FROM "order_items" AS "items"`) and text.count(`JOIN "orders"`) == 1
+  expect text.contains(`JOIN "regions" AS "regions_2" ON "regions_2"."id" = "stores"."region_id"`)
+  expect text.contains(`"regions_2"."name" AS "shops"`)
+}
+
+test "names are quoted, and a subquery doesn't hide a table" {
+  text = query("""
+    table a from Totals_Of_A
+      column x number from 'say "x"'
+    metric m = sum(a.x)
+    report r
+      show m
+    """)
+  expect text.starts_with(`WITH "totals_of_a_2" AS`) and text.contains(`SUM("a"."say ""x""")`)
+  expect not text.contains("GROUP BY") and not text.contains("ORDER BY")
+}
