@@ -14,3 +14,15 @@ metric refunded = sum(refunds.amount)
 
 metric item_sales = sum(items.quantity * items.price)
   about "Revenue by order line. Unlike revenue, it can be broken down by product."
+
+metric average_order = average(orders.amount)
+  about "The average value of a paid order."
+
+metric net_revenue = revenue - refunded
+  about "What the shop kept."
+
+metric revenue_per_customer = revenue / customer_count
+  about "Revenue for each account, including the accounts that have never ordered."
+
+metric net_revenue_per_customer = net_revenue / customer_count
+  about "The same as revenue per customer, after refunds."

@@ -70,21 +70,47 @@ pub fn Expression.names(self) -> List<Text> {
   }
 }
 
+pub fn Expression.size(self) -> Int {
+  :operation(left, _, right) = self else return 1
+  left.size() + 1 + right.size()
+}
+
+pub fn Expression.substitute(self, meaning: fn(Str) -> Expression) -> Expression {
+  match self {
+    :number(_) => self
+    :name(name) => meaning(name)
+    :operation(left, operator, right) =>
+      :operation(left.substitute(meaning), operator, right.substitute(meaning))
+  }
+}
+
+pub type Notation = plain | sql
+
 // Writes the expression with only the parentheses that it needs.
-pub fn Expression.write(self, write_name: fn(Str) -> Text) -> Text {
+pub fn Expression.write(self, notation: Notation, write_name: fn(Str) -> Text) -> Text {
   match self {
     :number(digits) => digits
     :name(name) => write_name(name)
     :operation(left, operator, right) => {
-      left_text = left.write_operand(operator.precedence, write_name)
-      right_text = right.write_operand(operator.precedence + 1, write_name)
+      left_text = left.write_operand(operator.precedence, notation, write_name)
+      if operator is :divide and notation is :sql {
+        // SQL would round a quotient of integers, and may stop with an error at a zero divisor.
+        return "1.0 * {left_text} / NULLIF({right.write(notation, write_name)}, 0)"
+      }
+
+      right_text = right.write_operand(operator.precedence + 1, notation, write_name)
       "{left_text} {operator.symbol} {right_text}"
     }
   }
 }
 
-fn Expression.write_operand(self, lowest_precedence: Int, write_name: fn(Str) -> Text) -> Text {
-  text = @write(write_name)
+fn Expression.write_operand(
+  self,
+  lowest_precedence: Int,
+  notation: Notation,
+  write_name: fn(Str) -> Text,
+) -> Text {
+  text = @write(notation, write_name)
   needs_parentheses = self is :operation(_, operator, _) and operator.precedence < lowest_precedence
   if needs_parentheses { "({text})" } else { text }
 }

@@ -7,7 +7,7 @@ fn parse(text: Str) -> Expression {
   parsed
 }
 
-fn rewritten(text: Str) -> Text { parse(text).write(name => name) }
+fn rewritten(text: Str) -> Text { parse(text).write(:plain, name => name) }
 
 expect parse("a - b - 1.50")
   == :operation(:operation(:name("a"), :subtract, :name("b")), :subtract, :number("1.50"))
@@ -30,5 +30,5 @@ test "what's written reads back the same" (steps: List<(Operator, Bool)>) {
     }
   }
 
-  expect parse(built.write(name => name)) == built
+  expect parse(built.write(:plain, name => name)) == built
 }

@@ -1,35 +1,145 @@
-// Metrics: the named calculations that reports share.
+// Metrics: the named calculations that reports share. Each is a total, or arithmetic on others.
 import ./blocks { Block }
-import ./expressions { Expression }
+import ./expressions { Expression, max_size }
 import ./lines { Line }
-import ./problems { read_each }
+import ./problems { Place, Problem, Refused, read_each }
 import ./tables { Tables }
 import ./totals { Aggregate, Total }
 
-// The names in `formula` are those of `totals`.
-pub data Metric { name: Text, about: Text, totals: List<Total>, formula: Expression }
+// The names in `formula` are those of `totals`, so it can't divide anything but totals. If the
+// metric is defined by other metrics, `written` is its formula in terms of those.
+pub data Metric {
+  name: Text,
+  about: Text,
+  place: Place,
+  totals: List<Total>,
+  formula: Expression,
+  written: Expression? = none,
+}
 
 pub type Metrics = Map<Text, Frozen<Metric>>
 
+// A metric whose formula uses others, which may not have been read yet.
+data Derived { name: Text, about: Text, place: Place, written: Expression }
+
+type Draft = complete(Metric) | derived(Derived)
+
+// Returns the metrics in the order of their names.
 pub fn read_all(blocks: [Block], known_tables: Tables) -> Metrics {
-  found = read_each(blocks, block => read(block, known_tables))
-  Map.of(found, metric => (metric.name, Frozen.of(metric)))
+  names = Set.of(blocks.map(block => block.name))
+  var known = Metrics(), waiting = List<Derived>()
+  for draft in read_each(blocks, block => read(block, known_tables, names)) {
+    match draft {
+      :complete(metric) => known[metric.name] = Frozen.of(metric)
+      :derived(derived) => waiting.push(derived)
+    }
+  }
+
+  while not waiting.is_empty() {
+    ready = waiting.filter(derived => derived.written.names().all(name => known.has(name)))
+    if ready.is_empty() { fail Refused { problems: [find_cycle(waiting)] } }
+    for metric in read_each(ready, derived => expand(derived, known)) {
+      known[metric.name] = Frozen.of(metric)
+    }
+
+    waiting.retain(derived => not known.has(derived.name))
+  }
+
+  Map.of(names.keys().sorted(), name => (name, known[name]))
 }
 
 // metric revenue = sum(orders.amount)
-fn read(block: Block, known_tables: Tables) -> Metric {
+// metric revenue_per_customer = revenue / customer_count
+fn read(block: Block, known_tables: Tables, metric_names: Set<Text>) -> Draft {
   var head = copy block.head
   head.skip("=")
-  aggregate = read_aggregate(edit head)
-  total = totals.read(edit head, block.name, aggregate, known_tables)
+  var ahead = copy head
+  draft: Draft = if ahead.eat_word() is not none and ahead.eat("(") {
+    :complete(read_total(edit head, block, known_tables))
+  } else {
+    :derived(read_derived(edit head, block, metric_names))
+  }
+
+  if head.tokens_left() > 0 and draft is :complete(_) { fail total_in_formula(head) }
   head.finish()
   if block.details.first() is some(detail) { fail detail.expected("`about`") }
-  Metric { name: block.name, about: block.about, totals: [total], formula: :name(block.name) }
+  draft
 }
 
-fn read_aggregate(edit line: Line) -> Aggregate {
-  function = line.name("a calculation")
-  line.skip("(")
-  Aggregate.from_name(function)
-    else fail line.problem("{function} isn't sum, count, count_distinct, min or max")
+fn total_in_formula(line: Line) -> Problem {
+  line.problem("a total stands alone. To calculate with it, use its name in another metric")
+}
+
+fn read_total(edit head: Line, block: Block, known_tables: Tables) -> Metric {
+  function = head.name("a calculation")
+  head.skip("(")
+  is_average = function == "average"
+  aggregate = Aggregate.from_name(if is_average { "sum" } else { function })
+    else fail head.problem("{function} isn't sum, count, count_distinct, average, min or max")
+  total = totals.read(edit head, block.name, aggregate, known_tables)
+  (parts, formula) = if is_average { as_average(total) } else { ([total], :name(total.name)) }
+  Metric { name: block.name, about: block.about, place: head.place, totals: parts, formula }
+}
+
+// An average is a ratio of two totals. The space keeps their names apart from any metric's.
+fn as_average(summed: Total) -> (List<Total>, Expression) {
+  sum = Total { ..summed, name: "{summed.name} sum" }
+  count = Total { ..summed, name: "{summed.name} count", aggregate: :count }
+  ([sum, count], :operation(:name(sum.name), :divide, :name(count.name)))
+}
+
+fn read_derived(edit head: Line, block: Block, metric_names: Set<Text>) -> Derived {
+  written = expressions.read(edit head, (edit rest) => {
+    name = rest.name("a metric")
+    if rest.eat("(") { fail total_in_formula(rest) }
+    if not metric_names.has(name) { fail rest.problem("there's no metric named {name}") }
+    name
+  })
+
+  if written.names().is_empty() { fail head.problem("a formula has to use a metric") }
+  Derived { name: block.name, about: block.about, place: head.place, written }
+}
+
+// Writes a formula out in terms of totals.
+fn expand(derived: Derived, known: Metrics) -> Metric {
+  formula = derived.written.substitute(name => known[name].formula)
+  if formula.size() > max_size {
+    fail derived.place.problem("written out in full, {derived.name} has more than {max_size} parts")
+  }
+
+  var used = Map<Text, Total>()
+  for name in derived.written.names() {
+    for total in known[name].totals {
+      if derived.written is not :name(_) and not total.is_number() {
+        fail derived.place.problem("{name} isn't a number")
+      }
+
+      used[total.name] = total
+    }
+  }
+
+  Metric {
+    name: derived.name,
+    about: derived.about,
+    place: derived.place,
+    totals: used.values(),
+    formula,
+    written: derived.written,
+  }
+}
+
+// Each of these metrics is waiting for another of them, so following those comes back around.
+fn find_cycle(waiting: [Derived]) -> Problem {
+  by_name = Map.of(waiting, derived => (derived.name, derived))
+  var trail = Set<Text>(), name = waiting[0].name
+  while not trail.has(name) {
+    trail.add(name)
+    name = by_name[name].written.names().first_where(used => by_name.has(used))
+      else panic("a metric waits only for another that's waiting")
+  }
+
+  visited = trail.keys()
+  start = visited.find(name) else panic("the loop ends at a name in the trail")
+  cycle = visited[start..].join(" -> ")
+  by_name[name].place.problem("{name} is defined in terms of itself: {cycle} -> {name}")
 }

@@ -33,3 +33,45 @@ test "a total's other mistakes are refused" {
   expect metric_refusal("count(people)") == "there's no table named people"
   expect metric_refusal("median(orders.amount)").starts_with("median isn't sum, count")
 }
+
+const two_totals = "metric a = sum(orders.amount)\nmetric b = count(customers)\n"
+
+fn formula(definitions: Str) -> Text {
+  catalog_of(with_shop(two_totals + definitions)).metrics["m"].formula.write(:plain, name => name)
+}
+
+fn formula_refusal(definitions: Str) -> Text { refusal(with_shop(two_totals + definitions)) }
+
+test "a formula is written out in totals, whatever order the metrics are defined in" {
+  expect formula("metric m = 100 * net / b\nmetric net = a - ratio\nmetric ratio = a / b")
+    == "100 * (a - a / b) / b"
+  expect formula("metric m = a") == "a"
+}
+
+test "an average is a sum over a count of the same values" {
+  average = metric("average(orders.amount)")
+  expect average.formula.write(:plain, name => name) == "m sum / m count"
+  expect average.totals.map(total => total.aggregate) == [:sum, :count]
+  expect average.totals[0].amount == average.totals[1].amount
+}
+
+test "a cycle is refused, and named without the metrics that only use it" {
+  expect formula_refusal("metric m = x\nmetric x = a + y\nmetric y = x / b")
+    == "x is defined in terms of itself: x -> y -> x"
+  expect formula_refusal("metric m = m") == "m is defined in terms of itself: m -> m"
+}
+
+test "a formula that doubles at each step is refused before it fills the memory" {
+  doublings = List.filled_by(60, i => "metric m{i + 1} = m{i} + m{i}").join("\n")
+  expect formula_refusal("metric m0 = a\n{doublings}")
+    == "written out in full, m9 has more than 1000 parts"
+}
+
+test "a formula's other mistakes are refused" {
+  expect formula_refusal("metric m = a / c") == "there's no metric named c"
+  expect formula_refusal("metric m = 1 + 2") == "a formula has to use a metric"
+  expect formula_refusal("metric m = sum(orders.amount) / b").starts_with("a total stands alone")
+  expect formula_refusal("metric m = a / count(orders)").starts_with("a total stands alone")
+  expect formula_refusal("metric last = max(orders.placed_at)\nmetric m = last + 1")
+    == "last isn't a number"
+}

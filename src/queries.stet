@@ -49,8 +49,8 @@ fn write_field(joined: JoinedField, joins: Joins) -> Text {
 }
 
 fn write_total(total: Total, joins: Joins) -> Text {
-  amount =
-    total.amount.map(amount => amount.expression.write(name => joins.column([], name))) else "*"
+  amount = total.amount.map(amount => amount.expression.write(:sql, name => joins.column([], name)))
+    else "*"
   match total.aggregate {
     :sum => "COALESCE(SUM({amount}), 0)"
     :count => "COUNT({amount})"
@@ -104,7 +104,7 @@ fn blank(total: Total, subquery_name: Str) -> Text {
 fn calculate(report: Report, totals_name: Str) -> List<Text> {
   groups = report.breakdowns.map(breakdown => quote(breakdown.name))
   metrics = report.metrics.map(metric => {
-    formula = metric.formula.write(name => quote(name))
+    formula = metric.formula.write(:sql, name => quote(name))
     if formula == quote(metric.name) { formula } else { "{formula} AS {quote(metric.name)}" }
   })
 

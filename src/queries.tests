@@ -65,3 +65,10 @@ test "names are quoted, and a subquery doesn't hide a table" {
   expect text.starts_with(`WITH "totals_of_a_2" AS`) and text.contains(`SUM("a"."say ""x""")`)
   expect not text.contains("GROUP BY") and not text.contains("ORDER BY")
 }
+
+test "a ratio is divided once, after the last GROUP BY" {
+  text = query("report r\n show net_revenue_per_customer\n by customers.segment")
+  (totaling, some(ending)) = text.cut_text("  GROUP BY 1\n)\nSELECT\n") else panic("no last SELECT")
+  expect not totaling.contains("/") and not ending.contains("GROUP BY")
+  expect ending.contains(`1.0 * ("revenue" - "refunded") / NULLIF("customer_count", 0) AS`)
+}

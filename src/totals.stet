@@ -12,6 +12,13 @@ pub type Amount { pub readonly expression: Expression }
 // A count of rows has no amount.
 pub data Total { name: Text, table: Frozen<Table>, aggregate: Aggregate, amount: Amount? }
 
+// Only a `min` or a `max` can be anything else, such as a date.
+pub fn Total.is_number(self) -> Bool {
+  if @aggregate is not (:min | :max) { return true }
+  some(:name(name)) = @amount?.expression else return true
+  @table.columns.any(column => column.name == name and column.kind is :number)
+}
+
 // Reads what follows `sum(`, `count(` or the like, through the closing parenthesis.
 pub fn read(edit line: Line, name: Str, aggregate: Aggregate, known_tables: Tables) -> Total {
   var ahead = copy line
