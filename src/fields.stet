@@ -5,22 +5,47 @@ import ./paths { JoinPath }
 import ./routes { Routes }
 import ./tables { Column, Tables }
 
-pub data Field { table: Text, column: Column }
+// A period is written as the start of an ISO date, such as 2027-01 for a month.
+pub table Period | example: Str {
+  year           | "2027"
+  month          | "2027-01"
+  day            | "2027-01-31"
+}
+
+pub data Field { table: Text, column: Column, period: Period? = none }
 
 // A field, with the joins that reach it from a table that's totaled.
 pub data JoinedField { field: Field, steps: List<Step> }
 
+// Reads `orders.status`, or a period such as `month(orders.placed_at)`.
 pub fn read(edit line: Line, known_tables: Tables) -> Field {
+  function = line.eat_function() else return read_column(edit line, known_tables)
+  period = Period.from_name(function) else fail line.problem("{function} isn't year, month or day")
+  field = read_column(edit line, known_tables)
+  line.skip(")")
+  if field.column.kind is not (:date | :timestamp) {
+    fail line.problem("{field} isn't a date or a timestamp")
+  }
+
+  Field { ..field, period }
+}
+
+fn read_column(edit line: Line, known_tables: Tables) -> Field {
   table = tables.read_name(edit line, known_tables)
   line.skip(".")
   Field { table: table.name, column: table.column(line.name("a column"), line) }
 }
 
 pub Field is Shown {
-  fn text(self) -> Text { "{@table}.{@column.name}" }
+  fn text(self) -> Text {
+    column = "{@table}.{@column.name}"
+    if @period is some(period) { "{period.name}({column})" } else { column }
+  }
 }
 
-pub fn Field.default_name(self) -> Text { @column.name }
+pub fn Field.default_name(self) -> Text {
+  if @period is some(period) { period.name } else { @column.name }
+}
 
 pub fn Field.join_from(self, table: Str, via: [JoinPath], routes: Routes) -> JoinedField {
   JoinedField { field: self, steps: routes.steps(routes.choose(table, @table, via)) }

@@ -89,6 +89,13 @@ pub fn Line.eat_word(edit self) -> Text? {
   text
 }
 
+// Consumes a word and an opening parenthesis if both are next, and returns the word.
+pub fn Line.eat_function(edit self) -> Text? {
+  [:word(name), :symbol("("), ..] = @tokens[@position..] else return none
+  @position += 2
+  name
+}
+
 pub fn Line.eat_number(edit self) -> Text? {
   some(:number(text)) = @tokens.get(@position) else return none
   @position += 1

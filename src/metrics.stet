@@ -53,9 +53,8 @@ pub fn read_all(blocks: [Block], known_tables: Tables) -> Metrics {
 fn read(block: Block, known_tables: Tables, metric_names: Set<Text>) -> Draft {
   var head = copy block.head
   head.skip("=")
-  var ahead = copy head
-  draft: Draft = if ahead.eat_word() is not none and ahead.eat("(") {
-    :complete(read_total(edit head, block, known_tables))
+  draft: Draft = if head.eat_function() is some(function) {
+    :complete(read_total(edit head, function, block, known_tables))
   } else {
     :derived(read_derived(edit head, block, metric_names))
   }
@@ -70,9 +69,7 @@ fn total_in_formula(line: Line) -> Problem {
   line.problem("a total stands alone. To calculate with it, use its name in another metric")
 }
 
-fn read_total(edit head: Line, block: Block, known_tables: Tables) -> Metric {
-  function = head.name("a calculation")
-  head.skip("(")
+fn read_total(edit head: Line, function: Str, block: Block, known_tables: Tables) -> Metric {
   is_average = function == "average"
   aggregate = Aggregate.from_name(if is_average { "sum" } else { function })
     else fail head.problem("{function} isn't sum, count, count_distinct, average, min or max")

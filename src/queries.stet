@@ -45,7 +45,11 @@ fn total_source(source: Source, report: Report) -> List<Text> {
 }
 
 fn write_field(joined: JoinedField, joins: Joins) -> Text {
-  joins.column(joined.steps, joined.field.column.name)
+  column = joins.column(joined.steps, joined.field.column.name)
+  period = joined.field.period else return column
+
+  // Each database has its own date functions, but they write dates as text alike.
+  "SUBSTR(CAST({column} AS VARCHAR), 1, {period.example.size})"
 }
 
 fn write_total(total: Total, joins: Joins) -> Text {

@@ -72,3 +72,9 @@ test "a ratio is divided once, after the last GROUP BY" {
   expect not totaling.contains("/") and not ending.contains("GROUP BY")
   expect ending.contains(`1.0 * ("revenue" - "refunded") / NULLIF("customer_count", 0) AS`)
 }
+
+test "a date can be grouped by its year, month or day" {
+  (period, size) = each(("year", 4), ("month", 7), ("day", 10))
+  expect query("report r\n show revenue\n by {period}(orders.placed_at)")
+    .contains("SUBSTR(CAST(\"orders\".\"placed_at\" AS VARCHAR), 1, {size}) AS \"{period}\"")
+}

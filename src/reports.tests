@@ -48,3 +48,10 @@ test "a report's other mistakes are refused" {
   expect report_refusal(["show revenue", "by stores.name as revenue"])
     .starts_with("this report already uses the name revenue")
 }
+
+test "only a date has periods" {
+  expect report_refusal(["show revenue", "by month(orders.status)"])
+    == "orders.status isn't a date or a timestamp"
+  expect report_refusal(["show revenue", "by week(orders.placed_at)"])
+    == "week isn't year, month or day"
+}
