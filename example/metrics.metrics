@@ -2,9 +2,11 @@
 
 metric revenue = sum(orders.amount)
   about "What customers paid, before refunds."
+  where orders.status = 'paid'
 
 metric order_count = count(orders)
   about "How many orders were paid."
+  where orders.status = 'paid'
 
 metric customer_count = count(customers)
   about "Everyone with an account, whether or not they've ordered."
@@ -14,9 +16,11 @@ metric refunded = sum(refunds.amount)
 
 metric item_sales = sum(items.quantity * items.price)
   about "Revenue by order line. Unlike revenue, it can be broken down by product."
+  where orders.status = 'paid'
 
 metric average_order = average(orders.amount)
   about "The average value of a paid order."
+  where orders.status = 'paid'
 
 metric net_revenue = revenue - refunded
   about "What the shop kept."

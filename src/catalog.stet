@@ -17,7 +17,7 @@ pub fn read(files: [File]) -> Catalog {
   known_tables = Map.of(described, table => (table.name, Frozen.of(table)))
   known_links = read_each(of_kind(all, :link), block => links.read(block, known_tables))
   routes = Routes(known_links)
-  known_metrics = metrics.read_all(of_kind(all, :metric), known_tables)
+  known_metrics = metrics.read_all(of_kind(all, :metric), known_tables, routes)
   planned = read_each(of_kind(all, :report), block => {
     reports.read(block, known_tables, routes, known_metrics)
   })

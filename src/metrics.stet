@@ -1,8 +1,10 @@
 // Metrics: the named calculations that reports share. Each is a total, or arithmetic on others.
 import ./blocks { Block }
+import ./conditions { Filter }
 import ./expressions { Expression, max_size }
 import ./lines { Line }
 import ./problems { Place, Problem, Refused, read_each }
+import ./routes { Routes }
 import ./tables { Tables }
 import ./totals { Aggregate, Total }
 
@@ -25,10 +27,10 @@ data Derived { name: Text, about: Text, place: Place, written: Expression }
 type Draft = complete(Metric) | derived(Derived)
 
 // Returns the metrics in the order of their names.
-pub fn read_all(blocks: [Block], known_tables: Tables) -> Metrics {
+pub fn read_all(blocks: [Block], known_tables: Tables, routes: Routes) -> Metrics {
   names = Set.of(blocks.map(block => block.name))
   var known = Metrics(), waiting = List<Derived>()
-  for draft in read_each(blocks, block => read(block, known_tables, names)) {
+  for draft in read_each(blocks, block => read(block, known_tables, routes, names)) {
     match draft {
       :complete(metric) => known[metric.name] = Frozen.of(metric)
       :derived(derived) => waiting.push(derived)
@@ -49,33 +51,41 @@ pub fn read_all(blocks: [Block], known_tables: Tables) -> Metrics {
 }
 
 // metric revenue = sum(orders.amount)
+//   where orders.status = 'paid'
 // metric revenue_per_customer = revenue / customer_count
-fn read(block: Block, known_tables: Tables, metric_names: Set<Text>) -> Draft {
+fn read(block: Block, known_tables: Tables, routes: Routes, metric_names: Set<Text>) -> Draft {
   var head = copy block.head
   head.skip("=")
-  draft: Draft = if head.eat_function() is some(function) {
-    :complete(read_total(edit head, function, block, known_tables))
-  } else {
-    :derived(read_derived(edit head, block, metric_names))
-  }
+  function = head.eat_function() else return :derived(read_derived(edit head, block, metric_names))
+  is_average = function == "average"
+  aggregate = Aggregate.from_name(if is_average { "sum" } else { function })
+    else fail head.problem("{function} isn't sum, count, count_distinct, average, min or max")
+  var total = totals.read(edit head, block.name, aggregate, known_tables)
+  if head.tokens_left() > 0 { fail total_in_formula(head) }
+  total.filters = read_filters(block, total.table.name, known_tables, routes)
 
-  if head.tokens_left() > 0 and draft is :complete(_) { fail total_in_formula(head) }
-  head.finish()
-  if block.details.first() is some(detail) { fail detail.expected("`about`") }
-  draft
+  (parts, formula) = if is_average { as_average(total) } else { ([total], :name(total.name)) }
+  :complete(Metric {
+    name: block.name,
+    about: block.about,
+    place: head.place,
+    totals: parts,
+    formula,
+  })
+}
+
+fn read_filters(block: Block, table: Str, known_tables: Tables, routes: Routes) -> List<Filter> {
+  block.details.map(detail => {
+    var line = copy detail
+    if not line.eat("where") { fail line.expected("`where` or `about`") }
+    condition = conditions.read(edit line, known_tables, routes)
+    line.finish()
+    condition.filter_for(table, block.name, routes)
+  })
 }
 
 fn total_in_formula(line: Line) -> Problem {
   line.problem("a total stands alone. To calculate with it, use its name in another metric")
-}
-
-fn read_total(edit head: Line, function: Str, block: Block, known_tables: Tables) -> Metric {
-  is_average = function == "average"
-  aggregate = Aggregate.from_name(if is_average { "sum" } else { function })
-    else fail head.problem("{function} isn't sum, count, count_distinct, average, min or max")
-  total = totals.read(edit head, block.name, aggregate, known_tables)
-  (parts, formula) = if is_average { as_average(total) } else { ([total], :name(total.name)) }
-  Metric { name: block.name, about: block.about, place: head.place, totals: parts, formula }
 }
 
 // An average is a ratio of two totals. The space keeps their names apart from any metric's.
@@ -93,7 +103,14 @@ fn read_derived(edit head: Line, block: Block, metric_names: Set<Text>) -> Deriv
     name
   })
 
+  head.finish()
   if written.names().is_empty() { fail head.problem("a formula has to use a metric") }
+  if block.details.first() is some(detail) {
+    fail detail.problem(
+      "a formula has only `about` lines. Put a `where` on the totals that it uses"
+    )
+  }
+
   Derived { name: block.name, about: block.about, place: head.place, written }
 }
 

@@ -1,5 +1,6 @@
 // Writes a report's query. It totals each source on its own, brings those totals together with one
 // row for each group, and only then works out the metrics.
+import ./conditions { Filter }
 import ./fields { JoinedField }
 import ./joins { Joins, quote, unused_name }
 import ./reports { Report, Source }
@@ -27,7 +28,9 @@ pub fn write(report: Report) -> Text {
 }
 
 fn joins_for(source: Source) -> Joins {
-  Joins(source.table, source.groups.map(group => group.steps))
+  filters = source.filters + source.totals.flat_map(total => total.filters)
+  joined = source.groups + filters.map(filter => filter.joined)
+  Joins(source.table, joined.map(field => field.steps))
 }
 
 fn total_source(source: Source, report: Report) -> List<Text> {
@@ -41,7 +44,9 @@ fn total_source(source: Source, report: Report) -> List<Text> {
     columns.push("{write_total(total, joins)} AS {quote(total.name)}")
   }
 
-  select(columns) + joins.from_clause() + group_by(report)
+  var lines = select(columns) + joins.from_clause()
+  if not source.filters.is_empty() { lines.push("WHERE {write_filters(source.filters, joins)}") }
+  lines + group_by(report)
 }
 
 fn write_field(joined: JoinedField, joins: Joins) -> Text {
@@ -52,9 +57,19 @@ fn write_field(joined: JoinedField, joins: Joins) -> Text {
   "SUBSTR(CAST({column} AS VARCHAR), 1, {period.example.size})"
 }
 
+fn write_filters(filters: [Filter], joins: Joins) -> Text {
+  filters.map(filter => "{write_field(filter.joined, joins)} {filter.test.write()}").join(" AND ")
+}
+
+// A metric's own filters go inside its total, where they can't affect another metric.
 fn write_total(total: Total, joins: Joins) -> Text {
-  amount = total.amount.map(amount => amount.expression.write(:sql, name => joins.column([], name)))
-    else "*"
+  value = total.amount.map(amount => amount.expression.write(:sql, name => joins.column([], name)))
+  amount = if total.filters.is_empty() {
+    value else "*"
+  } else {
+    "CASE WHEN {write_filters(total.filters, joins)} THEN {value else "1"} END"
+  }
+
   match total.aggregate {
     :sum => "COALESCE(SUM({amount}), 0)"
     :count => "COUNT({amount})"

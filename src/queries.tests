@@ -78,3 +78,16 @@ test "a date can be grouped by its year, month or day" {
   expect query("report r\n show revenue\n by {period}(orders.placed_at)")
     .contains("SUBSTR(CAST(\"orders\".\"placed_at\" AS VARCHAR), 1, {size}) AS \"{period}\"")
 }
+
+test "a report's filter covers every metric, and a metric's covers only itself" {
+  text = query("""
+    metric placed = count(orders)
+    report r
+      show order_count, placed
+      where regions.name = 'North' via home
+      where orders.amount > 5
+    """)
+  expect text.contains(`COUNT(CASE WHEN "orders"."status" = 'paid' THEN 1 END) AS "order_count"`)
+  expect text.contains(`COUNT(*) AS "placed"`)
+  expect text.contains(`WHERE "regions"."name" = 'North' AND "orders"."amount" > 5`)
+}

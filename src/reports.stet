@@ -1,5 +1,6 @@
 // Reports, and the plan for each: which tables are totaled, and what each one is joined to.
 import ./blocks { Block }
+import ./conditions { Condition, Filter }
 import ./fields { Field, JoinedField }
 import ./lines { Line, first_repeated }
 import ./metrics { Metric, Metrics }
@@ -12,31 +13,41 @@ import ./totals { Total }
 // `name` is its column's name in the report.
 pub data Breakdown { name: Text, field: Field, via: List<JoinPath>, place: Place }
 
-// A table that's totaled on its own. `groups` has an entry for each of the report's breakdowns.
-pub data Source { table: Frozen<Table>, totals: List<Total>, groups: List<JoinedField> }
+// A table that's totaled on its own. `groups` has an entry for each of the report's breakdowns, and
+// `filters` one for each of its conditions.
+pub data Source {
+  table: Frozen<Table>,
+  totals: List<Total>,
+  groups: List<JoinedField>,
+  filters: List<Filter>,
+}
 
 pub data Report {
   name: Text,
   about: Text,
-  metrics: List<Frozen<Metric>>,
-  breakdowns: List<Breakdown>,
+  metrics: List<Frozen<Metric>> = [],
+  breakdowns: List<Breakdown> = [],
+  conditions: List<Condition> = [],
   sources: List<Source> = [],
 }
 
 // report revenue_by_region
 //   show revenue, order_count
 //   by regions.name as region via buyer.home
+//   where year(orders.placed_at) = 2027
 pub fn read(block: Block, known_tables: Tables, routes: Routes, known_metrics: Metrics) -> Report {
   block.head.finish()
-  var report = Report { name: block.name, about: block.about, metrics: [], breakdowns: [] }
+  var report = Report { name: block.name, about: block.about }
   for detail in block.details {
     var line = copy detail
     if line.eat("show") {
       report.metrics.append(read_metrics(edit line, known_metrics))
     } else if line.eat("by") {
       report.breakdowns.push(read_breakdown(edit line, known_tables, routes))
+    } else if line.eat("where") {
+      report.conditions.push(conditions.read(edit line, known_tables, routes))
     } else {
-      fail line.expected("`show`, `by` or `about`")
+      fail line.expected("`show`, `by`, `where` or `about`")
     }
 
     line.finish()
@@ -105,5 +116,6 @@ fn new_source(table: Frozen<Table>, metric: Str, report: Report, routes: Routes)
     }
   })
 
-  Source { table, totals: [], groups }
+  filters = report.conditions.map(condition => condition.filter_for(table.name, metric, routes))
+  Source { table, totals: [], groups, filters }
 }

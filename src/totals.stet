@@ -1,4 +1,5 @@
 // Totals: the sums, counts and extremes that are taken over the rows of one table.
+import ./conditions { Filter }
 import ./expressions { Expression }
 import ./lines { Line }
 import ./tables { Table, Tables }
@@ -9,8 +10,14 @@ pub type Aggregate = sum | count | count_distinct | min | max
 pub type Amount { pub readonly expression: Expression }
   claim not @expression.divides()
 
-// A count of rows has no amount.
-pub data Total { name: Text, table: Frozen<Table>, aggregate: Aggregate, amount: Amount? }
+// A count of rows has no amount. Only the rows that pass all the filters are totaled.
+pub data Total {
+  name: Text,
+  table: Frozen<Table>,
+  aggregate: Aggregate,
+  amount: Amount?,
+  filters: List<Filter> = [],
+}
 
 // Only a `min` or a `max` can be anything else, such as a date.
 pub fn Total.is_number(self) -> Bool {

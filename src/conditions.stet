@@ -1,0 +1,122 @@
+// Conditions: the `where` lines that choose which rows a metric or a report counts.
+import time
+import ./fields { Field, JoinedField, Period }
+import ./lines { Line }
+import ./paths { JoinPath }
+import ./problems { Place }
+import ./routes { Routes }
+import ./tables { Tables }
+
+pub type Value = number(Text) | text(Text) | boolean(Bool)
+
+pub table Comparison | symbol: Str {
+  equal              | "="
+  unequal            | "!="
+  less               | "<"
+  at_most            | "<="
+  greater            | ">"
+  at_least           | ">="
+}
+
+pub type Test =
+  | compare(Comparison, Value)
+  | among(List<Value>)
+  | not_among(List<Value>)
+  | is_null
+  | is_not_null
+
+pub data Condition { field: Field, test: Test, via: List<JoinPath>, place: Place }
+
+// A condition, as it applies to the rows of one table.
+pub data Filter { joined: JoinedField, test: Test }
+
+// Reads what follows `where`, such as `regions.name = 'North' via buyer.home`.
+pub fn read(edit line: Line, known_tables: Tables, routes: Routes) -> Condition {
+  field = fields.read(edit line, known_tables)
+  wanted = read_test(edit line, field)
+  Condition { field, test: wanted, via: routes.read_via(edit line, field.table), place: line.place }
+}
+
+// `metric` is the one to name if the table's rows can't be filtered in this way.
+pub fn Condition.filter_for(self, table: Str, metric: Str, routes: Routes) -> Filter {
+  joined = @field.join_from(table, @via, routes) catch refusal {
+    fail @place.problem("{metric} can't be filtered by {@field}: {refusal.reason}")
+  }
+
+  Filter { joined, test: @test }
+}
+
+fn read_test(edit line: Line, field: Field) -> Test {
+  for comparison in Comparison.all {
+    if line.eat(comparison.symbol) { return :compare(comparison, read_value(edit line, field)) }
+  }
+
+  if line.eat("is") {
+    is_negated = line.eat("not")
+    line.skip("null")
+    return if is_negated { :is_not_null } else { :is_null }
+  }
+
+  if line.eat("in") { return :among(read_values(edit line, field)) }
+  if not line.eat("not") { fail line.expected("a comparison, `in`, `not in` or `is`") }
+  line.skip("in")
+  :not_among(read_values(edit line, field))
+}
+
+fn read_values(edit line: Line, field: Field) -> List<Value> {
+  line.skip("(")
+  var values: List<Value> = [read_value(edit line, field)]
+  while line.eat(",") { values.push(read_value(edit line, field)) }
+  line.skip(")")
+  values
+}
+
+fn read_value(edit line: Line, field: Field) -> Value {
+  if field.period is some(period) { return read_period(edit line, period) }
+  match field.column.kind {
+    :number => {
+      sign = if line.eat("-") { "-" } else { "" }
+      :number(sign + (line.eat_number() else fail line.expected("a number")))
+    }
+    :text => :text(line.eat_quoted() else fail line.expected("text in quotes"))
+    :boolean => {
+      is_true = line.eat("true")
+      if not is_true and not line.eat("false") { fail line.expected("`true` or `false`") }
+      :boolean(is_true)
+    }
+    :date => read_period(edit line, :day)
+
+    // `<= '2027-01-31'` would leave out nearly all of that day.
+    :timestamp => fail line.problem("{field} is a timestamp, so compare day({field}) instead")
+  }
+}
+
+fn read_period(edit line: Line, period: Period) -> Value {
+  wanted = "a {period.name} such as '{period.example}'"
+  text = line.eat_quoted() else line.eat_number() else fail line.expected(wanted)
+  first_day = text + "2027-01-01"[period.example.size..]
+  if not (time.Date.parse(first_day) is some(date) and "{date}" == first_day) {
+    fail line.problem("expected {wanted}, but found '{text}'")
+  }
+
+  :text(text)
+}
+
+// Writes what follows the field, in SQL.
+pub fn Test.write(self) -> Text {
+  match self {
+    :compare(comparison, value) => "{comparison.symbol} {value.write()}"
+    :among(values) => "IN ({values.map(value => value.write()).join(", ")})"
+    :not_among(values) => "NOT IN ({values.map(value => value.write()).join(", ")})"
+    :is_null => "IS NULL"
+    :is_not_null => "IS NOT NULL"
+  }
+}
+
+fn Value.write(self) -> Text {
+  match self {
+    :number(digits) => digits
+    :text(text) => "'{text.replace("'", "''")}'"
+    :boolean(is_true) => if is_true { "TRUE" } else { "FALSE" }
+  }
+}
