@@ -7,7 +7,13 @@ import ./reports { Report }
 import ./routes { Routes }
 import ./tables { Tables }
 
-pub data Catalog { tables: Tables, links: List<Link>, metrics: Metrics, reports: List<Report> }
+pub data Catalog {
+  tables: Tables,
+  links: List<Link>,
+  routes: Routes,
+  metrics: Metrics,
+  reports: List<Report>,
+}
 
 // Each kind of definition relies on the kinds before it. So this stops after the first kind that
 // has problems, and one mistake isn't reported again by everything that uses it.
@@ -22,7 +28,13 @@ pub fn read(files: [File]) -> Catalog {
     reports.read(block, known_tables, routes, known_metrics)
   })
 
-  Catalog { tables: known_tables, links: known_links, metrics: known_metrics, reports: planned }
+  Catalog {
+    tables: known_tables,
+    links: known_links,
+    routes,
+    metrics: known_metrics,
+    reports: planned,
+  }
 }
 
 fn of_kind(all: [Block], kind: Kind) -> List<Block> { all.filter(block => block.kind == kind) }

@@ -61,6 +61,16 @@ pub fn Expression.divides(self) -> Bool {
   operator is :divide or left.divides() or right.divides()
 }
 
+// Whether it only adds and subtracts names.
+pub fn Expression.only_adds(self) -> Bool {
+  match self {
+    :number(_) => false
+    :name(_) => true
+    :operation(left, operator, right) =>
+      operator is :add | :subtract and left.only_adds() and right.only_adds()
+  }
+}
+
 // Returns the names from left to right, with any repeats.
 pub fn Expression.names(self) -> List<Text> {
   match self {

@@ -14,7 +14,7 @@ claim before io.remove(_, _) { catalog.read returned _ }
 // Writes SQL and a data dictionary from shared metric definitions.
 type Command =
   | check(files: Files)                // report any mistakes in the definitions, and write nothing
-  | build(files: Files, BuildOptions)  // write a SQL file for each report
+  | build(files: Files, BuildOptions)  // write a SQL file for each report, and dictionary.md
 
 type Files = List<cli.File> where it.size > 0
 

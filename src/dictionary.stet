@@ -1,0 +1,202 @@
+// Writes the data dictionary, a Markdown page that explains each report and metric.
+import ./catalog { Catalog }
+import ./conditions { Filter }
+import ./fields { JoinedField }
+import ./joins { stored_column, stored_name }
+import ./links { End, Link }
+import ./markdown_text { code, escape }
+import ./metrics { Metric }
+import ./paths
+import ./reports { Report, Source }
+import ./tables { Table }
+import ./totals { Total }
+
+const introduction = """
+  Every number is worked out in the same way. Each table is totaled on its own, joined only to
+  tables that have at most one row for each of its rows. The totals are then lined up by group,
+  and any arithmetic on them comes last.
+
+  A row with no match, such as an order with no customer, is counted in a group whose label is
+  NULL. A sum or a count of no rows is 0, and dividing by 0 gives NULL.
+  """
+
+const key_warning = """
+  The numbers are right only if each key is unique in the database. The query below a key lists
+  any values that break it, and should return no rows.
+  """
+
+pub fn write(catalog: Catalog) -> Text {
+  var page: List<Text> = ["# Data dictionary", introduction, "## Reports"]
+  for report in catalog.reports { page.append(describe_report(report)) }
+
+  page.push("## Metrics")
+  for _, metric in catalog.metrics { page.append(describe_metric(metric.value, catalog)) }
+
+  page.extend(["## Tables", key_warning])
+  for _, table in catalog.tables { page.append(describe_table(table.value)) }
+
+  if not catalog.links.is_empty() {
+    page.extend(["## Links", bullets(catalog.links.map(link => describe_link(link)))])
+  }
+
+  "{page.filter(paragraph => not paragraph.is_empty()).join("\n\n")}\n"
+}
+
+fn describe_report(report: Report) -> List<Text> {
+  groups = report.breakdowns.map(breakdown => "`{breakdown.name}` is `{breakdown.field}`.")
+  shown = report.metrics.map(metric => "{link_to("metric", metric.name)}. {escape(metric.about)}")
+  rows = if groups.is_empty() { "one row" } else { "one row for each group" }
+  [
+    "### Report {escape(report.name)}",
+    escape(report.about),
+    "[{escape(report.name)}.sql]({report.name}.sql) returns {rows}, with these columns:",
+    bullets(groups + shown),
+    "How it's calculated:",
+    calculation_steps(report),
+  ]
+}
+
+fn calculation_steps(report: Report) -> Text {
+  var steps = report.sources.map(source => describe_source(source))
+  if report.sources.size > 1 {
+    steps.push(
+      "Put these totals side by side. Taking them separately keeps any row from being repeated."
+    )
+  }
+
+  for metric in report.metrics {
+    formula = metric.formula.write(:plain, name => name)
+    if formula != metric.name {
+      steps.push("From the totals, work out `{metric.name}` as `{formula}`.")
+    }
+  }
+
+  List.filled_by(steps.size, index => "{index + 1}. {steps[index]}").join("\n")
+}
+
+fn describe_source(source: Source) -> Text {
+  details = source.filters.map(filter => "Keep those where {describe_filter(filter)}.")
+    + source.groups.map(group => "Group them by `{group.field}`{describe_path(group)}.")
+    + source.totals.map(total => "`{total.name}` is {describe_total(total)}.")
+  nested = details.map(detail => "\n    - {detail}").join("")
+  "Take the rows of {link_to("table", source.table.name)}.{nested}"
+}
+
+fn describe_path(joined: JoinedField) -> Text {
+  if joined.steps.is_empty() { return "" }
+  hops = joined.steps.map(step => "`{step.link}` to `{step.to.table.name}`")
+  " (following {hops.join(", then ")})"
+}
+
+fn describe_filter(filter: Filter) -> Text {
+  "{code("{filter.joined.field} {filter.test.write()}")}{describe_path(filter.joined)}"
+}
+
+fn describe_total(total: Total) -> Text {
+  table = total.table.name
+  value = total.amount.map(amount => amount.expression.write(:plain, name => "{table}.{name}"))
+  what = match (total.aggregate, value) {
+    (_, none) => "the number of rows of `{table}`"
+    (:sum, some(amount)) => "the sum of `{amount}`"
+    (:count, some(amount)) => "the number of rows that have a value for `{amount}`"
+    (:count_distinct, some(amount)) => "the number of different values of `{amount}`"
+    (:min, some(amount)) => "the lowest value of `{amount}`"
+    (:max, some(amount)) => "the highest value of `{amount}`"
+  }
+
+  if total.filters.is_empty() { return what }
+  "{what}, where {total.filters.map(filter => describe_filter(filter)).join(" and ")}"
+}
+
+fn describe_metric(metric: Metric, catalog: Catalog) -> List<Text> {
+  var facts = List<Text>()
+  if metric.formula != :name(metric.name) {
+    formula = (metric.written else metric.formula).write(:plain, name => name)
+    facts.push("It's `{formula}`, worked out after totaling.")
+  }
+
+  for total in metric.totals { facts.push("`{total.name}` is {describe_total(total)}.") }
+  facts.push(
+    if adds_up(metric) {
+      "Its groups add up to its overall value."
+    } else {
+      "To get an overall value, don't add up its groups. Use a report with no breakdown."
+    }
+  )
+
+  supported = supported_tables(metric, catalog).map(name => link_to("table", name))
+  facts.push(
+    if supported.is_empty() {
+      "It can't be broken down."
+    } else {
+      "It can be broken down by the columns of {supported.join(", ")}."
+    }
+  )
+
+  users = catalog.reports.filter_map(report => {
+    if report.metrics.any(shown => shown.name == metric.name) {
+      link_to("report", report.name)
+    } else {
+      none
+    }
+  })
+
+  if not users.is_empty() { facts.push("It's shown in {users.join(", ")}.") }
+
+  ["### Metric {escape(metric.name)}", escape(metric.about), bullets(facts)]
+}
+
+// This errs toward no, as it does for a sum that's multiplied by a number.
+fn adds_up(metric: Metric) -> Bool {
+  metric.totals.all(total => total.aggregate is :sum | :count) and metric.formula.only_adds()
+}
+
+// Returns the tables that every one of the metric's totals can be joined to.
+fn supported_tables(metric: Metric, catalog: Catalog) -> List<Text> {
+  sources = Set.of(metric.totals.map(total => total.table.name)).keys()
+  reached = sources.map(source => {
+    Set.of(paths.explore(catalog.routes.edges, source).map(arrival => arrival.table))
+  })
+
+  reached[0].keys().filter(table => reached.all(tables => tables.has(table)))
+}
+
+fn describe_table(table: Table) -> List<Text> {
+  rows =
+    table.columns.map(column => "| `{column.name}` | {column.kind.name} | {escape(column.about)} |")
+  var paragraphs: List<Text> = [
+    "### Table {escape(table.name)}",
+    escape(table.about),
+    "It's stored as {code(stored_name(table))}.",
+  ]
+  if not rows.is_empty() {
+    paragraphs.push("| Column | Type | Meaning |\n|-|-|-|\n{rows.join("\n")}")
+  }
+
+  for key in table.keys {
+    paragraphs.extend(["Key: `{key.join(", ")}`", "```sql\n{repeated_key_query(table, key)}\n```"])
+  }
+
+  paragraphs
+}
+
+// A NULL is never joined to, so it does no harm if that repeats.
+fn repeated_key_query(table: Table, key: [Text]) -> Text {
+  columns = key.map(name => "t.{stored_column(table, name)}")
+  known = columns.map(column => "{column} IS NOT NULL").join(" AND ")
+  "SELECT {columns.join(", ")} FROM {stored_name(table)} AS t WHERE {known}\n"
+    + "GROUP BY {columns.join(", ")} HAVING COUNT(*) > 1;"
+}
+
+fn describe_link(link: Link) -> Text {
+  other = if link.back is none { "many rows" } else { "at most one row" }
+  "`{link.name}`: one row of {describe_end(link.to_one.to)} has {other} of "
+    + "{describe_end(link.to_one.from)}. {escape(link.about)}"
+}
+
+fn describe_end(end: End) -> Text { "`{end.table.name}({end.columns.join(", ")})`" }
+
+fn bullets(items: [Text]) -> Text { items.map(item => "- {item.trim_end()}").join("\n") }
+
+// Links to a heading such as "Metric revenue".
+fn link_to(kind: Str, name: Str) -> Text { "[`{name}`](#{kind}-{name})" }
