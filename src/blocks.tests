@@ -29,6 +29,7 @@ test "every block's mistake is reported" {
     """
 }
 
+expect refusal("metric true") == "a:1: `true` can't be a name"
 expect refusal(" table a") == "a:1: the first definition can't be indented"
 expect refusal("table a\n  about 'x\rdrop'") == "a:2: this line has a control character in it"
 

@@ -120,6 +120,9 @@ pub fn Line.finish(self) {
 pub fn Line.name(edit self, wanted: Str) -> Text {
   name = @eat_word() else fail @expected(wanted)
   if name != name.lower_ascii() { fail @problem("write the name `{name}` in lower case") }
+
+  // SQLite renames a subquery's column that has such a name, and then takes the name for text.
+  if name == "true" or name == "false" { fail @problem("`{name}` can't be a name") }
   name
 }
 
