@@ -8,6 +8,7 @@ pub data InTheWay { name: Text }
 // Saves the outputs, and removes the queries of reports that no longer exist, which would go on
 // giving numbers by old definitions. Returns the names of those.
 pub fn update(folder: Path, wanted: [Output]) -> List<Text> {
+  claim never uses files except [files.read, io.make_folders, io.lock, io.save, io.remove]
   claim before io.remove(target, _) { last is_generated(path: target) returned true }
   claim before io.save(target, _) {
     last io.exists(target) returned false or last is_generated(path: target) returned true

@@ -10,6 +10,7 @@ import ./problems { Refused }
 // Nothing is saved or removed until all the definitions have been accepted.
 claim before io.save(_, _) { catalog.read returned _ }
 claim before io.remove(_, _) { catalog.read returned _ }
+claim never uses files except [files.read, folder.update]
 
 // Writes SQL and a data dictionary from shared metric definitions.
 type Command =

@@ -56,6 +56,7 @@ fn why_link_misses(link: Link, table: Str) -> Text {
 
 // Returns the one path that fits the named ones, or if none are named, the only path that there is.
 pub fn Routes.choose(self, from: Str, to: Str, named: [JoinPath]) -> JoinPath {
+  claim if named.is_empty() { succeeds == (paths.up_to_two(@edges, from, to).size == 1) }
   claim if succeeds and named.is_empty() {
     leads(@edges, from, result, to) and is_only_way(@edges, from, result, to)
   }
