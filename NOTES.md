@@ -13,3 +13,22 @@
 5. A breakdown or a filter that a metric can't support is refused.
 6. A metric has one definition, and gives the same number whatever else the report shows.
 7. If any definition is refused, nothing is written. A file that the tool didn't write is never replaced or removed.
+
+## Other rules
+- Rule 1 relies on each declared key being unique in the data.
+- A row with no match in a joined table goes in the NULL group, along with rows whose value is NULL. That group is listed last.
+- A report has a row for each group that has any rows after the report's filters. A metric's own filters never add or remove a group.
+- A sum or a count of no rows is 0. A minimum, a maximum or an average of none is NULL, and so is a division by 0.
+- As in SQL, a NULL passes only `is null`, so `!=` and `not in` leave it out.
+- A report's filter applies to all of its metrics, on both sides of a ratio.
+- Only paths that repeat no rows count as possible. One that comes back to a table, such as to an employee's manager, is taken only if it's named. A one-to-one link within one table is followed toward the end that's written first.
+- With no `via`, each metric's table takes its own only path, even if those differ. With one, no table falls back on a path that wasn't named.
+- A total's filter that has two paths names one in the metric, so it means the same in every report.
+- A period is text, such as `2027-01`. It's cut from the database's own text for the date, so it needs ISO dates, and follows the session's time zone.
+- A breakdown's column is named after its column or its period, unless it has an `as`.
+- Names are lower-case ASCII letters, digits and underscores, and can't be `true` or `false`. Text goes in either kind of quote, which is doubled to include it.
+- The columns at the two ends of a link need the same types. A many-to-many link is refused.
+- A calculation may have 1,000 parts, with the metrics that it uses written out. SQLite allows about that depth.
+- Mistakes are reported one for each definition, and only for the first kind that has any: syntax, tables, links, metrics, then reports.
+- A file counts as generated if it begins with the tool's notice and that names this file. Edits to such a file are lost. If any other file has an output's name, the build stops before it writes.
+- Each file is replaced whole, but one at a time. A build that's cut short leaves some old and some new, until it's run again.
