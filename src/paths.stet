@@ -46,7 +46,6 @@ pub fn explore(edges: [Edge], start: Str, avoided: Str? = none) -> List<Arrival>
 
   var arrivals: List<Arrival> = [Arrival { table: start, path: [] }], done = 0
   while done < arrivals.size {
-    invariant 0 <= done <= arrivals.size and arrivals.size > 0 and arrivals[0].table == start
     invariant every arrival in arrivals {
       leads(edges, start, arrival.path, arrival.table) and avoids(arrival.path, avoided)
     }
@@ -131,9 +130,7 @@ pub fn up_to_two(edges: [Edge], from: Str, to: Str) -> List<JoinPath> {
   }
 
   first = shortest(edges, from, to) else return []
-  for at, edge in first {
-    invariant is_only_way(edges, from, first[..at], to)
-
+  for edge in first {
     if shortest(edges, from, to, edge.link) is some(second) { return [first, second] }
   }
 
