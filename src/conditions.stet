@@ -4,7 +4,7 @@ import ./fields { Field, JoinedField, Period }
 import ./lines { Line }
 import ./paths { JoinPath }
 import ./problems { Place }
-import ./routes { Routes }
+import ./routes { Routes, all_end_at }
 import ./tables { Tables }
 
 pub type Value = number(Text) | text(Text) | boolean(Bool)
@@ -25,7 +25,13 @@ pub type Test =
   | is_null
   | is_not_null
 
-pub data Condition { field: Field, test: Test, via: List<JoinPath>, place: Place }
+pub type Condition {
+  pub readonly field: Field,
+  pub readonly test: Test,
+  pub readonly via: List<JoinPath>,
+  place: Place,
+}
+  claim all_end_at(@via, @field.table)
 
 // A condition, as it applies to the rows of one table.
 pub data Filter { joined: JoinedField, test: Test }

@@ -2,7 +2,7 @@
 import ./lines { Line }
 import ./links { Step }
 import ./paths { JoinPath }
-import ./routes { Routes }
+import ./routes { Routes, all_end_at }
 import ./tables { Column, Tables }
 
 // A period is written as the start of an ISO date, such as 2027-01 for a month.
@@ -48,5 +48,7 @@ pub fn Field.default_name(self) -> Text {
 }
 
 pub fn Field.join_from(self, table: Str, via: [JoinPath], routes: Routes) -> JoinedField {
+  proved require all_end_at(via, @table)
+
   JoinedField { field: self, steps: routes.steps(routes.choose(table, @table, via)) }
 }

@@ -7,14 +7,18 @@ pub type JoinPath = List<Edge>
 
 pub data Arrival { table: Text, path: JoinPath }
 
-// Whether `path` goes from one table to the other along `edges`, with no gaps.
-pub spec fn leads(edges: [Edge], from: Str, path: [Edge], to: Str) -> Bool {
+// Whether `path` goes from one table to the other with no gaps.
+pub spec fn is_unbroken(from: Str, path: [Edge], to: Str) -> Bool {
   if path.size == 0 { return from == to }
 
   path[0].from == from
     and path[path.size - 1].to == to
-    and (every edge in path { edges.has(edge) })
     and (every i in 1..path.size { path[i - 1].to == path[i].from })
+}
+
+// Whether it does so along `edges`.
+pub spec fn leads(edges: [Edge], from: Str, path: [Edge], to: Str) -> Bool {
+  is_unbroken(from, path, to) and every edge in path { edges.has(edge) }
 }
 
 pub spec fn uses_link(path: [Edge], link: Str) -> Bool {

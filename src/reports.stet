@@ -6,12 +6,18 @@ import ./lines { Line, first_repeated }
 import ./metrics { Metric, Metrics }
 import ./paths { JoinPath }
 import ./problems { Place }
-import ./routes { Routes }
+import ./routes { Routes, all_end_at }
 import ./tables { Table, Tables }
 import ./totals { Total }
 
 // `name` is its column's name in the report.
-pub data Breakdown { name: Text, field: Field, via: List<JoinPath>, place: Place }
+pub type Breakdown {
+  pub readonly name: Text,
+  pub readonly field: Field,
+  via: List<JoinPath>,
+  place: Place,
+}
+  claim all_end_at(@via, @field.table)
 
 // A table that's totaled on its own. `groups` has an entry for each of the report's breakdowns, and
 // `filters` one for each of its conditions.
