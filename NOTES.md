@@ -23,6 +23,7 @@
 - A report's filter applies to all of its metrics, on both sides of a ratio.
 - Only paths that repeat no rows count as possible. One that comes back to a table, such as to an employee's manager, is taken only if it's named. A one-to-one link within one table is followed toward the end that's written first.
 - With no `via`, each metric's table takes its own only path, even if those differ. With one, no table falls back on a path that wasn't named.
+- If a named path passes through a metric's table twice, that table takes what follows the first visit.
 - A total's filter that has two paths names one in the metric, so it means the same in every report.
 - A period is text, such as `2027-01`. It's cut from the database's own text for the date, so it needs ISO dates, and follows the session's time zone.
 - A breakdown's column is named after its column or its period, unless it has an `as`.

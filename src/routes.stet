@@ -73,6 +73,36 @@ fn why_link_misses(link: Link, table: Str) -> Text {
   }
 }
 
+pub spec fn starts_at(path: [Edge], table: Str) -> Bool { path.size > 0 and path[0].from == table }
+
+pub spec fn passes_through(path: [Edge], table: Str) -> Bool {
+  any edge in path { edge.to == table }
+}
+
+pub spec fn ends_with(path: [Edge], ending: [Edge]) -> Bool {
+  ending.size <= path.size and path[path.size - ending.size..] == ending
+}
+
+// Whether `rest` is what's left of `path` when it first arrives at the table.
+pub spec fn is_rest_of(path: [Edge], table: Str, rest: [Edge]) -> Bool {
+  arrival = path.size - rest.size - 1
+  arrival >= 0
+    and ends_with(path, rest)
+    and path[arrival].to == table
+    and every i in 0..arrival { path[i].to != table }
+}
+
+pub spec fn is_cut_off(edges: [Edge], from: Str, to: Str) -> Bool {
+  every way: [Edge] { not leads(edges, from, way, to) }
+}
+
+// Whether `whole` takes the only way from a table to the start of `path`, and then takes `path`.
+pub spec fn is_only_way_onto(edges: [Edge], from: Str, path: [Edge], whole: [Edge]) -> Bool {
+  if path.size == 0 or not ends_with(whole, path) { return false }
+  approach = whole[..whole.size - path.size]
+  leads(edges, from, approach, path[0].from) and is_only_way(edges, from, approach, path[0].from)
+}
+
 // Returns the one path that fits the named ones, or if none are named, the only path that there is.
 pub fn Routes.choose(self, from: Str, to: Str, named: [JoinPath]) -> JoinPath {
   proved require all_end_at(named, to)
@@ -81,6 +111,45 @@ pub fn Routes.choose(self, from: Str, to: Str, named: [JoinPath]) -> JoinPath {
   claim if named.is_empty() { succeeds == (paths.up_to_two(@edges, from, to).size == 1) }
   claim if succeeds and named.is_empty() {
     leads(@edges, from, result, to) and is_only_way(@edges, from, result, to)
+  }
+
+  // No table falls back on a path that wasn't named.
+  claim if succeeds and not named.is_empty() {
+    any path in named { ends_with(path, result) or ends_with(result, path) }
+  }
+
+  // Nor is there a guess: all the named paths that suit the table best give this same result.
+  spec has_start = any path in named { starts_at(path, from) }
+  spec has_passage = any path in named { passes_through(path, from) }
+  claim if succeeds {
+    every path in named {
+      if starts_at(path, from) { result == path }
+    }
+  }
+
+  claim if succeeds and not has_start {
+    every path in named {
+      if passes_through(path, from) { is_rest_of(path, from, result) }
+    }
+  }
+
+  claim if succeeds and not has_start and not has_passage {
+    every path in named {
+      is_cut_off(@edges, from, path[0].from) or is_only_way_onto(@edges, from, path, result)
+    }
+  }
+
+  // Naming one path from a table always settles it, and so does naming just one that it can take.
+  claim every path in named {
+    if starts_at(path, from)
+        and every other in named { other == path or not starts_at(other, from) } {
+      succeeds
+    }
+  }
+
+  claim if named is [path]
+      and (passes_through(path, from) or paths.up_to_two(@edges, from, path[0].from).size == 1) {
+    succeeds
   }
 
   found = if named.is_empty() {
@@ -104,22 +173,92 @@ pub fn Routes.choose(self, from: Str, to: Str, named: [JoinPath]) -> JoinPath {
 fn Routes.fitting(self, from: Str, to: Str, named: [JoinPath]) -> List<JoinPath> {
   proved require all_end_at(named, to)
 
-  claim every path in result { is_unbroken(from, path, to) }
-
   var found = named.filter(path => path[0].from == from)
   if found.is_empty() { found = named.filter_map(path => rest_after(path, from)) }
-  if found.is_empty() {
-    found = named.flat_map(path => {
-      paths.up_to_two(@edges, from, path[0].from).map(approach => approach + path)
-    })
-  }
+  if found.is_empty() { found = @ways_onto_any(from, to, named) }
+
+  distinct(found)
+}
+
+spec fn are_all_the_same(found: [JoinPath]) -> Bool {
+  every path in found { path == found[0] }
+}
+
+// Two named paths may come to the same thing, as `home` and `buyer.home` do for customers.
+fn distinct(found: [JoinPath]) -> List<JoinPath> {
+  claim (result.size == 1) == (found.size > 0 and are_all_the_same(found))
+  claim if result.size == 1 { result[0] == found[0] }
 
   Set.of(found).keys()
 }
 
 fn rest_after(path: [Edge], table: Str) -> JoinPath? {
+  claim (result is not none) == passes_through(path, table)
+  claim if result is some(rest) { is_rest_of(path, table, rest) }
+
   at = try path.find_where(edge => edge.to == table)
   copy path[at + 1..]
+}
+
+fn Routes.ways_onto_any(self, from: Str, to: Str, named: [JoinPath]) -> List<JoinPath> {
+  proved require all_end_at(named, to)
+
+  claim every whole in result {
+    is_unbroken(from, whole, to) and any path in named { ends_with(whole, path) }
+  }
+
+  claim if are_all_the_same(result) {
+    every path in named {
+      is_cut_off(@edges, from, path[0].from)
+        or (result.size > 0 and is_only_way_onto(@edges, from, path, result[0]))
+    }
+  }
+
+  claim if named is [path] {
+    result.size == paths.up_to_two(@edges, from, path[0].from).size
+  }
+
+  var found = List<JoinPath>()
+  for at, path in named {
+    invariant every whole in found {
+      is_unbroken(from, whole, to) and any other in named { ends_with(whole, other) }
+    }
+
+    invariant if are_all_the_same(found) {
+      every i in 0..at {
+        is_cut_off(@edges, from, named[i][0].from)
+          or (found.size > 0 and is_only_way_onto(@edges, from, named[i], found[0]))
+      }
+    }
+
+    invariant if at == 0 { found.size == 0 }
+    invariant if at == 1 {
+      found.size == paths.up_to_two(@edges, from, named[0][0].from).size
+    }
+
+    ways = @ways_onto(from, to, path)
+    spec earlier = found
+    found.extend(ways)
+    prove if are_all_the_same(found) { are_all_the_same(earlier) }
+    prove if ways.size > 1 { found[earlier.size] != found[earlier.size + 1] }
+    prove if are_all_the_same(found) { ways.size <= 1 }
+    prove if are_all_the_same(found) and ways.size == 1 { found[0] == ways[0] }
+  }
+
+  found
+}
+
+// Returns up to two ways to reach the start of a path, each followed by that path.
+fn Routes.ways_onto(self, from: Str, to: Str, path: [Edge]) -> List<JoinPath> {
+  proved require path.size > 0 and is_unbroken(path[0].from, path, to)
+
+  claim every whole in result { ends_with(whole, path) and is_unbroken(from, whole, to) }
+  claim if result.size == 0 { is_cut_off(@edges, from, path[0].from) }
+  claim if result.size == 1 { is_only_way_onto(@edges, from, path, result[0]) }
+  claim if result.size > 1 { result[0] != result[1] }
+  claim result.size == paths.up_to_two(@edges, from, path[0].from).size
+
+  paths.up_to_two(@edges, from, path[0].from).map(approach => approach + path)
 }
 
 fn Routes.why_unreachable(self, from: Str, to: Str) -> Text {

@@ -11,6 +11,10 @@ const staff = """
     key staff_id
     column staff_id number
   table weather
+  table countries
+    key id
+    column id number
+  link country: one countries(id) to many regions(id)
   link manager: one staff(id) to many staff(manager_id)
   link workplace: one stores(id) to many staff(store_id)
   link badge: one staff(id) to one badges(staff_id)
@@ -59,6 +63,18 @@ test "a link back to the same table is followed only if it's named" {
   expect route("staff", "staff") == "" and route("staff", "stores") == "workplace"
   expect route("staff", "staff", "via manager.manager") == "manager.manager"
   expect route("badges", "stores", "via manager.workplace") == "badge.manager.workplace"
+}
+
+test "a path that passes through a table twice is taken from its first visit" {
+  expect route("staff", "stores", "via badge.manager.workplace") == "manager.workplace"
+}
+
+test "a named path settles nothing if there are two ways to its start" {
+  expect route("orders", "countries", "via country").starts_with("more than one join path")
+  expect route("orders", "countries", "via country, home.country")
+    .starts_with("more than one join path")
+  expect route("items", "countries", "via home.country, buyer.home.country")
+    == "item_order.buyer.home.country"
 }
 
 test "a path that would repeat rows is refused, even if it's named" {
