@@ -10,7 +10,16 @@ pub type Step { pub readonly link: Text, pub readonly from: End, pub readonly to
   claim @to.table.has_key_among(@to.columns)
 
 // `to_one` leads to the end that's declared `one`. `back` is there if the other end is `one` too.
-pub data Link { name: Text, about: Text, to_one: Step, back: Step? }
+pub type Link {
+  pub readonly name: Text,
+  pub readonly about: Text,
+  pub readonly to_one: Step,
+  pub readonly back: Step?,
+}
+  claim @to_one.link == @name
+  claim if @back is some(back) {
+    back.link == @name and back.from == @to_one.to and back.to == @to_one.from
+  }
 
 data DeclaredEnd { is_one: Bool, end: End }
 

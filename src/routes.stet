@@ -6,10 +6,25 @@ import ./paths { Edge, JoinPath, is_only_way, is_unbroken, leads, spell }
 
 // `edges` has the directions in which the links can be joined without repeating a row.
 pub type Routes { pub readonly edges: List<Edge>, links: Map<Text, Link> }
+  claim every name, link in @links { link.name == name }
 
 pub data NoRoute { reason: Text }
 
+// Whether the edge names this step's link and tables.
+pub spec fn stands_for(edge: Edge, step: Step) -> Bool {
+  edge.link == step.link and edge.from == step.from.table.name and edge.to == step.to.table.name
+}
+
+spec fn is_direction_of(edge: Edge, link: Link) -> Bool {
+  stands_for(edge, link.to_one) or (link.back is some(back) and stands_for(edge, back))
+}
+
 pub fn Routes.new(links: [Link]) -> Routes {
+  // The search sees every safe direction, since one that it missed could hide a second path.
+  claim every edge: Edge {
+    result.edges.has(edge) == any link in links { is_direction_of(edge, link) }
+  }
+
   Routes {
     edges: links.flat_map(link => link.steps().map(step => edge_of(step))),
     links: Map.of(links, link => (link.name, link)),
@@ -40,12 +55,16 @@ pub fn Routes.read_via(self, edit line: Line, target: Str) -> List<JoinPath> {
 
 // Working back from the target settles which way a one-to-one link is meant.
 fn Routes.follow_backward(self, names: [Text], target: Str, line: Line) -> JoinPath {
-  claim if succeeds { result.size == names.size }
+  claim if succeeds {
+    result.size == names.size and every i, name in names { result[i].link == name }
+  }
+
   claim if succeeds and names.size > 0 { is_unbroken(result[0].from, result, target) }
 
   var path = List<Edge>(), here: Text = target
   for at, name in reverse names {
     invariant path.size == names.size - at
+    invariant every i, edge in path { edge.link == names[names.size - 1 - i] }
     invariant if path.size == 0 {
       here == target
     } else {
@@ -275,6 +294,8 @@ fn Routes.why_unreachable(self, from: Str, to: Str) -> Text {
 
 // Returns the joins that follow a path.
 pub fn Routes.steps(self, path: [Edge]) -> List<Step> {
+  claim result.size == path.size and every i, edge in path { stands_for(edge, result[i]) }
+
   path.map(edge => {
     @links[edge.link].steps().first_where(step => edge_of(step) == edge)
       else panic("every edge comes from a step")
