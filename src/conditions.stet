@@ -45,6 +45,10 @@ pub fn read(edit line: Line, known_tables: Tables, routes: Routes) -> Condition 
 
 // `metric` is the one to name if the table's rows can't be filtered in this way.
 pub fn Condition.filter_for(self, table: Str, metric: Str, routes: Routes) -> Filter {
+  claim if succeeds {
+    result.test == @test and result.joined == @field.join_from(table, @via, routes)
+  }
+
   joined = @field.join_from(table, @via, routes) catch refusal {
     fail @place.problem("{metric} can't be filtered by {@field}: {refusal.reason}")
   }

@@ -1,8 +1,8 @@
 // Fields: the columns that reports are grouped and filtered by.
 import ./lines { Line }
-import ./links { Step }
+import ./links { Step, is_chain }
 import ./paths { JoinPath }
-import ./routes { Routes, all_end_at }
+import ./routes { Routes, all_end_at, stands_for }
 import ./tables { Column, Tables }
 
 // A period is written as the start of an ISO date, such as 2027-01 for a month.
@@ -16,6 +16,10 @@ pub data Field { table: Text, column: Column, period: Period? = none }
 
 // A field, with the joins that reach it from a table that's totaled.
 pub data JoinedField { field: Field, steps: List<Step> }
+
+pub spec fn JoinedField.is_joined_from(self, table: Str) -> Bool {
+  is_chain(table, @steps, @field.table)
+}
 
 // Reads `orders.status`, or a period such as `month(orders.placed_at)`.
 pub fn read(edit line: Line, known_tables: Tables) -> Field {
@@ -49,6 +53,14 @@ pub fn Field.default_name(self) -> Text {
 
 pub fn Field.join_from(self, table: Str, via: [JoinPath], routes: Routes) -> JoinedField {
   proved require all_end_at(via, @table)
+
+  claim if succeeds { result.field == self and result.is_joined_from(table) }
+
+  // The joins are those of the chosen path, and a field is refused only if none can be chosen.
+  claim succeeds == (routes.choose(table, @table, via) succeeds)
+  claim if succeeds and routes.choose(table, @table, via) returns path {
+    result.steps.size == path.size and every i, edge in path { stands_for(edge, result.steps[i]) }
+  }
 
   JoinedField { field: self, steps: routes.steps(routes.choose(table, @table, via)) }
 }

@@ -9,6 +9,15 @@ pub data End { table: Frozen<Table>, columns: List<Text> }
 pub type Step { pub readonly link: Text, pub readonly from: End, pub readonly to: End }
   claim @to.table.has_key_among(@to.columns)
 
+// Whether the first step starts at `from`, each next one where the last ended, and the end is `to`.
+pub spec fn is_chain(from: Str, steps: [Step], to: Str) -> Bool {
+  if steps.size == 0 { return from == to }
+
+  steps[0].from.table.name == from
+    and steps[steps.size - 1].to.table.name == to
+    and every i in 1..steps.size { steps[i - 1].to.table.name == steps[i].from.table.name }
+}
+
 // `to_one` leads to the end that's declared `one`. `back` is there if the other end is `one` too.
 pub type Link {
   pub readonly name: Text,

@@ -1,6 +1,5 @@
 // Metrics: the named calculations that reports share. Each is a total, or arithmetic on others.
 import ./blocks { Block }
-import ./conditions { Filter }
 import ./expressions { Expression, max_size }
 import ./lines { Line }
 import ./problems { Place, Problem, Refused, read_each }
@@ -62,7 +61,7 @@ fn read(block: Block, known_tables: Tables, routes: Routes, metric_names: Set<Te
     else fail head.problem("{function} isn't sum, count, count_distinct, average, min or max")
   var total = totals.read(edit head, block.name, aggregate, known_tables)
   if head.tokens_left() > 0 { fail total_in_formula(head) }
-  total.filters = read_filters(block, total.table.name, known_tables, routes)
+  total.read_filters(block.details, known_tables, routes)
 
   (parts, formula) = if is_average { as_average(total) } else { ([total], :name(total.name)) }
   :complete(Metric {
@@ -74,24 +73,14 @@ fn read(block: Block, known_tables: Tables, routes: Routes, metric_names: Set<Te
   })
 }
 
-fn read_filters(block: Block, table: Str, known_tables: Tables, routes: Routes) -> List<Filter> {
-  block.details.map(detail => {
-    var line = copy detail
-    if not line.eat("where") { fail line.expected("`where` or `about`") }
-    condition = conditions.read(edit line, known_tables, routes)
-    line.finish()
-    condition.filter_for(table, block.name, routes)
-  })
-}
-
 fn total_in_formula(line: Line) -> Problem {
   line.problem("a total stands alone. To calculate with it, use its name in another metric")
 }
 
 // An average is a ratio of two totals. The space keeps their names apart from any metric's.
 fn as_average(summed: Total) -> (List<Total>, Expression) {
-  sum = Total { ..summed, name: "{summed.name} sum" }
-  count = Total { ..summed, name: "{summed.name} count", aggregate: :count }
+  sum = summed.variant("{summed.name} sum", :sum)
+  count = summed.variant("{summed.name} count", :count)
   ([sum, count], :operation(:name(sum.name), :divide, :name(count.name)))
 }
 

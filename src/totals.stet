@@ -2,6 +2,7 @@
 import ./conditions { Filter }
 import ./expressions { Expression }
 import ./lines { Line }
+import ./routes { Routes }
 import ./tables { Table, Tables }
 
 pub type Aggregate = sum | count | count_distinct | min | max
@@ -11,12 +12,18 @@ pub type Amount { pub readonly expression: Expression }
   claim not @expression.divides()
 
 // A count of rows has no amount. Only the rows that pass all the filters are totaled.
-pub data Total {
-  name: Text,
-  table: Frozen<Table>,
-  aggregate: Aggregate,
-  amount: Amount?,
-  filters: List<Filter> = [],
+pub type Total {
+  pub readonly name: Text,
+  pub readonly table: Frozen<Table>,
+  pub readonly aggregate: Aggregate,
+  pub readonly amount: Amount?,
+  pub readonly filters: List<Filter> = [],
+}
+  claim every filter in @filters { filter.joined.is_joined_from(@table.name) }
+
+// Returns another total of the same rows and amounts.
+pub fn Total.variant(self, name: Str, aggregate: Aggregate) -> Total {
+  Total { ..self, name, aggregate }
 }
 
 // Only a `min` or a `max` can be anything else, such as a date.
@@ -40,6 +47,17 @@ pub fn read(edit line: Line, name: Str, aggregate: Aggregate, known_tables: Tabl
   is_plain_column = amount.expression is :name(_)
   if aggregate is :sum or not is_plain_column { require_numbers(amount, table, line) }
   Total { name, table, aggregate, amount }
+}
+
+// Reads the `where` lines below a total.
+pub fn Total.read_filters(edit self, details: [Line], known_tables: Tables, routes: Routes) {
+  @filters = details.map(detail => {
+    var line = copy detail
+    if not line.eat("where") { fail line.expected("`where` or `about`") }
+    condition = conditions.read(edit line, known_tables, routes)
+    line.finish()
+    condition.filter_for(@table.name, @name, routes)
+  })
 }
 
 fn read_amount(edit line: Line, known_tables: Tables) -> (Frozen<Table>, Amount) {
