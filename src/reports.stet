@@ -19,23 +19,64 @@ pub type Breakdown {
 }
   claim all_end_at(@via, @field.table)
 
-// A table that's totaled on its own. `groups` has an entry for each of the report's breakdowns, and
-// `filters` one for each of its conditions.
-pub data Source {
-  table: Frozen<Table>,
-  totals: List<Total>,
-  groups: List<JoinedField>,
-  filters: List<Filter>,
-}
-
-pub data Report {
-  name: Text,
-  about: Text,
+// What a report's lines ask for.
+data Request {
   metrics: List<Frozen<Metric>> = [],
   breakdowns: List<Breakdown> = [],
   conditions: List<Condition> = [],
-  sources: List<Source> = [],
 }
+
+// A table that's totaled on its own.
+pub type Source {
+  pub readonly table: Frozen<Table>,
+  pub readonly totals: List<Total>,
+  pub readonly groups: List<JoinedField>,
+  pub readonly filters: List<Filter>,
+}
+  // It takes only its own table's totals, and none twice.
+  claim every total in @totals { total.table.name == @table.name }
+  claim @totals.all_distinct(total => total.name)
+  // Every join is part of an unbroken chain of Steps that starts at this table.
+  claim every group in @groups { group.is_joined_from(@table.name) }
+  claim every filter in @filters { filter.joined.is_joined_from(@table.name) }
+
+// Whether it has each of these breakdowns and conditions, in order, and no others.
+spec fn Source.applies(self, breakdowns: [Breakdown], conditions: [Condition]) -> Bool {
+  @groups.size == breakdowns.size
+    and @filters.size == conditions.size
+    and (every i, breakdown in breakdowns { @groups[i].field == breakdown.field })
+    and every i, condition in conditions {
+      @filters[i].joined.field == condition.field and @filters[i].test == condition.test
+    }
+}
+
+spec fn Source.takes(self, wanted: Total) -> Bool {
+  @table.name == wanted.table.name and any total in @totals { total.name == wanted.name }
+}
+
+spec fn is_needed(total: Total, metrics: [Frozen<Metric>]) -> Bool {
+  any metric in metrics { metric.totals.has(total) }
+}
+
+pub type Report {
+  pub readonly name: Text,
+  pub readonly about: Text,
+  pub readonly metrics: List<Frozen<Metric>>,
+  pub readonly breakdowns: List<Breakdown>,
+  conditions: List<Condition>,
+  pub readonly sources: List<Source>,
+}
+  claim every source in @sources { source.applies(@breakdowns, @conditions) }
+  // No table is totaled twice, and the totals that are taken are just those that the metrics need.
+  claim @sources.all_distinct(source => source.table.name)
+  claim every metric in @metrics {
+    every total in metric.totals {
+      any source in @sources { source.takes(total) }
+    }
+  }
+  claim every source in @sources {
+    source.totals.size > 0 and every total in source.totals { is_needed(total, @metrics) }
+  }
 
 // report revenue_by_region
 //   show revenue, order_count
@@ -43,15 +84,15 @@ pub data Report {
 //   where year(orders.placed_at) = 2027
 pub fn read(block: Block, known_tables: Tables, routes: Routes, known_metrics: Metrics) -> Report {
   block.head.finish()
-  var report = Report { name: block.name, about: block.about }
+  var request = Request {}
   for detail in block.details {
     var line = copy detail
     if line.eat("show") {
-      report.metrics.append(read_metrics(edit line, known_metrics))
+      request.metrics.append(read_metrics(edit line, known_metrics))
     } else if line.eat("by") {
-      report.breakdowns.push(read_breakdown(edit line, known_tables, routes))
+      request.breakdowns.push(read_breakdown(edit line, known_tables, routes))
     } else if line.eat("where") {
-      report.conditions.push(conditions.read(edit line, known_tables, routes))
+      request.conditions.push(conditions.read(edit line, known_tables, routes))
     } else {
       fail line.expected("`show`, `by`, `where` or `about`")
     }
@@ -59,10 +100,17 @@ pub fn read(block: Block, known_tables: Tables, routes: Routes, known_metrics: M
     line.finish()
   }
 
-  if report.metrics.is_empty() { fail block.head.problem("a report needs a `show` line") }
-  refuse_repeated_columns(report, block.head.place)
-  report.sources = plan_sources(report, routes)
-  report
+  if request.metrics.is_empty() { fail block.head.problem("a report needs a `show` line") }
+  refuse_repeated_columns(request, block.head.place)
+  sources = plan_sources(request, routes)
+  Report {
+    name: block.name,
+    about: block.about,
+    metrics: request.metrics,
+    breakdowns: request.breakdowns,
+    conditions: request.conditions,
+    sources,
+  }
 }
 
 fn read_metrics(edit line: Line, known_metrics: Metrics) -> List<Frozen<Metric>> {
@@ -77,14 +125,14 @@ fn read_breakdown(edit line: Line, known_tables: Tables, routes: Routes) -> Brea
   Breakdown { name, field, via: routes.read_via(edit line, field.table), place: line.place }
 }
 
-fn refuse_repeated_columns(report: Report, place: Place) {
-  shown = report.metrics.map(metric => metric.name)
+fn refuse_repeated_columns(request: Request, place: Place) {
+  shown = request.metrics.map(metric => metric.name)
   if first_repeated(shown) is some(name) { fail place.problem("{name} is shown twice") }
 
   // A total is a column inside the query, even if it isn't shown.
   var taken = Set.of(shown)
-  for metric in report.metrics { taken.extend(metric.totals.map(total => total.name)) }
-  for breakdown in report.breakdowns {
+  for metric in request.metrics { taken.extend(metric.totals.map(total => total.name)) }
+  for breakdown in request.breakdowns {
     if taken.has(breakdown.name) {
       fail breakdown.place.problem(
         "this report already uses the name {breakdown.name}. Choose another with `as`"
@@ -97,24 +145,94 @@ fn refuse_repeated_columns(report: Report, place: Place) {
 
 // Gathers the totals by table. Two tables' totals are never taken from one join, where each
 // table's rows would multiply the other's.
-fn plan_sources(report: Report, routes: Routes) -> List<Source> {
-  var sources = Map<Text, Source>()
-  for metric in report.metrics {
-    for total in metric.totals {
-      edit source = sources.get_or_insert_by(total.table.name, () => {
-        new_source(total.table, metric.name, report, routes)
-      })
+fn plan_sources(request: Request, routes: Routes) -> List<Source> {
+  claim if succeeds { result.all_distinct(source => source.table.name) }
+  claim if succeeds {
+    every source in result { source.is_part_of(request) }
+  }
 
-      if not source.totals.any(other => other.name == total.name) { source.totals.push(total) }
+  claim if succeeds {
+    every metric in request.metrics {
+      every total in metric.totals {
+        any source in result { source.takes(total) }
+      }
+    }
+  }
+
+  var sources = Map<Text, Source>()
+  for done, metric in request.metrics {
+    invariant every name, source in sources {
+      source.table.name == name and source.is_part_of(request)
+    }
+
+    invariant every i in 0..done {
+      every total in request.metrics[i].totals { is_taken(total, sources) }
+    }
+
+    for at, total in metric.totals {
+      invariant every name, source in sources {
+        source.table.name == name and source.is_part_of(request)
+      }
+
+      invariant every i in 0..done {
+        every earlier in request.metrics[i].totals { is_taken(earlier, sources) }
+      }
+
+      invariant every i in 0..at { is_taken(metric.totals[i], sources) }
+
+      add_total(edit sources, total, metric.name, request, routes)
     }
   }
 
   sources.values()
 }
 
+spec fn Source.is_part_of(self, request: Request) -> Bool {
+  @applies(request.breakdowns, request.conditions)
+    and @totals.size > 0
+    and every total in @totals { is_needed(total, request.metrics) }
+}
+
+spec fn is_taken(total: Total, sources: Map<Text, Source>) -> Bool {
+  sources.get(total.table.name) is some(source) and source.takes(total)
+}
+
+fn add_total(
+  edit sources: Map<Text, Source>,
+  total: Total,
+  metric: Str,
+  request: Request,
+  routes: Routes,
+) {
+  proved require is_needed(total, request.metrics)
+  proved require every name, source in sources {
+    source.table.name == name and source.is_part_of(request)
+  }
+
+  claim if succeeds {
+    every name, source in sources { source.table.name == name and source.is_part_of(request) }
+  }
+
+  claim if succeeds { is_taken(total, sources) }
+  claim if succeeds {
+    every other: Total {
+      if is_taken(other, old sources) { is_taken(other, sources) }
+    }
+  }
+
+  edit source = sources.get_or_insert_by(total.table.name, () => {
+    new_source(total.table, metric, request, routes)
+  })
+
+  if not source.totals.any(other => other.name == total.name) { source.totals.push(total) }
+}
+
 // `metric` is the one to name if the table can't be joined as the report asks.
-fn new_source(table: Frozen<Table>, metric: Str, report: Report, routes: Routes) -> Source {
-  groups = report.breakdowns.map(breakdown => {
+fn new_source(table: Frozen<Table>, metric: Str, request: Request, routes: Routes) -> Source {
+  claim if succeeds { result.table.name == table.name and result.totals.size == 0 }
+  claim if succeeds { result.applies(request.breakdowns, request.conditions) }
+
+  groups = request.breakdowns.map(breakdown => {
     breakdown.field.join_from(table.name, breakdown.via, routes) catch refusal {
       fail breakdown.place.problem(
         "{metric} can't be broken down by {breakdown.field}: {refusal.reason}"
@@ -122,6 +240,6 @@ fn new_source(table: Frozen<Table>, metric: Str, report: Report, routes: Routes)
     }
   })
 
-  filters = report.conditions.map(condition => condition.filter_for(table.name, metric, routes))
+  filters = request.conditions.map(condition => condition.filter_for(table.name, metric, routes))
   Source { table, totals: [], groups, filters }
 }
