@@ -50,6 +50,24 @@ spec fn Source.applies(self, breakdowns: [Breakdown], conditions: [Condition]) -
     }
 }
 
+// Whether each field is joined as it would be if this table and that field were the whole report.
+spec fn Source.takes_chosen_paths(
+  self,
+  breakdowns: [Breakdown],
+  conditions: [Condition],
+  routes: Routes,
+) -> Bool {
+  @applies(breakdowns, conditions)
+    and (every i, breakdown in breakdowns {
+      breakdown.field.join_from(@table.name, breakdown.via, routes) returns joined
+        and @groups[i] == joined
+    })
+    and every i, condition in conditions {
+      condition.field.join_from(@table.name, condition.via, routes) returns joined
+        and @filters[i].joined == joined
+    }
+}
+
 spec fn Source.takes(self, wanted: Total) -> Bool {
   @table.name == wanted.table.name and any total in @totals { total.name == wanted.name }
 }
@@ -83,6 +101,12 @@ pub type Report {
 //   by regions.name as region via buyer.home
 //   where year(orders.placed_at) = 2027
 pub fn read(block: Block, known_tables: Tables, routes: Routes, known_metrics: Metrics) -> Report {
+  claim if succeeds {
+    every source in result.sources {
+      source.takes_chosen_paths(result.breakdowns, result.conditions, routes)
+    }
+  }
+
   block.head.finish()
   var request = Request {}
   for detail in block.details {
@@ -148,7 +172,7 @@ fn refuse_repeated_columns(request: Request, place: Place) {
 fn plan_sources(request: Request, routes: Routes) -> List<Source> {
   claim if succeeds { result.all_distinct(source => source.table.name) }
   claim if succeeds {
-    every source in result { source.is_part_of(request) }
+    every source in result { source.is_part_of(request, routes) }
   }
 
   claim if succeeds {
@@ -162,7 +186,7 @@ fn plan_sources(request: Request, routes: Routes) -> List<Source> {
   var sources = Map<Text, Source>()
   for done, metric in request.metrics {
     invariant every name, source in sources {
-      source.table.name == name and source.is_part_of(request)
+      source.table.name == name and source.is_part_of(request, routes)
     }
 
     invariant every i in 0..done {
@@ -171,7 +195,7 @@ fn plan_sources(request: Request, routes: Routes) -> List<Source> {
 
     for at, total in metric.totals {
       invariant every name, source in sources {
-        source.table.name == name and source.is_part_of(request)
+        source.table.name == name and source.is_part_of(request, routes)
       }
 
       invariant every i in 0..done {
@@ -187,8 +211,9 @@ fn plan_sources(request: Request, routes: Routes) -> List<Source> {
   sources.values()
 }
 
-spec fn Source.is_part_of(self, request: Request) -> Bool {
-  @applies(request.breakdowns, request.conditions)
+spec fn Source.is_part_of(self, request: Request, routes: Routes) -> Bool {
+  @takes_chosen_paths(request.breakdowns, request.conditions, routes)
+    and @applies(request.breakdowns, request.conditions)
     and @totals.size > 0
     and every total in @totals { is_needed(total, request.metrics) }
 }
@@ -206,11 +231,13 @@ fn add_total(
 ) {
   proved require is_needed(total, request.metrics)
   proved require every name, source in sources {
-    source.table.name == name and source.is_part_of(request)
+    source.table.name == name and source.is_part_of(request, routes)
   }
 
   claim if succeeds {
-    every name, source in sources { source.table.name == name and source.is_part_of(request) }
+    every name, source in sources {
+      source.table.name == name and source.is_part_of(request, routes)
+    }
   }
 
   claim if succeeds { is_taken(total, sources) }
@@ -230,7 +257,9 @@ fn add_total(
 // `metric` is the one to name if the table can't be joined as the report asks.
 fn new_source(table: Frozen<Table>, metric: Str, request: Request, routes: Routes) -> Source {
   claim if succeeds { result.table.name == table.name and result.totals.size == 0 }
-  claim if succeeds { result.applies(request.breakdowns, request.conditions) }
+  claim if succeeds {
+    result.takes_chosen_paths(request.breakdowns, request.conditions, routes)
+  }
 
   groups = request.breakdowns.map(breakdown => {
     breakdown.field.join_from(table.name, breakdown.via, routes) catch refusal {
