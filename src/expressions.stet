@@ -56,7 +56,22 @@ fn read_operand<E>(edit line: Line, read_name: fn(edit Line) -> Text fails E) ->
   inner
 }
 
+pub spec fn Expression.has_operator(self, wanted: Operator) -> Bool {
+  :operation(left, operator, right) = self else return false
+  operator == wanted or left.has_operator(wanted) or right.has_operator(wanted)
+}
+
+pub spec fn Expression.mentions(self, wanted: Str) -> Bool {
+  match self {
+    :number(_) => false
+    :name(name) => name == wanted
+    :operation(left, _, right) => left.mentions(wanted) or right.mentions(wanted)
+  }
+}
+
 pub fn Expression.divides(self) -> Bool {
+  claim result == @has_operator(:divide)
+
   :operation(left, operator, right) = self else return false
   operator is :divide or left.divides() or right.divides()
 }
@@ -73,6 +88,8 @@ pub fn Expression.only_adds(self) -> Bool {
 
 // Returns the names from left to right, with any repeats.
 pub fn Expression.names(self) -> List<Text> {
+  claim every name: Text { result.has(name) == @mentions(name) }
+
   match self {
     :number(_) => []
     :name(name) => [name]
@@ -86,6 +103,11 @@ pub fn Expression.size(self) -> Int {
 }
 
 pub fn Expression.substitute(self, meaning: fn(Str) -> Expression) -> Expression {
+  claim every name: Text {
+    result.mentions(name)
+      == any replaced: Text { @mentions(replaced) and meaning(replaced).mentions(name) }
+  }
+
   match self {
     :number(_) => self
     :name(name) => meaning(name)

@@ -7,15 +7,21 @@ import ./routes { Routes }
 import ./tables { Tables }
 import ./totals { Aggregate, Total }
 
-// The names in `formula` are those of `totals`, so it can't divide anything but totals. If the
-// metric is defined by other metrics, `written` is its formula in terms of those.
-pub data Metric {
-  name: Text,
-  about: Text,
+// If the metric is defined by other metrics, `written` is its formula in terms of those.
+pub type Metric {
+  pub readonly name: Text,
+  pub readonly about: Text,
   place: Place,
-  totals: List<Total>,
-  formula: Expression,
-  written: Expression? = none,
+  pub readonly totals: List<Total>,
+  pub readonly formula: Expression,
+  pub readonly written: Expression? = none,
+}
+  // The formula's names are those of its totals, so it can't divide anything else. And no total
+  // is there without being used, to restrict the metric's breakdowns for nothing.
+  claim every name: Text { @formula.mentions(name) == has_total(@totals, name) }
+
+spec fn has_total(totals: [Total], name: Str) -> Bool {
+  any total in totals { total.name == name }
 }
 
 pub type Metrics = Map<Text, Frozen<Metric>>
@@ -110,14 +116,10 @@ fn expand(derived: Derived, known: Metrics) -> Metric {
     fail derived.place.problem("written out in full, {derived.name} has more than {max_size} parts")
   }
 
-  var used = Map<Text, Total>()
-  for name in derived.written.names() {
-    for total in known[name].totals {
-      if derived.written is not :name(_) and not total.is_number() {
-        fail derived.place.problem("{name} isn't a number")
-      }
-
-      used[total.name] = total
+  names = derived.written.names()
+  for name in names {
+    if derived.written is not :name(_) and not known[name].totals.all(total => total.is_number()) {
+      fail derived.place.problem("{name} isn't a number")
     }
   }
 
@@ -125,10 +127,22 @@ fn expand(derived: Derived, known: Metrics) -> Metric {
     name: derived.name,
     about: derived.about,
     place: derived.place,
-    totals: used.values(),
+    totals: totals_of(names, known),
     formula,
     written: derived.written,
   }
+}
+
+// Returns the totals that these metrics use, once each.
+fn totals_of(names: [Text], known: Metrics) -> List<Total> {
+  claim every wanted: Text {
+    has_total(result, wanted) == any name in names {
+      known.get(name) is some(metric) and has_total(metric.totals, wanted)
+    }
+  }
+
+  all = names.flat_map(name => known[name].totals)
+  Map.of(all, total => (total.name, total)).values()
 }
 
 // Each of these metrics is waiting for another of them, so following those comes back around.

@@ -9,7 +9,7 @@ pub type Aggregate = sum | count | count_distinct | min | max
 
 // What each row contributes. Its names are columns of the table that's totaled.
 pub type Amount { pub readonly expression: Expression }
-  claim not @expression.divides()
+  claim not @expression.has_operator(:divide)
 
 // A count of rows has no amount. Only the rows that pass all the filters are totaled.
 pub type Total {
