@@ -20,16 +20,22 @@ VALUES = {
     "n": [None, -3, 0, 1, 2, 7],
     "label": [None, "", "a", "it's"],
     "held": [None, "2026-12-31 23:00:00", "2027-01-01 00:00:00", "2027-01-31 09:30:00"],
+    "due": [None, "2026-12-31", "2027-01-01", "2027-01-31", "2027-02-01"],
     "flag": [None, True, False],
 }
-TYPES = {"label": "text", "held": "timestamp", "flag": "boolean"}
+TYPES = {"label": "text", "held": "timestamp", "due": "date", "flag": "boolean"}
 PERIODS = {"year": 4, "month": 7, "day": 10}
-COMPARISONS = {"=": operator.eq, "!=": operator.ne, "<": operator.lt, ">=": operator.ge}
+COMPARISONS = {
+    "=": operator.eq, "!=": operator.ne,
+    "<": operator.lt, "<=": operator.le, ">": operator.gt, ">=": operator.ge,
+}
 ARITHMETIC = {"+": operator.add, "-": operator.sub, "*": operator.mul, "/": operator.truediv}
 
 Edge = namedtuple("Edge", "link start end start_columns end_columns")
+Link = namedtuple("Link", "name ends")
+End = namedtuple("End", "count table columns")
 Field = namedtuple("Field", "table column period via")
-Condition = namedtuple("Condition", "field text accepts")
+Condition = namedtuple("Condition", "field test accepts")
 Total = namedtuple("Total", "table function amount conditions")
 Formula = namedtuple("Formula", "left symbol right")
 Report = namedtuple("Report", "shown fields conditions")
@@ -39,63 +45,112 @@ class Refused(Exception):
     pass
 
 
+def quote(name):
+    return '"' + name.replace('"', '""') + '"'
+
+
+def stored_names(rng, names):
+    """Gives names for the database. Shuffled ones make a query that mixes them up run, but wrongly."""
+    spell = rng.choice([None, str, str.title, lambda name: f'the "{name}"'])
+    return dict(zip(names, map(spell, rng.sample(names, len(names))) if spell else names))
+
+
 class World:
     """Tables, their rows and links, with NULLs, missing parents, cycles and two-column keys."""
 
     def __init__(self, rng):
         self.tables = rng.sample(TABLES, rng.randint(2, 5))
-        self.keys = {table: rng.choice([["id"], ["id", "part"]]) for table in self.tables}
+        self.keys = {table: [rng.choice([["id"], ["id", "part"]])] for table in self.tables}
         self.rows = {table: self.random_rows(rng, table) for table in self.tables}
-        self.edges, self.link_lines = [], []
+        self.columns = {table: self.keys[table][0] + list(VALUES) for table in self.tables}
+        self.edges, self.links = [], []
         for number in range(rng.randint(2, 7)):
             self.add_link(rng, f"link{number}")
+        self.stored_tables = {
+            table: rng.choice([[], [], ["crm"]]) + [name]
+            for table, name in stored_names(rng, TABLES).items()
+        }
+        self.stored_columns = {table: stored_names(rng, self.columns[table]) for table in self.tables}
+        self.is_typed = rng.random() < 0.5
 
     def key_values(self, table, number):
-        return [number] if len(self.keys[table]) == 1 else list(divmod(number, 2))
+        return [number] if len(self.keys[table][0]) == 1 else list(divmod(number, 2))
 
     def random_rows(self, rng, table):
         return [
-            dict(zip(self.keys[table], self.key_values(table, number)))
+            dict(zip(self.keys[table][0], self.key_values(table, number)))
             | {column: rng.choice(values) for column, values in VALUES.items()}
             for number in rng.sample(range(9), rng.choice([0, 5, 8, 8, 8]))
         ]
 
     def add_link(self, rng, name):
-        many, one = rng.choice(self.tables), rng.choice(self.tables)
-        key = self.keys[one]
-        if many != one and self.keys[many] == key and rng.random() < 0.3:
-            self.edges += [Edge(name, many, one, key, key), Edge(name, one, many, key, key)]
-            other_end = f"one {many}({', '.join(key)})"
+        child, parent = rng.choice(self.tables), rng.choice(self.tables)
+        key = self.keys[parent][0]
+        is_one_to_one = rng.random() < (0.5 if child == parent else 0.25)
+        if is_one_to_one and child != parent and self.keys[child][0] == key:
+            columns = key
         else:
             columns = [f"{name}_{column}" for column in key]
-            for row in self.rows[many]:
-                parent = self.key_values(one, rng.randrange(9))
-                row.update(zip(columns, parent if rng.random() < 0.9 else [None, None]))
-            self.edges.append(Edge(name, many, one, columns, key))
-            other_end = f"many {many}({', '.join(columns)})"
-        self.link_lines.append(f"link {name}: one {one}({', '.join(key)}) to {other_end}")
+            self.add_reference(rng, child, columns, parent, is_one_to_one)
 
-    def columns(self, table):
-        linked = [c for edge in self.edges if edge.start == table for c in edge.start_columns]
-        return list(dict.fromkeys(self.keys[table] + list(VALUES) + linked))
+        # The ends may come in either order, and so may the pairs of columns.
+        order = rng.choice([1, -1])
+        ends = [End("one", parent, key[::order])]
+        ends.insert(rng.randrange(2), End("one" if is_one_to_one else "many", child, columns[::order]))
+        self.links.append(Link(name, ends))
+        edges = [
+            Edge(name, start.table, end.table, start.columns, end.columns)
+            for end, start in (ends, ends[::-1])
+            if end.count == "one"
+        ]
+
+        # Within one table, a one-to-one link is followed toward the end that's written first.
+        self.edges += edges[:1] if child == parent else edges
+
+    def add_reference(self, rng, child, columns, parent, is_unique):
+        self.columns[child] += columns
+        self.keys[child] += [columns] * is_unique
+        numbers = rng.sample(range(9), 9) if is_unique else rng.choices(range(9), k=9)
+        for row, number in zip(self.rows[child], numbers):
+            values = self.key_values(parent, number) if rng.random() < 0.9 else [None, None]
+            row.update(zip(columns, values))
+
+    def stored_table(self, table):
+        return ".".join(map(quote, self.stored_tables[table]))
 
     def definitions(self):
         lines = []
         for table in self.tables:
-            lines += [f"table {table}", f"  key {', '.join(self.keys[table])}"]
-            lines += [f"  column {c} {TYPES.get(c, 'number')}" for c in self.columns(table)]
-        return lines + self.link_lines
+            is_renamed = self.stored_tables[table] != [table]
+            lines.append(f"table {table}" + f" from {self.stored_table(table)}" * is_renamed)
+            lines += [f"  key {', '.join(key)}" for key in self.keys[table]]
+            for column, stored in self.stored_columns[table].items():
+                renaming = f" from {quote(stored)}" * (stored != column)
+                lines.append(f"  column {column} {TYPES.get(column, 'number')}{renaming}")
+        for link in self.links:
+            ends = [f"{end.count} {end.table}({', '.join(end.columns)})" for end in link.ends]
+            lines.append(f"link {link.name}: {' to '.join(ends)}")
+        return lines
 
     def database(self):
         database = sqlite3.connect(":memory:")
+        database.execute("ATTACH ':memory:' AS crm")
         for table in self.tables:
-            columns = self.columns(table)
-            database.execute(f'CREATE TABLE "{table}" ({", ".join(columns)})')
-            database.executemany(
-                f'INSERT INTO "{table}" VALUES ({", ".join("?" * len(columns))})',
-                [[row[column] for column in columns] for row in self.rows[table]],
-            )
+            # SQLite converts values to a column's type, if it has one, before comparing them.
+            columns = [
+                f"{quote(stored)} {TYPES.get(column, 'integer') * self.is_typed}"
+                for column, stored in self.stored_columns[table].items()
+            ]
+            database.execute(f"CREATE TABLE {self.stored_table(table)} ({', '.join(columns)})")
+            self.insert(database, table, self.rows[table])
         return database
+
+    def insert(self, database, table, rows):
+        columns = self.columns[table]
+        database.executemany(
+            f"INSERT INTO {self.stored_table(table)} VALUES ({', '.join('?' * len(columns))})",
+            [[row[column] for column in columns] for row in rows],
+        )
 
     def all_paths(self, start, end, visited=()):
         if start == end:
@@ -129,7 +184,7 @@ class World:
         for edge in self.path(table, field):
             wanted = [row[column] for column in edge.start_columns]
             matches = [r for r in self.rows[edge.end] if [r[c] for c in edge.end_columns] == wanted]
-            if not matches:
+            if None in wanted or not matches:
                 return None
             (row,) = matches
         value = row[field.column]
@@ -151,7 +206,8 @@ def random_field(rng, world, near):
             path = rng.sample(edges, min(1, len(edges))) + path
         via += [path] if path else []
     column = rng.choice(list(VALUES))
-    return Field(table, column, rng.choice(list(PERIODS)) if column == "held" else None, via)
+    is_time = column in ("held", "due")
+    return Field(table, column, rng.choice([None, *PERIODS]) if is_time else None, via)
 
 
 def write_field(field, middle):
@@ -167,19 +223,25 @@ def random_conditions(rng, world, near):
 
 def random_condition(rng, world, near):
     field = random_field(rng, world, near)
+    if field.column == "held" and not field.period:
+        field = field._replace(period="day")  # A timestamp is compared by its period.
     a, b = rng.sample(VALUES[field.column][1:], 2)
     if field.period:
         a, b = a[: PERIODS[field.period]], b[: PERIODS[field.period]]
     first, second = (f'"{v}"' if isinstance(v, str) else str(v).lower() for v in (a, b))
     symbol = rng.choice(list(COMPARISONS))
-    text, accepts = rng.choice([
-        (f"{symbol} {first}", lambda v: v is not None and COMPARISONS[symbol](v, a)),
+    comparison = (f"{symbol} {first}", lambda v: v is not None and COMPARISONS[symbol](v, a))
+    test, accepts = rng.choice([comparison] * 3 + [
         (f"in ({first}, {second})", lambda v: v in (a, b)),
         (f"not in ({first}, {second})", lambda v: v not in (a, b, None)),
         ("is null", lambda v: v is None),
         ("is not null", lambda v: v is not None),
     ])
-    return Condition(field, f"  where {write_field(field, text)}", accepts)
+    return Condition(field, test, accepts)
+
+
+def write_conditions(conditions):
+    return [f"  where {write_field(c.field, c.test)}" for c in conditions]
 
 
 def random_metrics(rng, world):
@@ -200,7 +262,7 @@ def random_metrics(rng, world):
             [world.path(table, condition.field) for condition in conditions]
         except Refused:
             continue
-        lines += [f"metric m{len(metrics)} = {function}({text})"] + [c.text for c in conditions]
+        lines += [f"metric m{len(metrics)} = {function}({text})"] + write_conditions(conditions)
         metrics[f"m{len(metrics)}"] = Total(table, function, amount, conditions)
     while len(metrics) < 10:
         left, right = rng.sample(list(metrics), 2)
@@ -255,7 +317,23 @@ def random_report(rng, world, metrics, name):
     conditions = random_conditions(rng, world, near)
     lines = [f"report {name}", f"  show {', '.join(names)}"]
     lines += [f"  by {write_field(f, f'as {alias}')}" for f, alias in zip(fields, ["n", "id"])]
-    return Report([metrics[n] for n in names], fields, conditions), lines + [c.text for c in conditions]
+    return Report([metrics[n] for n in names], fields, conditions), lines + write_conditions(conditions)
+
+
+def kinds_tried(world, report):
+    """Names the kinds of case in a report that's accepted, so that none goes untried unnoticed."""
+    tables = {table for metric in report.shown for table in sources(metric)}
+    kinds = {f"`{c.test.split()[0]}`" for c in report.conditions}
+    for field in report.fields + [condition.field for condition in report.conditions]:
+        kinds.add(f"{field.period or 'whole'} {TYPES.get(field.column, 'number')}")
+        if world.stored_columns[field.table][field.column] != field.column:
+            kinds.add("renamed column")
+        for edge in (edge for table in tables for edge in world.path(table, field)):
+            (ends,) = (link.ends for link in world.links if link.name == edge.link)
+            kinds.add(f"{ends[0].count} to {ends[1].count}" + " in one table" * (edge.start == edge.end))
+            if world.stored_tables[edge.end] != [edge.end]:
+                kinds.add("renamed table")
+    return kinds
 
 
 def is_same(found, expected):
@@ -273,7 +351,7 @@ def run(*arguments):
     return subprocess.run([os.environ["PROGRAM"], *arguments], capture_output=True, text=True)
 
 
-def try_world(seed, tally):
+def try_world(seed, tally, kinds):
     rng = random.Random(seed)
     world = World(rng)
     metrics, metric_lines = random_metrics(rng, world)
@@ -287,6 +365,7 @@ def try_world(seed, tally):
             tables = {table for metric in report.shown for table in sources(metric)}
             tally["several sources in groups"] += len(tables) > 1 and len(accepted[name]) > 1
             tally["named paths"] += any(field.via for field in report.fields)
+            kinds.update(kinds_tried(world, report))
         except Refused as reason:
             refused[name] = str(reason)
             tally[str(reason)] += 1
@@ -309,11 +388,12 @@ def try_world(seed, tally):
 
 
 def main():
-    tally = Counter()
-    for seed in range(int(sys.argv[1]) if len(sys.argv) > 1 else 200):
-        try_world(seed, tally)
-    print(dict(tally))
+    tally, kinds = Counter(), Counter()
+    for seed in range(int(sys.argv[1]) if len(sys.argv) > 1 else 400):
+        try_world(seed, tally, kinds)
+    print(dict(tally), dict(kinds))
     assert len(tally) == 5 and min(tally.values()) >= 100, "a kind of case was hardly tried"
+    assert len(kinds) == 28 and min(kinds.values()) >= 20, "a kind of field or link was hardly tried"
 
 
 main()
