@@ -5,9 +5,12 @@ The model uses no SQL and no joins. It lists every path, looks up each row's gro
 counts that row once. The program has to refuse the same reports, and its queries have to give the
 same rows in SQLite.
 """
+import ast
+import functools
 import operator
 import os
 import random
+import re
 import sqlite3
 import subprocess
 import sys
@@ -29,7 +32,17 @@ COMPARISONS = {
     "=": operator.eq, "!=": operator.ne,
     "<": operator.lt, "<=": operator.le, ">": operator.gt, ">=": operator.ge,
 }
-ARITHMETIC = {"+": operator.add, "-": operator.sub, "*": operator.mul, "/": operator.truediv}
+ARITHMETIC = {
+    ast.Add: operator.add, ast.Sub: operator.sub, ast.Mult: operator.mul, ast.Div: operator.truediv,
+}
+AGGREGATES = {
+    "sum": sum,
+    "count": len,
+    "count_distinct": lambda values: len(set(values)),
+    "average": lambda values: Fraction(sum(values), len(values)) if values else None,
+    "min": lambda values: min(values, default=None),
+    "max": lambda values: max(values, default=None),
+}
 
 Edge = namedtuple("Edge", "link start end start_columns end_columns")
 Link = namedtuple("Link", "name ends")
@@ -37,7 +50,7 @@ End = namedtuple("End", "count table columns")
 Field = namedtuple("Field", "table column period via")
 Condition = namedtuple("Condition", "field test accepts")
 Total = namedtuple("Total", "table function amount conditions")
-Formula = namedtuple("Formula", "left symbol right")
+Formula = namedtuple("Formula", "text operands")
 Report = namedtuple("Report", "shown fields conditions")
 
 
@@ -244,56 +257,108 @@ def write_conditions(conditions):
     return [f"  where {write_field(c.field, c.test)}" for c in conditions]
 
 
+def random_arithmetic(rng, names, symbols, depth=2):
+    """Writes a calculation that uses at least one of the names."""
+    if depth == 0:
+        return rng.choice(["", "", "", "-"]) + rng.choice(names)
+    operands = [random_arithmetic(rng, names, symbols, rng.randrange(depth)) for _ in range(2)]
+    if rng.random() < 0.3:
+        operands[rng.randrange(2)] = rng.choice(["0", "1", "2", "100", "0.5", "2.25"])
+    operands = [f"({operand})" if rng.random() < 0.4 else operand for operand in operands]
+    return f" {rng.choice(symbols)} ".join(operands)
+
+
+def calculate(text, value_of):
+    """Works out a calculation exactly. It's read by Python, whose precedence is the usual one."""
+
+    def visit(node):
+        if isinstance(node, ast.Constant):
+            return Fraction(node.value)
+        if isinstance(node, ast.UnaryOp):
+            return visit(ast.BinOp(ast.Constant(0), ast.Sub(), node.operand))
+        if not isinstance(node, ast.BinOp):
+            return value_of(ast.unparse(node))
+        left, right = visit(node.left), visit(node.right)
+        if left is None or right is None or (isinstance(node.op, ast.Div) and right == 0):
+            return None
+        return ARITHMETIC[type(node.op)](Fraction(left), Fraction(right))
+
+    return visit(parse(text))
+
+
+@functools.cache
+def parse(text):
+    return ast.parse(text, mode="eval").body
+
+
+def random_total(rng, world):
+    table = rng.choice(world.tables)
+    function = rng.choice(["sum", "sum", "count", "count_distinct", "average", "min", "max"])
+    amounts = [f"{table}.n", random_arithmetic(rng, [f"{table}.n", f"{table}.id"], "+-*")]
+    if function not in ("sum", "average"):
+        amounts += [f"{table}.{column}" for column in rng.sample(list(TYPES), 2)]
+    amounts += [table] * (function == "count")
+    return Total(table, function, rng.choice(amounts), random_conditions(rng, world, table))
+
+
+def write_total(name, total):
+    return [f"metric {name} = {total.function}({total.amount})"] + write_conditions(total.conditions)
+
+
+def value_type(metric):
+    if isinstance(metric, Formula):
+        return value_type(metric.operands[metric.text]) if metric.text in metric.operands else "number"
+    is_extreme = metric.function in ("min", "max")
+    return TYPES.get(metric.amount.split(".")[-1], "number") if is_extreme else "number"
+
+
 def random_metrics(rng, world):
-    """Returns the metrics by name, and their definitions."""
-    metrics, lines = {}, []
-    while len(metrics) < 6:
-        table = rng.choice(world.tables)
-        function = rng.choice(["sum", "sum", "count", "count_distinct", "average", "min", "max"])
-        text, amount = rng.choice(
-            [
-                (f"{table}.n", lambda row: row["n"]),
-                (f"{table}.n * (1 - {table}.id)", lambda row: row["n"] and row["n"] * (1 - row["id"])),
-            ]
-            + [(table, lambda row: 1)] * (function == "count")
-        )
-        conditions = random_conditions(rng, world, table)
+    """Returns the metrics by name, their definitions, and some definitions that have to be refused."""
+    metrics, definitions, refused = {}, [], []
+    while len(metrics) < 7:
+        name, total = f"m{len(metrics)}", random_total(rng, world)
         try:
-            [world.path(table, condition.field) for condition in conditions]
+            [world.path(total.table, condition.field) for condition in total.conditions]
         except Refused:
+            refused.append(write_total(f"refused{len(refused)}", total))
             continue
-        lines += [f"metric m{len(metrics)} = {function}({text})"] + write_conditions(conditions)
-        metrics[f"m{len(metrics)}"] = Total(table, function, amount, conditions)
-    while len(metrics) < 10:
-        left, right = rng.sample(list(metrics), 2)
-        symbol = rng.choice("+-*//")
-        lines.append(f"metric m{len(metrics)} = {left} {symbol} {right}")
-        metrics[f"m{len(metrics)}"] = Formula(metrics[left], symbol, metrics[right])
-    return metrics, lines
+        definitions.append(write_total(name, total))
+        metrics[name] = total
+    while len(metrics) < 11:
+        numbers = [name for name in metrics if value_type(metrics[name]) == "number"]
+        if rng.random() < 0.1 or not numbers:
+            text = rng.choice(list(metrics))
+        else:
+            operands = rng.sample(numbers, min(2, len(numbers)))
+            text = random_arithmetic(rng, operands, rng.choice(["+-", "+-*//", "+-*//"]))
+        definitions.append([f"metric m{len(metrics)} = {text}"])
+        metrics[f"m{len(metrics)}"] = Formula(text, {n: metrics[n] for n in re.findall(r"m\d+", text)})
+    rng.shuffle(definitions)
+    return metrics, sum(definitions, []), refused
+
+
+def totals(metric):
+    if isinstance(metric, Total):
+        return [metric]
+    return [total for operand in metric.operands.values() for total in totals(operand)]
 
 
 def sources(metric):
-    if isinstance(metric, Total):
-        return [metric.table]
-    return sources(metric.left) + sources(metric.right)
+    return [total.table for total in totals(metric)]
 
 
 def evaluate(world, metric, rows_by_table):
     if isinstance(metric, Formula):
-        left, right = (evaluate(world, side, rows_by_table) for side in (metric.left, metric.right))
-        if left is None or right is None or (metric.symbol == "/" and right == 0):
-            return None
-        return ARITHMETIC[metric.symbol](Fraction(left), right)
+        return calculate(metric.text, lambda name: evaluate(world, metric.operands[name], rows_by_table))
     rows = world.passing(metric.table, rows_by_table.get(metric.table, []), metric.conditions)
-    values = [value for value in map(metric.amount, rows) if value is not None]
-    return {
-        "sum": sum(values),
-        "count": len(values),
-        "count_distinct": len(set(values)),
-        "average": Fraction(sum(values), len(values)) if values else None,
-        "min": min(values, default=None),
-        "max": max(values, default=None),
-    }[metric.function]
+    if metric.amount == metric.table:
+        return len(rows)
+    amounts = [calculate(metric.amount, lambda name: row[name.split(".")[1]]) for row in rows]
+    values = [amount for amount in amounts if amount is not None]
+    result = AGGREGATES[metric.function](values)
+
+    # Only a Fraction is allowed a rounding error, and a total has none unless it divides.
+    return float(result) if isinstance(result, Fraction) and metric.function != "average" else result
 
 
 def expected_rows(world, report):
@@ -320,10 +385,18 @@ def random_report(rng, world, metrics, name):
     return Report([metrics[n] for n in names], fields, conditions), lines + write_conditions(conditions)
 
 
+FORMULA_KINDS = {"parentheses": r"\(.* .*\)", "number": r"\b\d", "minus": r"-m", "alias": r"^m\d+$"}
+
+
 def kinds_tried(world, report):
     """Names the kinds of case in a report that's accepted, so that none goes untried unnoticed."""
     tables = {table for metric in report.shown for table in sources(metric)}
     kinds = {f"`{c.test.split()[0]}`" for c in report.conditions}
+    for metric in report.shown:
+        if isinstance(metric, Formula):
+            kinds.update(kind for kind, sign in FORMULA_KINDS.items() if re.search(sign, metric.text))
+        elif metric.function in ("min", "max") and len(tables) > 1:
+            kinds.add(f"{metric.function} of {value_type(metric)}, beside another source")
     for field in report.fields + [condition.field for condition in report.conditions]:
         kinds.add(f"{field.period or 'whole'} {TYPES.get(field.column, 'number')}")
         if world.stored_columns[field.table][field.column] != field.column:
@@ -351,11 +424,24 @@ def run(*arguments):
     return subprocess.run([os.environ["PROGRAM"], *arguments], capture_output=True, text=True)
 
 
+def expect_refused(seed, accepted, refused):
+    """Checks files that have one definition each."""
+    checked = run("check", "shared", *accepted, *refused)
+    named = [line.split(":")[0] for line in checked.stderr.splitlines()]
+    assert named == list(refused), (seed, refused, checked.stderr)
+    assert checked.returncode == (1 if refused else 0), seed
+
+
 def try_world(seed, tally, kinds):
     rng = random.Random(seed)
     world = World(rng)
-    metrics, metric_lines = random_metrics(rng, world)
+    metrics, metric_lines, refused_metrics = random_metrics(rng, world)
     save("shared", world.definitions() + metric_lines)
+    for number, lines in enumerate(refused_metrics):
+        save(f"m{number}", lines)
+    expect_refused(seed, [], [f"m{number}" for number in range(len(refused_metrics))])
+    tally["a metric's filter refused"] += len(refused_metrics)
+
     accepted, refused = {}, {}
     for name in (f"r{number}" for number in range(20)):
         report, lines = random_report(rng, world, metrics, name)
@@ -370,11 +456,7 @@ def try_world(seed, tally, kinds):
             refused[name] = str(reason)
             tally[str(reason)] += 1
 
-    checked = run("check", "shared", *accepted, *refused)
-    named = [line.split(":")[0] for line in checked.stderr.splitlines()]
-    assert named == list(refused), (seed, refused, checked.stderr)
-    assert checked.returncode == (1 if refused else 0), seed
-
+    expect_refused(seed, accepted, refused)
     built = run("build", "shared", *accepted, "--out", "out")
     assert built.returncode == 0, (seed, built.stderr)
     database = world.database()
@@ -392,8 +474,8 @@ def main():
     for seed in range(int(sys.argv[1]) if len(sys.argv) > 1 else 400):
         try_world(seed, tally, kinds)
     print(dict(tally), dict(kinds))
-    assert len(tally) == 5 and min(tally.values()) >= 100, "a kind of case was hardly tried"
-    assert len(kinds) == 28 and min(kinds.values()) >= 20, "a kind of field or link was hardly tried"
+    assert len(tally) == 6 and min(tally.values()) >= 100, "a kind of case was hardly tried"
+    assert len(kinds) == 42 and min(kinds.values()) >= 20, "a kind of query was hardly tried"
 
 
 main()
