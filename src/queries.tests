@@ -42,6 +42,21 @@ test "two sources are totaled apart, and then stacked" {
     """
 }
 
+// SQLite would take a bare NULL too. PostgreSQL would make the first two rows' column text, and
+// then refuse to stack a timestamp on it.
+test "the blank for another source's min or max has that total's own type" {
+  function = each("min", "max")
+  text = query("""
+    metric m = {function}(orders.placed_at)
+    report r
+      show refunded, customer_count, m
+    """)
+  blank = `(SELECT "m" FROM "totals_of_orders" WHERE 1 = 0) AS "m"`
+  expect text.contains(`SELECT "refunded", 0 AS "customer_count", ` + blank)
+  expect text.contains(`SELECT 0 AS "refunded", "customer_count", ` + blank)
+  expect text.contains(`SELECT 0 AS "refunded", 0 AS "customer_count", "m" FROM "totals_of_orders"`)
+}
+
 test "paths share their first joins, and a table that's reached twice gets two names" {
   text = query("""
     report r

@@ -424,6 +424,14 @@ def run(*arguments):
     return subprocess.run([os.environ["PROGRAM"], *arguments], capture_output=True, text=True)
 
 
+def check_form(query):
+    """Checks what SQLite's answers can't show, since it allows more than PostgreSQL does."""
+    assert not re.search(r"(?<!IS )(?<!IS NOT )\bNULL\b", query), f"a NULL has no type in {query}"
+    totaling, ending = query.split("\n)\nSELECT\n")
+    assert "/" not in totaling and "GROUP BY" not in ending, f"a division isn't last in {query}"
+    assert ending.count("/") == ending.count("/ NULLIF("), f"a divisor may be 0 in {query}"
+
+
 def expect_refused(seed, accepted, refused):
     """Checks files that have one definition each."""
     checked = run("check", "shared", *accepted, *refused)
@@ -462,7 +470,9 @@ def try_world(seed, tally, kinds):
     database = world.database()
     for name, expected in accepted.items():
         with open(f"out/{name}.sql") as file:
-            found = database.execute(file.read()).fetchall()
+            query = file.read()
+        check_form(query)
+        found = database.execute(query).fetchall()
         assert [len(row) for row in found] == [len(row) for row in expected], (seed, name)
         for found_row, expected_row in zip(found, expected):
             assert all(map(is_same, found_row, expected_row)), (seed, name, found_row, expected_row)
