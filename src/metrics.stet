@@ -118,7 +118,8 @@ fn expand(derived: Derived, known: Metrics) -> Metric {
 
   names = derived.written.names()
   for name in names {
-    if derived.written is not :name(_) and not known[name].totals.all(total => total.is_number()) {
+    if derived.written is not :name(_)
+        and known[name].totals.any(total => total.kind() is not :number) {
       fail derived.place.problem("{name} isn't a number")
     }
   }

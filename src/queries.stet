@@ -63,7 +63,12 @@ fn write_filters(filters: [Filter], joins: Joins) -> Text {
 
 // A metric's own filters go inside its total, where they can't affect another metric.
 fn write_total(total: Total, joins: Joins) -> Text {
-  value = total.amount.map(amount => amount.expression.write(:sql, name => joins.column([], name)))
+  var value =
+    total.amount.map(amount => amount.expression.write(:sql, name => joins.column([], name)))
+
+  // PostgreSQL has no MIN or MAX of booleans. SQLite already keeps them as 0 and 1.
+  if total.kind() is :boolean { value = value.map(column => "CAST({column} AS INTEGER)") }
+
   amount = if total.filters.is_empty() {
     value else "*"
   } else {

@@ -57,6 +57,22 @@ test "the blank for another source's min or max has that total's own type" {
   expect text.contains(`SELECT 0 AS "refunded", 0 AS "customer_count", "m" FROM "totals_of_orders"`)
 }
 
+test "a min or a max of booleans is taken of 0 and 1, since PostgreSQL has no other" {
+  text = query("""
+    table t
+      column is_new boolean
+    metric all_new = min(t.is_new)
+    metric any_new = max(t.is_new)
+      where t.is_new is not null
+    metric known = count(t.is_new)
+    report r
+      show all_new, any_new, known
+    """)
+  expect text.contains(`MIN(CAST("t"."is_new" AS INTEGER)) AS "all_new"`)
+  expect text.contains(`IS NOT NULL THEN CAST("t"."is_new" AS INTEGER) END) AS "any_new"`)
+  expect text.contains(`COUNT("t"."is_new") AS "known"`)
+}
+
 test "paths share their first joins, and a table that's reached twice gets two names" {
   text = query("""
     report r

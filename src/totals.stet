@@ -3,7 +3,7 @@ import ./conditions { Filter }
 import ./expressions { Expression }
 import ./lines { Line }
 import ./routes { Routes }
-import ./tables { Table, Tables }
+import ./tables { ColumnType, Table, Tables }
 
 pub type Aggregate = sum | count | count_distinct | min | max
 
@@ -26,11 +26,13 @@ pub fn Total.variant(self, name: Str, aggregate: Aggregate) -> Total {
   Total { ..self, name, aggregate }
 }
 
-// Only a `min` or a `max` can be anything else, such as a date.
-pub fn Total.is_number(self) -> Bool {
-  if @aggregate is not (:min | :max) { return true }
-  some(:name(name)) = @amount?.expression else return true
-  @table.columns.any(column => column.name == name and column.kind is :number)
+// Only a `min` or a `max` can be anything but a number, such as a date.
+pub fn Total.kind(self) -> ColumnType {
+  if @aggregate is not (:min | :max) { return :number }
+  some(:name(name)) = @amount?.expression else return :number
+  column = @table.columns.first_where(column => column.name == name)
+    else panic("columns are checked as the definitions are read")
+  column.kind
 }
 
 // Reads what follows `sum(`, `count(` or the like, through the closing parenthesis.
