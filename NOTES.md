@@ -32,5 +32,5 @@
 - The columns at the two ends of a link need the same types. A many-to-many link is refused.
 - A calculation may have 1,000 parts, with the metrics that it uses written out. SQLite allows about that depth.
 - Mistakes are reported one for each definition, and only for the first kind that has any: syntax, tables, links, metrics, then reports.
-- A file counts as generated if it begins with the tool's notice and that names this file. Edits to such a file are lost. If any other file has an output's name, the build stops before it writes.
+- A file counts as generated if it begins with the tool's notice and that names this file. Edits to such a file are lost. A symbolic link never counts. If any other file has an output's name, the build stops before it writes.
 - Each file is replaced whole, but one at a time. A build that's cut short leaves some old and some new, until it's run again.

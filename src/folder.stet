@@ -1,4 +1,5 @@
 // Keeps the output folder up to date, without touching what people have put there themselves.
+import file_details
 import io
 import ./outputs { Output, mark }
 
@@ -50,7 +51,8 @@ fn remove_if_generated(folder: Path, name: Str) -> Bool {
 }
 
 fn is_generated(path: Path, name: Str) -> Bool {
-  if io.stat(path)?.kind != :file { return false }
+  // The tool makes no symbolic links, so it doesn't own one that leads to a generated file.
+  if file_details.metadata(path, follow: false)?.kind != :file { return false }
   expected = mark(name)
   io.open(path).read_exact(0, expected.size) is some(start) and start == expected.bytes
 }

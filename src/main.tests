@@ -76,6 +76,26 @@ test "a handwritten file stops the build before anything is written" with scenar
   })
 }
 
+test "a file that only resembles a generated one is neither replaced nor removed" with scenarios {
+  notice = "-- b.sql is generated by `metrics build`. Edit the definitions instead."
+  text = each("", notice[..notice.size - 1], "\n{notice}", notice.replace("b.sql", "a.sql"))
+  with_tool(() => {
+    write_file("out/b.sql", text)
+    expect run_command("build shop b --out out").exit_code == 2
+    expect run_command("build shop a --out out")
+      == CommandResult { stdout: "wrote a.sql\nwrote dictionary.md\n" }
+    expect read_file("out/b.sql") == text
+  })
+}
+
+test "a handwritten dictionary stops the build before any query is written" with scenarios {
+  with_tool(() => {
+    write_file("out/dictionary.md", "# Ours")
+    expect run_command("build shop a --out out").exit_code == 2
+    expect read_file("out/dictionary.md") == "# Ours" and read_file("out/a.sql") is none
+  })
+}
+
 test "two builds at once act as if one ran after the other" with scenarios {
   with_tool(() => check_concurrent("build shop a --out out", "build shop b --out out"))
 }
