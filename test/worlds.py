@@ -1,0 +1,402 @@
+"""Random schemas, data, metrics and reports, and a model of what their queries should return.
+
+The model uses no SQL and no joins. It lists every path, looks up each row's group by hand, and
+counts that row once.
+"""
+import ast
+import functools
+import operator
+import os
+import re
+import sqlite3
+import subprocess
+from collections import namedtuple
+from fractions import Fraction
+
+# Some of these are SQL keywords, or names that the queries use for themselves.
+TABLES = ["order", "group", "totals", "stacked", "order_2", "totals_of_order"]
+VALUES = {
+    "n": [None, -3, 0, 1, 2, 7],
+    "label": [None, "", "a", "it's"],
+    "held": [None, "2026-12-31 23:00:00", "2027-01-01 00:00:00", "2027-01-31 09:30:00"],
+    "due": [None, "2026-12-31", "2027-01-01", "2027-01-31", "2027-02-01"],
+    "flag": [None, True, False],
+}
+TYPES = {"label": "text", "held": "timestamp", "due": "date", "flag": "boolean"}
+PERIODS = {"year": 4, "month": 7, "day": 10}
+COMPARISONS = {
+    "=": operator.eq, "!=": operator.ne,
+    "<": operator.lt, "<=": operator.le, ">": operator.gt, ">=": operator.ge,
+}
+ARITHMETIC = {
+    ast.Add: operator.add, ast.Sub: operator.sub, ast.Mult: operator.mul, ast.Div: operator.truediv,
+}
+AGGREGATES = {
+    "sum": sum,
+    "count": len,
+    "count_distinct": lambda values: len(set(values)),
+    "average": lambda values: Fraction(sum(values), len(values)) if values else None,
+    "min": lambda values: min(values, default=None),
+    "max": lambda values: max(values, default=None),
+}
+
+Edge = namedtuple("Edge", "link start end start_columns end_columns")
+Link = namedtuple("Link", "name ends")
+End = namedtuple("End", "count table columns")
+Field = namedtuple("Field", "table column period via")
+Condition = namedtuple("Condition", "field test accepts")
+Total = namedtuple("Total", "table function amount conditions")
+Formula = namedtuple("Formula", "text operands")
+Report = namedtuple("Report", "shown fields conditions")
+
+
+class Refused(Exception):
+    pass
+
+
+def quote(name):
+    return '"' + name.replace('"', '""') + '"'
+
+
+def stored_names(rng, names):
+    """Gives names for the database. Shuffled ones make a query that mixes them up run, but wrongly."""
+    spell = rng.choice([None, str, str.title, lambda name: f'the "{name}"'])
+    return dict(zip(names, map(spell, rng.sample(names, len(names))) if spell else names))
+
+
+class World:
+    """Tables, their rows and links, with NULLs, missing parents, cycles and two-column keys."""
+
+    def __init__(self, rng):
+        self.tables = rng.sample(TABLES, rng.randint(2, 5))
+        self.keys = {table: [rng.choice([["id"], ["id", "part"]])] for table in self.tables}
+        self.rows = {table: self.random_rows(rng, table) for table in self.tables}
+        self.columns = {table: self.keys[table][0] + list(VALUES) for table in self.tables}
+        self.edges, self.links = [], []
+        for number in range(rng.randint(2, 7)):
+            self.add_link(rng, f"link{number}")
+        self.stored_tables = {
+            table: rng.choice([[], [], ["crm"]]) + [name]
+            for table, name in stored_names(rng, TABLES).items()
+        }
+        self.stored_columns = {table: stored_names(rng, self.columns[table]) for table in self.tables}
+        self.is_typed = rng.random() < 0.5
+
+    def key_values(self, table, number):
+        return [number] if len(self.keys[table][0]) == 1 else list(divmod(number, 2))
+
+    def random_rows(self, rng, table):
+        return [
+            dict(zip(self.keys[table][0], self.key_values(table, number)))
+            | {column: rng.choice(values) for column, values in VALUES.items()}
+            for number in rng.sample(range(9), rng.choice([0, 5, 8, 8, 8]))
+        ]
+
+    def add_link(self, rng, name):
+        child, parent = rng.choice(self.tables), rng.choice(self.tables)
+        key = self.keys[parent][0]
+        is_one_to_one = rng.random() < (0.5 if child == parent else 0.25)
+        if is_one_to_one and child != parent and self.keys[child][0] == key:
+            columns = key
+        else:
+            columns = [f"{name}_{column}" for column in key]
+            self.add_reference(rng, child, columns, parent, is_one_to_one)
+
+        # The ends may come in either order, and so may the pairs of columns.
+        order = rng.choice([1, -1])
+        ends = [End("one", parent, key[::order])]
+        ends.insert(rng.randrange(2), End("one" if is_one_to_one else "many", child, columns[::order]))
+        self.links.append(Link(name, ends))
+        edges = [
+            Edge(name, start.table, end.table, start.columns, end.columns)
+            for end, start in (ends, ends[::-1])
+            if end.count == "one"
+        ]
+
+        # Within one table, a one-to-one link is followed toward the end that's written first.
+        self.edges += edges[:1] if child == parent else edges
+
+    def add_reference(self, rng, child, columns, parent, is_unique):
+        self.columns[child] += columns
+        self.keys[child] += [columns] * is_unique
+        numbers = rng.sample(range(9), 9) if is_unique else rng.choices(range(9), k=9)
+        for row, number in zip(self.rows[child], numbers):
+            values = self.key_values(parent, number) if rng.random() < 0.9 else [None, None]
+            row.update(zip(columns, values))
+
+    def stored_table(self, table):
+        return ".".join(map(quote, self.stored_tables[table]))
+
+    def definitions(self):
+        lines = []
+        for table in self.tables:
+            is_renamed = self.stored_tables[table] != [table]
+            lines.append(f"table {table}" + f" from {self.stored_table(table)}" * is_renamed)
+            lines += [f"  key {', '.join(key)}" for key in self.keys[table]]
+            for column, stored in self.stored_columns[table].items():
+                renaming = f" from {quote(stored)}" * (stored != column)
+                lines.append(f"  column {column} {TYPES.get(column, 'number')}{renaming}")
+        for link in self.links:
+            ends = [f"{end.count} {end.table}({', '.join(end.columns)})" for end in link.ends]
+            lines.append(f"link {link.name}: {' to '.join(ends)}")
+        return lines
+
+    def database(self):
+        database = sqlite3.connect(":memory:")
+        database.execute("ATTACH ':memory:' AS crm")
+        for table in self.tables:
+            # SQLite converts values to a column's type, if it has one, before comparing them.
+            columns = [
+                f"{quote(stored)} {TYPES.get(column, 'integer') * self.is_typed}"
+                for column, stored in self.stored_columns[table].items()
+            ]
+            database.execute(f"CREATE TABLE {self.stored_table(table)} ({', '.join(columns)})")
+            self.insert(database, table, self.rows[table])
+        return database
+
+    def insert(self, database, table, rows):
+        columns = self.columns[table]
+        database.executemany(
+            f"INSERT INTO {self.stored_table(table)} VALUES ({', '.join('?' * len(columns))})",
+            [[row[column] for column in columns] for row in rows],
+        )
+
+    def all_paths(self, start, end, visited=()):
+        if start == end:
+            return [[]]
+        visited += (start,)
+        return [
+            [edge] + rest
+            for edge in self.edges
+            if edge.start == start and edge.end not in visited
+            for rest in self.all_paths(edge.end, end, visited)
+        ]
+
+    def path(self, table, field):
+        found = self.all_paths(table, field.table)
+        if field.via:
+            starting = [path for path in field.via if path[0].start == table]
+            passing = [
+                path[[edge.end for edge in path].index(table) + 1 :]
+                for path in field.via
+                if any(edge.end == table for edge in path)
+            ]
+            joining = [way + p for p in field.via for way in self.all_paths(table, p[0].start)]
+            found = starting or passing or joining
+        if not found:
+            raise Refused("no path")
+        if any(path != found[0] for path in found):
+            raise Refused("several paths")
+        return found[0]
+
+    def value(self, table, row, field):
+        for edge in self.path(table, field):
+            wanted = [row[column] for column in edge.start_columns]
+            matches = [r for r in self.rows[edge.end] if [r[c] for c in edge.end_columns] == wanted]
+            if None in wanted or not matches:
+                return None
+            (row,) = matches
+        value = row[field.column]
+        return value[: PERIODS[field.period]] if field.period and value else value
+
+    def passing(self, table, rows, conditions):
+        return [r for r in rows if all(c.accepts(self.value(table, r, c.field)) for c in conditions)]
+
+
+def random_field(rng, world, near):
+    """Mostly chooses a table that `near` leads to, and sometimes names ways to it."""
+    reached = [table for table in world.tables if world.all_paths(near, table)]
+    table = rng.choice(reached if rng.random() < 0.9 else world.tables)
+    via = []
+    for _ in range(rng.choice([0, 0, 0, 1, 1, 2])):
+        path = []
+        for _ in range(rng.randint(1, 2)):
+            edges = [e for e in world.edges if e.end == (path[0].start if path else table)]
+            path = rng.sample(edges, min(1, len(edges))) + path
+        via += [path] if path else []
+    column = rng.choice(list(VALUES))
+    is_time = column in ("held", "due")
+    return Field(table, column, rng.choice([None, *PERIODS]) if is_time else None, via)
+
+
+def write_field(field, middle):
+    column = f"{field.table}.{field.column}"
+    text = f"{field.period}({column}) {middle}" if field.period else f"{column} {middle}"
+    paths = ", ".join(".".join(edge.link for edge in path) for path in field.via)
+    return f"{text} via {paths}" if paths else text
+
+
+def random_conditions(rng, world, near):
+    return [random_condition(rng, world, near) for _ in range(rng.choice([0, 0, 0, 1, 1, 2]))]
+
+
+def random_condition(rng, world, near):
+    field = random_field(rng, world, near)
+    if field.column == "held" and not field.period:
+        field = field._replace(period="day")  # A timestamp is compared by its period.
+    a, b = rng.sample(VALUES[field.column][1:], 2)
+    if field.period:
+        a, b = a[: PERIODS[field.period]], b[: PERIODS[field.period]]
+    first, second = (f'"{v}"' if isinstance(v, str) else str(v).lower() for v in (a, b))
+    symbol = rng.choice(list(COMPARISONS))
+    comparison = (f"{symbol} {first}", lambda v: v is not None and COMPARISONS[symbol](v, a))
+    test, accepts = rng.choice([comparison] * 3 + [
+        (f"in ({first}, {second})", lambda v: v in (a, b)),
+        (f"not in ({first}, {second})", lambda v: v not in (a, b, None)),
+        ("is null", lambda v: v is None),
+        ("is not null", lambda v: v is not None),
+    ])
+    return Condition(field, test, accepts)
+
+
+def write_conditions(conditions):
+    return [f"  where {write_field(c.field, c.test)}" for c in conditions]
+
+
+def random_arithmetic(rng, names, symbols, depth=2):
+    """Writes a calculation that uses at least one of the names."""
+    if depth == 0:
+        return rng.choice(["", "", "", "-"]) + rng.choice(names)
+    operands = [random_arithmetic(rng, names, symbols, rng.randrange(depth)) for _ in range(2)]
+    if rng.random() < 0.3:
+        operands[rng.randrange(2)] = rng.choice(["0", "1", "2", "100", "0.5", "2.25"])
+    operands = [f"({operand})" if rng.random() < 0.4 else operand for operand in operands]
+    return f" {rng.choice(symbols)} ".join(operands)
+
+
+def calculate(text, value_of):
+    """Works out a calculation exactly. It's read by Python, whose precedence is the usual one."""
+
+    def visit(node):
+        if isinstance(node, ast.Constant):
+            return Fraction(node.value)
+        if isinstance(node, ast.UnaryOp):
+            return visit(ast.BinOp(ast.Constant(0), ast.Sub(), node.operand))
+        if not isinstance(node, ast.BinOp):
+            return value_of(ast.unparse(node))
+        left, right = visit(node.left), visit(node.right)
+        if left is None or right is None or (isinstance(node.op, ast.Div) and right == 0):
+            return None
+        return ARITHMETIC[type(node.op)](Fraction(left), Fraction(right))
+
+    return visit(parse(text))
+
+
+@functools.cache
+def parse(text):
+    return ast.parse(text, mode="eval").body
+
+
+def random_total(rng, world):
+    table = rng.choice(world.tables)
+    function = rng.choice(["sum", "sum", "count", "count_distinct", "average", "min", "max"])
+    amounts = [f"{table}.n", random_arithmetic(rng, [f"{table}.n", f"{table}.id"], "+-*")]
+    if function not in ("sum", "average"):
+        amounts += [f"{table}.{column}" for column in rng.sample(list(TYPES), 2)]
+    amounts += [table] * (function == "count")
+    return Total(table, function, rng.choice(amounts), random_conditions(rng, world, table))
+
+
+def write_total(name, total):
+    return [f"metric {name} = {total.function}({total.amount})"] + write_conditions(total.conditions)
+
+
+def value_type(metric):
+    if isinstance(metric, Formula):
+        return value_type(metric.operands[metric.text]) if metric.text in metric.operands else "number"
+    is_extreme = metric.function in ("min", "max")
+    return TYPES.get(metric.amount.split(".")[-1], "number") if is_extreme else "number"
+
+
+def random_metrics(rng, world):
+    """Returns the metrics by name, their definitions, and some definitions that have to be refused."""
+    metrics, definitions, refused = {}, [], []
+    while len(metrics) < 7:
+        name, total = f"m{len(metrics)}", random_total(rng, world)
+        try:
+            [world.path(total.table, condition.field) for condition in total.conditions]
+        except Refused:
+            refused.append(write_total(f"refused{len(refused)}", total))
+            continue
+        definitions.append(write_total(name, total))
+        metrics[name] = total
+    while len(metrics) < 11:
+        numbers = [name for name in metrics if value_type(metrics[name]) == "number"]
+        if rng.random() < 0.1 or not numbers:
+            text = rng.choice(list(metrics))
+        else:
+            operands = rng.sample(numbers, min(2, len(numbers)))
+            text = random_arithmetic(rng, operands, rng.choice(["+-", "+-*//", "+-*//"]))
+        definitions.append([f"metric m{len(metrics)} = {text}"])
+        metrics[f"m{len(metrics)}"] = Formula(text, {n: metrics[n] for n in re.findall(r"m\d+", text)})
+    rng.shuffle(definitions)
+    return metrics, sum(definitions, []), refused
+
+
+def totals(metric):
+    if isinstance(metric, Total):
+        return [metric]
+    return [total for operand in metric.operands.values() for total in totals(operand)]
+
+
+def sources(metric):
+    return [total.table for total in totals(metric)]
+
+
+def evaluate(world, metric, rows_by_table):
+    if isinstance(metric, Formula):
+        return calculate(metric.text, lambda name: evaluate(world, metric.operands[name], rows_by_table))
+    rows = world.passing(metric.table, rows_by_table.get(metric.table, []), metric.conditions)
+    if metric.amount == metric.table:
+        return len(rows)
+    amounts = [calculate(metric.amount, lambda name: row[name.split(".")[1]]) for row in rows]
+    values = [amount for amount in amounts if amount is not None]
+    result = AGGREGATES[metric.function](values)
+
+    # Only a Fraction is allowed a rounding error, and a total has none unless it divides.
+    return float(result) if isinstance(result, Fraction) and metric.function != "average" else result
+
+
+def expected_rows(world, report):
+    groups = {} if report.fields else {(): {}}
+    for table in dict.fromkeys(table for metric in report.shown for table in sources(metric)):
+        for field in report.fields + [condition.field for condition in report.conditions]:
+            world.path(table, field)
+        for row in world.passing(table, world.rows[table], report.conditions):
+            group = tuple(world.value(table, row, field) for field in report.fields)
+            groups.setdefault(group, {}).setdefault(table, []).append(row)
+    return [
+        list(group) + [evaluate(world, metric, groups[group]) for metric in report.shown]
+        for group in sorted(groups, key=lambda group: [(v is None, v) for v in group])
+    ]
+
+
+def random_report(rng, world, metrics, name):
+    names = rng.sample(list(metrics), rng.randint(1, 3))
+    near = sources(metrics[names[0]])[0]
+    fields = [random_field(rng, world, near) for _ in range(rng.choice([0, 1, 1, 1, 2]))]
+    conditions = random_conditions(rng, world, near)
+    lines = [f"report {name}", f"  show {', '.join(names)}"]
+    lines += [f"  by {write_field(f, f'as {alias}')}" for f, alias in zip(fields, ["n", "id"])]
+    return Report([metrics[n] for n in names], fields, conditions), lines + write_conditions(conditions)
+
+
+def is_same(found, expected):
+    if isinstance(expected, Fraction) and found is not None:
+        return abs(found - expected) <= 1e-9 * max(1, abs(expected))
+    return found == expected
+
+
+def are_same_rows(found, expected):
+    if [len(row) for row in found] != [len(row) for row in expected]:
+        return False
+    return all(all(map(is_same, *rows)) for rows in zip(found, expected))
+
+
+def save(name, lines):
+    with open(name, "w") as file:
+        file.write("\n".join(lines) + "\n")
+
+
+def run(*arguments):
+    return subprocess.run([os.environ["PROGRAM"], *arguments], capture_output=True, text=True)
