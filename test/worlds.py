@@ -358,15 +358,23 @@ def evaluate(world, metric, rows_by_table):
 
 
 def expected_rows(world, report):
-    groups = {} if report.fields else {(): {}}
-    for table in dict.fromkeys(table for metric in report.shown for table in sources(metric)):
-        for field in report.fields + [condition.field for condition in report.conditions]:
+    tables = [table for metric in report.shown for table in sources(metric)]
+    return tabulate(world, report.shown, dict.fromkeys(tables, (report.fields, report.conditions)))
+
+
+def tabulate(world, shown, plans):
+    """`plans` has the breakdowns and the conditions for each table that's totaled."""
+    groups = {}
+    for table, (fields, conditions) in plans.items():
+        for field in fields + [condition.field for condition in conditions]:
             world.path(table, field)
-        for row in world.passing(table, world.rows[table], report.conditions):
-            group = tuple(world.value(table, row, field) for field in report.fields)
+        if not fields:
+            groups.setdefault((), {})
+        for row in world.passing(table, world.rows[table], conditions):
+            group = tuple(world.value(table, row, field) for field in fields)
             groups.setdefault(group, {}).setdefault(table, []).append(row)
     return [
-        list(group) + [evaluate(world, metric, groups[group]) for metric in report.shown]
+        list(group) + [evaluate(world, metric, groups[group]) for metric in shown]
         for group in sorted(groups, key=lambda group: [(v is None, v) for v in group])
     ]
 
