@@ -46,6 +46,67 @@ test "only sums and counts are said to add up" {
   expect section("Metric m", "metric m = {definition}").contains("Its groups add up") == is_additive
 }
 
+test "each kind of total is put into words" {
+  (definition, words) = each(
+    ("count(orders)", "the number of rows of `orders`"),
+    ("count(orders.amount)", "the number of rows that have a value for `orders.amount`"),
+    ("count_distinct(orders.amount)", "the number of different values of `orders.amount`"),
+    ("sum(2 * (orders.amount - 1))", "the sum of `2 * (orders.amount - 1)`"),
+    ("min(orders.placed_at)", "the lowest value of `orders.placed_at`"),
+    ("max(orders.placed_at)", "the highest value of `orders.placed_at`"),
+  )
+  expect section("Metric m", "metric m = {definition}").starts_with("- `m` is {words}.\n")
+}
+
+test "a report's section names its file and its columns" {
+  definitions = """
+    report r
+      about "Sales."
+      show revenue
+      by year(orders.placed_at) as placed
+    """
+  expect section("Report r", definitions).cut_text("\n\nHow it's").0 == """
+    Sales.
+
+    [r.sql](r.sql) returns one row for each group, with these columns:
+
+    - `placed` is `year(orders.placed_at)`.
+    - [`revenue`](#metric-revenue). What customers paid, before refunds.
+    """
+}
+
+test "a table's section has its names in the database, and checks the whole of a key" {
+  definitions = """
+    table t from sales.Lines
+      key a, b
+      column a number from "Order ID"
+      column b date about "When."
+    """
+  expect section("Table t", definitions) == """
+    It's stored as `"sales"."Lines"`.
+
+    | Column | Type | Meaning |
+    |-|-|-|
+    | `a` | number |  |
+    | `b` | date | When. |
+
+    Key: `a, b`
+
+    ```sql
+    SELECT t."Order ID", t."b" FROM "sales"."Lines" AS t WHERE t."Order ID" IS NOT NULL AND t."b" IS NOT NULL
+    GROUP BY t."Order ID", t."b" HAVING COUNT(*) > 1;
+    ```
+    """
+}
+
+test "a link says how many rows one row has" {
+  links = section("Links", "link flagship: one stores(id) to one regions(id)")
+  expect links.contains(
+    "`buyer`: one row of `customers(id)` has many rows of `orders(customer_id)`."
+  )
+  expect links.contains("`flagship`: one row of `stores(id)` has at most one row of `regions(id)`.")
+}
+
 test "a description can't break the page" {
   expect section("Table t", "table t\n column c text about '<b> | x'").ends_with(`| \<b\> \| x |`)
 }

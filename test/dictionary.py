@@ -2,7 +2,7 @@
 """Checks that the dictionary tells the truth, on random schemas, data and reports.
 
 It reads the page as a person would, does by hand what that says, and compares the result with what
-the queries return in SQLite.
+the queries return in SQLite, and with what `check` accepts.
 """
 import random
 import re
@@ -11,8 +11,8 @@ import sys
 from collections import Counter
 
 from worlds import (
-    Condition, Field, Formula, Refused, Total, World, are_same_rows, expected_rows, random_metrics,
-    random_report, run, save, tabulate,
+    Condition, End, Field, Formula, Refused, Total, World, are_same_rows, expected_rows,
+    random_metrics, random_report, run, save, sources, tabulate, write_field,
 )
 
 FUNCTIONS = {
@@ -123,6 +123,75 @@ def check_metrics(world, database, sections, metrics, reports, tally):
         tally["metrics followed"] += 1
 
 
+def breakdown(world, name, metric, table):
+    """Writes a report that helps as much as it can, by naming a path from each table that has one."""
+    ways = [world.all_paths(source, table)[:1] for source in dict.fromkeys(sources(metric))]
+    field = Field(table, "label", None, [path for way in ways for path in way if path])
+    return [f"report {name}_by_{table}", f"  show {name}", f"  by {write_field(field, '')}"]
+
+
+def check_breakdowns(world, sections, metrics, tally):
+    """Returns the reports of each metric by each table that it's said to support."""
+    supported, unsupported = {}, []
+    for name, metric in metrics.items():
+        (sentence,) = re.findall(r"It (?:can|can't) be broken down.*", sections[f"Metric {name}"])
+        listed = re.findall(r"#table-(\w+)", sentence)
+        assert ("can't" in sentence) == (not listed), name
+        for table in world.tables:
+            lines = breakdown(world, name, metric, table)
+            if table in listed:
+                supported[f"{name}_by_{table}"] = lines
+            else:
+                unsupported.append(lines)
+
+    # Each report has three lines, and those that aren't listed are refused at their last.
+    save("breakdowns", sum(unsupported + list(supported.values()), []))
+    problems = run("check", "shared", "breakdowns").stderr
+    refused = re.findall(r"^breakdowns:(\d+): \w+ can't be broken down", problems, flags=re.M)
+    assert refused == [str(3 * n + 3) for n in range(len(unsupported))], problems
+    assert len(refused) == len(problems.splitlines()), problems
+    tally.update({"breakdowns accepted": len(supported), "breakdowns refused": len(unsupported)})
+    return supported
+
+
+def check_sums(database, sections, metrics, breakdowns, tally):
+    for report in breakdowns:
+        name = report.split("_")[0]
+        metric = metrics[name]
+        adds_up = "Its groups add up" in sections[f"Metric {name}"]
+        assert adds_up != ("don't add up its groups" in sections[f"Metric {name}"]), name
+        assert adds_up or not (isinstance(metric, Total) and metric.function in ("sum", "count")), name
+        if adds_up:
+            groups = [value for _, value in run_query(database, report)]
+            assert run_query(database, f"all_{name}").fetchall() == [(sum(groups),)], report
+            tally[f"groups of a {type(metric).__name__} added up"] += len(groups) > 1
+
+
+def check_links(world, section, tally):
+    end = r"`(\w+)\((.*?)\)`"
+    found = re.findall(rf"`(\w+)`: one row of {end} has (.*) of {end}", section)
+    assert len(found) == len(world.links), section
+    for (name, one, key, how_many, other, columns), link in zip(found, world.links):
+        count = {"many rows": "many", "at most one row": "one"}[how_many]
+        ends = [End("one", one, key.split(", ")), End(count, other, columns.split(", "))]
+        assert name == link.name and sorted(ends) == sorted(link.ends), link
+        tally[f"links to {how_many}"] += 1
+
+
+def check_keys(world, database, sections, tally):
+    """A key's query finds nothing until some rows are repeated, and then finds just their keys."""
+    for table in world.tables:
+        found = re.findall(r"Key: `(.*)`\n\n```sql\n([^`]*)```", sections[f"Table {table}"])
+        assert [key.split(", ") for key, _ in found] == world.keys[table], table
+        assert all(database.execute(query).fetchall() == [] for _, query in found), table
+        repeated = world.rows[table][:3]
+        world.insert(database, table, repeated)
+        for key, (_, query) in zip(world.keys[table], found):
+            values = [tuple(row[column] for column in key) for row in repeated]
+            assert sorted(database.execute(query)) == sorted(v for v in values if None not in v), query
+            tally[f"repeats in a key of {len(key)}"] += bool(repeated)
+
+
 def random_reports(rng, world, metrics):
     """Returns the lines of some reports that the model accepts, and of one for each metric alone."""
     reports = {f"all_{name}": [f"report all_{name}", f"  show {name}"] for name in metrics}
@@ -152,18 +221,23 @@ def try_world(seed, tally):
     database, sections = world.database(), read_sections()
     check_reports(world, database, sections, reports, tally)
     check_metrics(world, database, sections, metrics, reports, tally)
+    breakdowns = check_breakdowns(world, sections, metrics, tally)
+    build(reports | breakdowns)
+    check_sums(database, sections, metrics, breakdowns, tally)
+    check_links(world, sections["Links"], tally)
+    check_keys(world, database, sections, tally)
 
 
 def main():
     tally = Counter()
-    for seed in range(int(sys.argv[1]) if len(sys.argv) > 1 else 100):
+    for seed in range(int(sys.argv[1]) if len(sys.argv) > 1 else 150):
         try:
             try_world(seed, tally)
         except Exception:
             print(f"in world {seed}:", file=sys.stderr)
             raise
     print(dict(tally))
-    assert len(tally) == 2 and min(tally.values()) >= 50, "a kind of case was hardly tried"
+    assert len(tally) == 10 and min(tally.values()) >= 20, "a kind of case was hardly tried"
 
 
 main()
