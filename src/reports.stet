@@ -185,19 +185,7 @@ fn plan_sources(request: Request, routes: Routes) -> List<Source> {
 
   var sources = Map<Text, Source>()
   for done, metric in request.metrics {
-    invariant every name, source in sources {
-      source.table.name == name and source.is_part_of(request, routes)
-    }
-
-    invariant every i in 0..done {
-      every total in request.metrics[i].totals { is_taken(total, sources) }
-    }
-
     for at, total in metric.totals {
-      invariant every name, source in sources {
-        source.table.name == name and source.is_part_of(request, routes)
-      }
-
       invariant every i in 0..done {
         every earlier in request.metrics[i].totals { is_taken(earlier, sources) }
       }

@@ -237,34 +237,7 @@ fn Routes.ways_onto_any(self, from: Str, to: Str, named: [JoinPath]) -> List<Joi
     result.size == paths.up_to_two(@edges, from, path[0].from).size
   }
 
-  var found = List<JoinPath>()
-  for at, path in named {
-    invariant every whole in found {
-      is_unbroken(from, whole, to) and any other in named { ends_with(whole, other) }
-    }
-
-    invariant if are_all_the_same(found) {
-      every i in 0..at {
-        is_cut_off(@edges, from, named[i][0].from)
-          or (found.size > 0 and is_only_way_onto(@edges, from, named[i], found[0]))
-      }
-    }
-
-    invariant if at == 0 { found.size == 0 }
-    invariant if at == 1 {
-      found.size == paths.up_to_two(@edges, from, named[0][0].from).size
-    }
-
-    ways = @ways_onto(from, to, path)
-    spec earlier = found
-    found.extend(ways)
-    prove if are_all_the_same(found) { are_all_the_same(earlier) }
-    prove if ways.size > 1 { found[earlier.size] != found[earlier.size + 1] }
-    prove if are_all_the_same(found) { ways.size <= 1 }
-    prove if are_all_the_same(found) and ways.size == 1 { found[0] == ways[0] }
-  }
-
-  found
+  named.flat_map(path => @ways_onto(from, to, path))
 }
 
 // Returns up to two ways to reach the start of a path, each followed by that path.
