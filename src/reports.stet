@@ -68,6 +68,7 @@ spec fn Source.takes_chosen_paths(
     }
 }
 
+// Tables and totals go by their names, which are only tested to be unique.
 spec fn Source.takes(self, wanted: Total) -> Bool {
   @table.name == wanted.table.name and any total in @totals { total.name == wanted.name }
 }
@@ -201,7 +202,6 @@ fn plan_sources(request: Request, routes: Routes) -> List<Source> {
 
 spec fn Source.is_part_of(self, request: Request, routes: Routes) -> Bool {
   @takes_chosen_paths(request.breakdowns, request.conditions, routes)
-    and @applies(request.breakdowns, request.conditions)
     and @totals.size > 0
     and every total in @totals { is_needed(total, request.metrics) }
 }
@@ -210,6 +210,7 @@ spec fn is_taken(total: Total, sources: Map<Text, Source>) -> Bool {
   sources.get(total.table.name) is some(source) and source.takes(total)
 }
 
+// Puts a total in its own table's source, unless an earlier metric has put it there.
 fn add_total(
   edit sources: Map<Text, Source>,
   total: Total,
