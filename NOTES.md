@@ -26,11 +26,12 @@
 - With no `via`, each metric's table takes its own only path, even if those differ. With one, no table falls back on a path that wasn't named.
 - If a named path passes through a metric's table twice, that table takes what follows the first visit.
 - A total's filter that has two paths names one in the metric, so it means the same in every report.
+- The dictionary lists a table among a metric's breakdowns even if the report would need a `via` to reach it.
 - A period is text, such as `2027-01`. It's cut from the database's own text for the date, so it needs ISO dates, and follows the session's time zone.
 - A breakdown's column is named after its column or its period, unless it has an `as`.
 - Names are lower-case ASCII letters, digits and underscores, and can't be `true` or `false`. Text goes in either kind of quote, which is doubled to include it.
 - The columns at the two ends of a link need the same types. A many-to-many link is refused.
-- A calculation may have 1,000 parts, with the metrics that it uses written out. SQLite allows about that depth.
+- A calculation may have 1,000 parts, with the metrics that it uses written out. SQLite allows about that depth, though some versions refuse a query whose parentheses are nested 20 deep.
 - Mistakes are reported one for each definition, and only for the first kind that has any: syntax, tables, links, metrics, then reports.
 - A file counts as generated if it begins with the tool's notice and that names this file. Edits to such a file are lost. A symbolic link never counts. If any other file has an output's name, the build stops before it writes.
 - Each file is replaced whole, but one at a time. A build that's cut short leaves some old and some new, until it's run again.
