@@ -10,6 +10,9 @@ const staff = """
   table badges
     key staff_id
     column staff_id number
+  table shipments
+    key order_id
+    column order_id number
   table weather
   table countries
     key id
@@ -18,6 +21,7 @@ const staff = """
   link manager: one staff(id) to many staff(manager_id)
   link workplace: one stores(id) to many staff(store_id)
   link badge: one staff(id) to one badges(staff_id)
+  link shipped: one orders(id) to one shipments(order_id)
   """
 
 // Returns the chosen path, or the reason why there's none.
@@ -67,6 +71,17 @@ test "a link back to the same table is followed only if it's named" {
 
 test "a path that passes through a table twice is taken from its first visit" {
   expect route("staff", "stores", "via badge.manager.workplace") == "manager.workplace"
+}
+
+// The items of an order that hasn't been shipped would have no region, though their order has one.
+test "the way to a named path's start isn't taken if the path would then come back" {
+  expect route("orders", "regions", "via shipped.buyer.home") == "buyer.home"
+  expect route("items", "regions", "via shipped.buyer.home")
+    == "to follow `via`, items would have to pass through orders twice. "
+      + "Add a path that starts at items, such as `item_order.buyer.home`"
+  expect route("items", "regions", "via shipped.buyer.home, item_order.buyer.home")
+    == "item_order.buyer.home"
+  expect route("items", "orders", "via item_order.shipped.shipped") == "item_order.shipped.shipped"
 }
 
 test "a named path settles nothing if there are two ways to its start" {
