@@ -122,6 +122,13 @@ pub spec fn is_only_way_onto(edges: [Edge], from: Str, path: [Edge], whole: [Edg
   leads(edges, from, approach, path[0].from) and is_only_way(edges, from, approach, path[0].from)
 }
 
+// Whether the path comes back to a table only where it's following one of the named paths.
+pub spec fn has_only_named_loops(path: [Edge], named: [JoinPath]) -> Bool {
+  every i, edge in path {
+    if passes_through(path[i..], edge.from) { any other in named { ends_with(other, path[i..]) } }
+  }
+}
+
 // Returns the one path that fits the named ones, or if none are named, the only path that there is.
 pub fn Routes.choose(self, from: Str, to: Str, named: [JoinPath]) -> JoinPath {
   proved require all_end_at(named, to)
@@ -131,6 +138,9 @@ pub fn Routes.choose(self, from: Str, to: Str, named: [JoinPath]) -> JoinPath {
   claim if succeeds and named.is_empty() {
     leads(@edges, from, result, to) and is_only_way(@edges, from, result, to)
   }
+
+  // A detour loses the rows that have no match along it, so none is taken unless it was asked for.
+  claim if succeeds { has_only_named_loops(result, named) }
 
   // No table falls back on a path that wasn't named.
   claim if succeeds and not named.is_empty() {

@@ -187,6 +187,11 @@ class World:
             raise Refused("no path")
         if any(path != found[0] for path in found):
             raise Refused("several paths")
+        visits = [table] + [edge.end for edge in found[0]]
+        for at, visited in enumerate(visits):
+            is_named = any(path[at - len(found[0]) :] == found[0][at:] for path in field.via)
+            if visited in visits[at + 1 :] and not is_named:
+                raise Refused("a loop that wasn't named")
         return found[0]
 
     def value(self, table, row, field):
