@@ -21,6 +21,13 @@ pub spec fn leads(edges: [Edge], from: Str, path: [Edge], to: Str) -> Bool {
   is_unbroken(from, path, to) and every edge in path { edges.has(edge) }
 }
 
+// Whether it never comes back to a table.
+pub spec fn has_no_loop(path: [Edge]) -> Bool {
+  every j in 0..path.size {
+    every i in 0..=j { path[i].from != path[j].to }
+  }
+}
+
 pub spec fn uses_link(path: [Edge], link: Str) -> Bool {
   any edge in path { edge.link == link }
 }
@@ -46,12 +53,17 @@ pub fn explore(edges: [Edge], start: Str, avoided: Str? = none) -> List<Arrival>
     leads(edges, start, arrival.path, arrival.table) and avoids(arrival.path, avoided)
   }
 
+  claim every arrival in result { has_no_loop(arrival.path) }
   claim is_reached(result, start) and is_closed(edges, avoided, result)
 
   var arrivals: List<Arrival> = [Arrival { table: start, path: [] }], done = 0
   while done < arrivals.size {
     invariant every arrival in arrivals {
       leads(edges, start, arrival.path, arrival.table) and avoids(arrival.path, avoided)
+    }
+
+    invariant every arrival in arrivals {
+      has_no_loop(arrival.path) and every edge in arrival.path { is_reached(arrivals, edge.from) }
     }
 
     invariant every i in 0..done {
@@ -96,6 +108,7 @@ proof fn paths_stay_inside(
 
 pub fn shortest(edges: [Edge], from: Str, to: Str, avoided: Str? = none) -> JoinPath? {
   claim if result is some(path) { leads(edges, from, path, to) and avoids(path, avoided) }
+  claim if result is some(path) { has_no_loop(path) }
   claim if result is none {
     every path: [Edge] { not (leads(edges, from, path, to) and avoids(path, avoided)) }
   }
@@ -123,7 +136,7 @@ pub spec fn is_only_way(edges: [Edge], from: Str, path: [Edge], to: Str) -> Bool
 // Returns no paths, the only one, or two if there are at least two. There may be far too many to
 // list, so this finds one and then tries to get around each of its links.
 pub fn up_to_two(edges: [Edge], from: Str, to: Str) -> List<JoinPath> {
-  claim every path in result { leads(edges, from, path, to) }
+  claim every path in result { leads(edges, from, path, to) and has_no_loop(path) }
   claim if result.size == 0 {
     every path: [Edge] { not leads(edges, from, path, to) }
   }

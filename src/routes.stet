@@ -125,7 +125,9 @@ pub spec fn is_only_way_onto(edges: [Edge], from: Str, path: [Edge], whole: [Edg
 // Whether the path comes back to a table only where it's following one of the named paths.
 pub spec fn has_only_named_loops(path: [Edge], named: [JoinPath]) -> Bool {
   every i, edge in path {
-    if passes_through(path[i..], edge.from) { any other in named { ends_with(other, path[i..]) } }
+    if passes_through(path[i..], edge.from) {
+      any other in named { ends_with(other, path[i..]) }
+    }
   }
 }
 
@@ -176,8 +178,10 @@ pub fn Routes.choose(self, from: Str, to: Str, named: [JoinPath]) -> JoinPath {
     }
   }
 
+  claim if named is [path] and passes_through(path, from) { succeeds }
   claim if named is [path]
-      and (passes_through(path, from) or paths.up_to_two(@edges, from, path[0].from).size == 1) {
+      and paths.up_to_two(@edges, from, path[0].from) is [approach]
+      and every edge in approach { not passes_through(path, edge.from) } {
     succeeds
   }
 
@@ -188,12 +192,30 @@ pub fn Routes.choose(self, from: Str, to: Str, named: [JoinPath]) -> JoinPath {
   }
 
   match found {
-    [only] => only
+    [only] => {
+      refuse_unnamed_loops(only, named)
+      only
+    }
     [first, second, ..] => fail NoRoute {
       reason: "more than one join path leads from {from} to {to}. "
         + "Name one, such as `via {spell(first)}` or `via {spell(second)}`",
     }
     [] => fail NoRoute { reason: @why_unreachable(from, to) }
+  }
+}
+
+// The way to the start of a named path may pass through a table that the path then comes back to.
+fn refuse_unnamed_loops(path: [Edge], named: [JoinPath]) {
+  claim succeeds == has_only_named_loops(path, named)
+
+  for at, edge in path {
+    rest = rest_after(path[at..], edge.from) else continue
+    if named.any(other => other.last_items(path.size - at) == path[at..]) { continue }
+    start = path[0].from
+    fail NoRoute {
+      reason: "to follow `via`, {start} would have to pass through {edge.from} twice. "
+        + "Add a path that starts at {start}, such as `{spell(path[..at] + rest)}`",
+    }
   }
 }
 
@@ -247,6 +269,10 @@ fn Routes.ways_onto_any(self, from: Str, to: Str, named: [JoinPath]) -> List<Joi
     result.size == paths.up_to_two(@edges, from, path[0].from).size
   }
 
+  claim if named is [path] and paths.up_to_two(@edges, from, path[0].from) is [approach] {
+    result[0] == approach + path
+  }
+
   named.flat_map(path => @ways_onto(from, to, path))
 }
 
@@ -259,6 +285,9 @@ fn Routes.ways_onto(self, from: Str, to: Str, path: [Edge]) -> List<JoinPath> {
   claim if result.size == 1 { is_only_way_onto(@edges, from, path, result[0]) }
   claim if result.size > 1 { result[0] != result[1] }
   claim result.size == paths.up_to_two(@edges, from, path[0].from).size
+  claim if paths.up_to_two(@edges, from, path[0].from) is [approach] {
+    result[0] == approach + path
+  }
 
   paths.up_to_two(@edges, from, path[0].from).map(approach => approach + path)
 }
