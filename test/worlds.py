@@ -23,6 +23,11 @@ VALUES = {
     "flag": [None, True, False],
 }
 TYPES = {"label": "text", "held": "timestamp", "due": "date", "flag": "boolean"}
+
+# Every table also has these columns, which no definition mentions and which mustn't change a result.
+# They're the words that a query leaves unquoted, and names that it gives to its own columns.
+UNDESCRIBED = """true false null nulls last is not in and case when then else end distinct sum count
+    min max coalesce nullif substr cast varchar integer stacked rowid m0 m1 m7 m8""".split()
 PERIODS = {"year": 4, "month": 7, "day": 10}
 COMPARISONS = {
     "=": operator.eq, "!=": operator.ne,
@@ -150,14 +155,16 @@ class World:
                 f"{quote(stored)} {TYPES.get(column, 'integer') * self.is_typed}"
                 for column, stored in self.stored_columns[table].items()
             ]
+            columns += [f"{quote(name)} DEFAULT 5" for name in UNDESCRIBED]
             database.execute(f"CREATE TABLE {self.stored_table(table)} ({', '.join(columns)})")
             self.insert(database, table, self.rows[table])
         return database
 
     def insert(self, database, table, rows):
         columns = self.columns[table]
+        stored = ", ".join(quote(self.stored_columns[table][column]) for column in columns)
         database.executemany(
-            f"INSERT INTO {self.stored_table(table)} VALUES ({', '.join('?' * len(columns))})",
+            f"INSERT INTO {self.stored_table(table)} ({stored}) VALUES ({', '.join('?' * len(columns))})",
             [[row[column] for column in columns] for row in rows],
         )
 
