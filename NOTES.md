@@ -20,6 +20,7 @@
 - A report has a row for each group that has any rows after the report's filters. A metric's own filters never add or remove a group.
 - A sum or a count of no rows is 0. A minimum, a maximum or an average of none is NULL, and so is a division by 0.
 - A minimum or a maximum of a boolean is given as 0 or 1, since PostgreSQL has none of booleans.
+- A query writes `true` as `(1 = 1)` and `false` as `(1 = 0)`, since SQLite would take those words for a column of that name.
 - As in SQL, a NULL passes only `is null`, so `!=` and `not in` leave it out.
 - A report's filter applies to all of its metrics, on both sides of a ratio.
 - Only paths that repeat no rows count as possible. One that comes back to a table, such as to an employee's manager, is taken only if it's named. A one-to-one link within one table is followed toward the end that's written first.

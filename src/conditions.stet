@@ -1,5 +1,6 @@
 // Conditions: the `where` lines that choose which rows a metric or a report counts.
 import time
+import ./expressions { Notation }
 import ./fields { Field, JoinedField, Period }
 import ./lines { Line }
 import ./paths { JoinPath }
@@ -112,21 +113,24 @@ fn read_period(edit line: Line, period: Period) -> Value {
   :text(text)
 }
 
-// Writes what follows the field, in SQL.
-pub fn Test.write(self) -> Text {
+// Writes what follows the field.
+pub fn Test.write(self, notation: Notation) -> Text {
   match self {
-    :compare(comparison, value) => "{comparison.symbol} {value.write()}"
-    :among(values) => "IN ({values.map(value => value.write()).join(", ")})"
-    :not_among(values) => "NOT IN ({values.map(value => value.write()).join(", ")})"
+    :compare(comparison, value) => "{comparison.symbol} {value.write(notation)}"
+    :among(values) => "IN ({values.map(value => value.write(notation)).join(", ")})"
+    :not_among(values) => "NOT IN ({values.map(value => value.write(notation)).join(", ")})"
     :is_null => "IS NULL"
     :is_not_null => "IS NOT NULL"
   }
 }
 
-fn Value.write(self) -> Text {
+fn Value.write(self, notation: Notation) -> Text {
   match self {
     :number(digits) => digits
     :text(text) => "'{text.replace("'", "''")}'"
-    :boolean(is_true) => if is_true { "TRUE" } else { "FALSE" }
+    :boolean(is_true) if notation is :plain => if is_true { "TRUE" } else { "FALSE" }
+
+    // SQLite would take TRUE or FALSE for a column, if any of the query's tables had one so named.
+    :boolean(is_true) => if is_true { "(1 = 1)" } else { "(1 = 0)" }
   }
 }

@@ -10,20 +10,21 @@ const events = """
   metric m = count(events)
   """
 
-// Returns the test as SQL, or the reason why it's refused.
-fn written(condition: Str) -> Text {
+// Returns the test as it's written out, or the reason why it's refused.
+fn written(condition: Str, notation: Notation = :sql) -> Text {
   found = catalog_of("{events}\n  where {condition}") catch refused {
     return refused.problems[0].message
   }
 
-  found.metrics["m"].totals[0].filters[0].test.write()
+  found.metrics["m"].totals[0].filters[0].test.write(notation)
 }
 
 test "each kind of test is written as SQL" {
   expect written("events.size <= -1.50") == "<= -1.50"
   expect written("events.label != \"it's\"") == "!= 'it''s'"
   expect written("events.label not in ('a', 'b')") == "NOT IN ('a', 'b')"
-  expect written("events.is_test = false") == "= FALSE"
+  expect written("events.is_test = false") == "= (1 = 0)"
+  expect written("events.is_test = false", :plain) == "= FALSE"
   expect written("events.logged_at is not null") == "IS NOT NULL"
   expect written("events.held_on > '2028-02-29'") == "> '2028-02-29'"
   expect written("year(events.logged_at) in (2026, '2027')") == "IN ('2026', '2027')"

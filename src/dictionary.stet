@@ -89,7 +89,7 @@ fn describe_path(joined: JoinedField) -> Text {
 }
 
 fn describe_filter(filter: Filter) -> Text {
-  "{code("{filter.joined.field} {filter.test.write()}")}{describe_path(filter.joined)}"
+  "{code("{filter.joined.field} {filter.test.write(:plain)}")}{describe_path(filter.joined)}"
 }
 
 fn describe_total(total: Total) -> Text {

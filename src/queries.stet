@@ -58,7 +58,9 @@ fn write_field(joined: JoinedField, joins: Joins) -> Text {
 }
 
 fn write_filters(filters: [Filter], joins: Joins) -> Text {
-  filters.map(filter => "{write_field(filter.joined, joins)} {filter.test.write()}").join(" AND ")
+  filters
+    .map(filter => "{write_field(filter.joined, joins)} {filter.test.write(:sql)}")
+    .join(" AND ")
 }
 
 // A metric's own filters go inside its total, where they can't affect another metric.
