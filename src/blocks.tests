@@ -33,6 +33,12 @@ expect refusal("metric true") == "a:1: `true` can't be a name"
 expect refusal(" table a") == "a:1: the first definition can't be indented"
 expect refusal("table a\n  about 'x\rdrop'") == "a:2: this line has a control character in it"
 
+test "a comment doesn't hide the lines that follow a carriage return" {
+  expect refusal("# Sales\rtable a\r") == "a:1: this line has a control character in it"
+  expect refusal("metric m\n  # Paid only.\r  where a.paid = true")
+    == "a:2: this line has a control character in it"
+}
+
 test "a name is defined once across all the files" {
   files = [File { name: "a", text: "metric revenue" }, File { name: "b", text: "metric revenue" }]
   expect read_all(files) fails Refused {
