@@ -39,6 +39,22 @@ test "a comment doesn't hide the lines that follow a carriage return" {
     == "a:2: this line has a control character in it"
 }
 
+test "however its lines end, a file is refused or has all that an editor shows" {
+  var text = "", plain = ""
+  for line in ["# a", "table a", "  # b", "  key id # c", "", "table b"] {
+    text.add(line + each("\n", "\r\n", "\r"))
+    plain.add("{line}\n")
+  }
+
+  blocks = read_text(text) catch _ {
+    expect text.replace("\r\n", "").contains("\r")
+    return
+  }
+
+  expect blocks.map(block => block.details.size)
+    == read_text(plain).map(block => block.details.size)
+}
+
 test "a name is defined once across all the files" {
   files = [File { name: "a", text: "metric revenue" }, File { name: "b", text: "metric revenue" }]
   expect read_all(files) fails Refused {
