@@ -31,6 +31,7 @@
 - A period is text, such as `2027-01`. It's cut from the database's own text for the date, so it needs ISO dates, and follows the session's time zone.
 - A breakdown's column is named after its column or its period, unless it has an `as`.
 - Names are lower-case ASCII letters, digits and underscores, and can't be `true` or `false`. Text goes in either kind of quote, which is doubled to include it.
+- Lines end in LF or CR LF. A bare CR between two lines is refused, even after a comment.
 - The columns at the two ends of a link need the same types. A many-to-many link is refused.
 - A calculation may have 1,000 parts, with the metrics that it uses written out. SQLite allows about that depth, though some versions refuse a query whose parentheses are nested 20 deep.
 - Mistakes are reported one for each definition, and only for the first kind that has any: syntax, tables, links, metrics, then reports.

@@ -22,7 +22,7 @@ pub fn read_all(files: [File]) -> List<Block> {
 fn split(file: File) -> List<List<RawLine>> {
   var groups = List<List<RawLine>>()
   for index, text in file.text.trim_prefix("\u{feff}").lines() {
-    if text.is_blank() or text.trim_start().starts_with("#") { continue }
+    if text.is_blank() or is_only_comment(text) { continue }
     if groups.is_empty() or not is_indented(text) { groups.push([]) }
     place = Place { file: file.name, line: index + 1 }
     groups[groups.size - 1].push(RawLine { place, text })
@@ -30,6 +30,9 @@ fn split(file: File) -> List<List<RawLine>> {
 
   groups
 }
+
+// An editor shows what follows a bare carriage return as a new line, so that's left to be refused.
+fn is_only_comment(text: Str) -> Bool { text.trim().starts_with("#") and not text.trim().has('\r') }
 
 fn is_indented(text: Str) -> Bool { text.starts_with(" ") or text.starts_with("\t") }
 
