@@ -92,6 +92,12 @@ test "a named path settles nothing if there are two ways to its start" {
     == "item_order.buyer.home.country"
 }
 
+test "a path that ends at the table is suggested by its name" {
+  expect route("staff", "staff", "via badge, badge.manager")
+    == "more than one join path leads from staff to staff. "
+      + "Name one, such as `via badge` or `via manager`"
+}
+
 test "a path that would repeat rows is refused, even if it's named" {
   expect route("orders", "products")
     == "one row of orders has many rows of items (link item_order), "
