@@ -98,6 +98,33 @@ test "a path that ends at the table is suggested by its name" {
       + "Name one, such as `via badge` or `via manager`"
 }
 
+test "every path that a refusal suggests is accepted" {
+  routes = Routes(catalog_of(with_shop(staff)).links)
+  from = each("items", "orders", "shipments", "customers", "staff", "badges")
+  to = each("orders", "regions", "countries", "staff")
+  last_links = routes.edges.filter(edge => edge.to == to)
+  var all = last_links.map(edge => List<Edge>() + [edge])
+  for _ in 0..2 {
+    all.append(all.flat_map(path => {
+      routes.edges.filter(edge => edge.to == path[0].from).map(edge => [edge] + path)
+    }))
+  }
+
+  var lists: List<List<JoinPath>> = [[]]
+  for first in all { lists.append(all.map(second => [first, second])) }
+
+  var suggested = Set<Text>()
+  for named in lists {
+    _ = routes.choose(from, to, named) catch refusal {
+      for index, part in refusal.reason.split('`').list() {
+        if index % 2 == 1 and part != "via" { suggested.add(part.trim_prefix("via ")) }
+      }
+    }
+  }
+
+  for path in suggested { expect not route(from, to, "via {path}").has(' ') }
+}
+
 test "a path that would repeat rows is refused, even if it's named" {
   expect route("orders", "products")
     == "one row of orders has many rows of items (link item_order), "
