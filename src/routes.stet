@@ -198,10 +198,18 @@ pub fn Routes.choose(self, from: Str, to: Str, named: [JoinPath]) -> JoinPath {
     }
     [first, second, ..] => fail NoRoute {
       reason: "more than one join path leads from {from} to {to}. "
-        + "Name one, such as `via {spell(first)}` or `via {spell(second)}`",
+        + "Name one, such as `{via_for(first, from, named)}` or `{via_for(second, from, named)}`",
     }
     [] => fail NoRoute { reason: @why_unreachable(from, to) }
   }
+}
+
+// A path with no links can't be spelled, so it goes by the named path that ends at the table.
+fn via_for(path: [Edge], from: Str, named: [JoinPath]) -> Text {
+  if not path.is_empty() { return "via {spell(path)}" }
+  whole = named.first_where(other => rest_after(other, from) is some([]))
+    else panic("a choice of paths has an empty one only if that's the rest of a named one")
+  "via {spell(whole)}"
 }
 
 // The way to the start of a named path may pass through a table that the path then comes back to.
