@@ -155,7 +155,7 @@ fn adds_up(metric: Metric) -> Bool {
 fn supported_tables(metric: Metric, catalog: Catalog) -> List<Text> {
   sources = Set.of(metric.totals.map(total => total.table.name)).keys()
   reached = sources.map(source => {
-    Set.of(paths.explore(catalog.routes.edges, source).map(arrival => arrival.table))
+    Set.of(paths.explore(catalog.routes.graph, source).map(arrival => arrival.table))
   })
 
   reached[0].keys().filter(table => reached.all(tables => tables.has(table)))

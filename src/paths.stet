@@ -5,6 +5,19 @@ pub data Edge { link: Text, from: Text, to: Text }
 
 pub type JoinPath = List<Edge>
 
+// `outgoing` has the edges from each table, so that a search needn't look at all the others.
+pub type Graph { pub readonly edges: List<Edge>, outgoing: Map<Text, List<Edge>> }
+  claim every edge in @edges { @outgoing.get(edge.from) is some(group) and group.has(edge) }
+  claim every table, group in @outgoing {
+    every edge in group { edge.from == table and @edges.has(edge) }
+  }
+
+pub fn Graph.new(edges: [Edge]) -> Graph {
+  claim result.edges == edges
+
+  Graph { edges, outgoing: edges.group_by(edge => edge.from) }
+}
+
 pub data Arrival { table: Text, path: JoinPath }
 
 // Whether `path` goes from one table to the other with no gaps.
@@ -48,44 +61,59 @@ spec fn avoids(path: [Edge], avoided: Str?) -> Bool {
 }
 
 // Returns each table that `start` leads to without the avoided link, and a shortest path to it.
-pub fn explore(edges: [Edge], start: Str, avoided: Str? = none) -> List<Arrival> {
+pub fn explore(graph: Graph, start: Str, avoided: Str? = none) -> List<Arrival> {
   claim every arrival in result {
-    leads(edges, start, arrival.path, arrival.table) and avoids(arrival.path, avoided)
+    leads(graph.edges, start, arrival.path, arrival.table) and avoids(arrival.path, avoided)
   }
 
   claim every arrival in result { has_no_loop(arrival.path) }
-  claim is_reached(result, start) and is_closed(edges, avoided, result)
+  claim is_reached(result, start) and is_closed(graph.edges, avoided, result)
 
   var arrivals: List<Arrival> = [Arrival { table: start, path: [] }], done = 0
+  var reached = Set.of([Text(start)])
   while done < arrivals.size {
     invariant every arrival in arrivals {
-      leads(edges, start, arrival.path, arrival.table) and avoids(arrival.path, avoided)
+      leads(graph.edges, start, arrival.path, arrival.table) and avoids(arrival.path, avoided)
     }
 
     invariant every arrival in arrivals {
       has_no_loop(arrival.path) and every edge in arrival.path { is_reached(arrivals, edge.from) }
     }
 
+    invariant every table: Text { reached.has(table) == is_reached(arrivals, table) }
     invariant every i in 0..done {
-      every edge in edges {
+      every edge in graph.edges {
         if avoided != edge.link and edge.from == arrivals[i].table { is_reached(arrivals, edge.to) }
       }
     }
 
     here = copy arrivals[done]
-    add_neighbors(edit arrivals, edges, here, avoided)
+    if graph.outgoing.get(here.table) is some(group) {
+      add_neighbors(edit arrivals, edit reached, group, here, avoided)
+    }
+
     done += 1
   }
 
   arrivals
 }
 
-fn add_neighbors(edit arrivals: List<Arrival>, edges: [Edge], here: Arrival, avoided: Str?) {
-  for edge in edges {
-    if edge.from != here.table or avoided == edge.link { continue }
-    if not arrivals.any(arrival => arrival.table == edge.to) {
-      arrivals.push(Arrival { table: edge.to, path: here.path + [edge] })
-    }
+fn add_neighbors(
+  edit arrivals: List<Arrival>,
+  edit reached: Set<Text>,
+  outgoing: [Edge],
+  here: Arrival,
+  avoided: Str?,
+) {
+  claim every edge in outgoing { avoided == edge.link or reached.has(edge.to) }
+  claim every table: Text {
+    if (old reached).has(table) { reached.has(table) }
+  }
+
+  for edge in outgoing {
+    if avoided == edge.link or reached.has(edge.to) { continue }
+    reached.add(edge.to)
+    arrivals.push(Arrival { table: edge.to, path: here.path + [edge] })
   }
 }
 
@@ -106,18 +134,20 @@ proof fn paths_stay_inside(
   }
 }
 
-pub fn shortest(edges: [Edge], from: Str, to: Str, avoided: Str? = none) -> JoinPath? {
-  claim if result is some(path) { leads(edges, from, path, to) and avoids(path, avoided) }
+pub fn shortest(graph: Graph, from: Str, to: Str, avoided: Str? = none) -> JoinPath? {
+  claim if result is some(path) { leads(graph.edges, from, path, to) and avoids(path, avoided) }
   claim if result is some(path) { has_no_loop(path) }
   claim if result is none {
-    every path: [Edge] { not (leads(edges, from, path, to) and avoids(path, avoided)) }
+    every path: [Edge] {
+      not (leads(graph.edges, from, path, to) and avoids(path, avoided))
+    }
   }
 
-  arrivals = explore(edges, from, avoided)
+  arrivals = explore(graph, from, avoided)
   prove every path: [Edge] {
-    if leads(edges, from, path, to) and avoids(path, avoided) { is_reached(arrivals, to) }
+    if leads(graph.edges, from, path, to) and avoids(path, avoided) { is_reached(arrivals, to) }
   } by {
-    paths_stay_inside(edges, avoided, arrivals, from, path, to)
+    paths_stay_inside(graph.edges, avoided, arrivals, from, path, to)
   }
 
   (try arrivals.first_where(arrival => arrival.table == to)).path
@@ -135,20 +165,20 @@ pub spec fn is_only_way(edges: [Edge], from: Str, path: [Edge], to: Str) -> Bool
 
 // Returns no paths, the only one, or two if there are at least two. There may be far too many to
 // list, so this finds one and then tries to get around each of its links.
-pub fn up_to_two(edges: [Edge], from: Str, to: Str) -> List<JoinPath> {
-  claim every path in result { leads(edges, from, path, to) and has_no_loop(path) }
+pub fn up_to_two(graph: Graph, from: Str, to: Str) -> List<JoinPath> {
+  claim every path in result { leads(graph.edges, from, path, to) and has_no_loop(path) }
   claim if result.size == 0 {
-    every path: [Edge] { not leads(edges, from, path, to) }
+    every path: [Edge] { not leads(graph.edges, from, path, to) }
   }
 
-  claim if result.size == 1 { is_only_way(edges, from, result[0], to) }
+  claim if result.size == 1 { is_only_way(graph.edges, from, result[0], to) }
   claim if result.size > 1 {
     any edge in result[0] { not uses_link(result[1], edge.link) }
   }
 
-  first = shortest(edges, from, to) else return []
+  first = shortest(graph, from, to) else return []
   for edge in first {
-    if shortest(edges, from, to, edge.link) is some(second) { return [first, second] }
+    if shortest(graph, from, to, edge.link) is some(second) { return [first, second] }
   }
 
   [first]

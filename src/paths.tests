@@ -23,7 +23,7 @@ test "the search agrees with a list of all the paths" (links: List<(Node, Node, 
   }
 
   expected = all_paths(edges, ["a"], to.name)
-  found = up_to_two(edges, "a", to.name)
+  found = up_to_two(Graph(edges), "a", to.name)
   expect found.size == min(expected.size, 2)
   expect found.all(path => expected.has(path))
 }
@@ -34,6 +34,6 @@ test "2^100 paths don't have to be listed" {
     edges.push(Edge { link: "l{i}", from: "t{i / 2}", to: "t{i / 2 + 1}" })
   }
 
-  expect up_to_two(edges, "t0", "t100").size == 2
-  expect up_to_two(edges, "t0", "elsewhere").is_empty()
+  expect up_to_two(Graph(edges), "t0", "t100").size == 2
+  expect up_to_two(Graph(edges), "t0", "elsewhere").is_empty()
 }

@@ -2,10 +2,10 @@
 // filtered by, or says why there isn't exactly one.
 import ./lines { Line }
 import ./links { Link, Step }
-import ./paths { Edge, JoinPath, is_only_way, is_unbroken, leads, spell }
+import ./paths { Edge, Graph, JoinPath, is_only_way, is_unbroken, leads, spell }
 
-// `edges` has the directions in which the links can be joined without repeating a row.
-pub type Routes { pub readonly edges: List<Edge>, links: Map<Text, Link> }
+// `graph` has the directions in which the links can be joined without repeating a row.
+pub type Routes { pub readonly graph: Graph, links: Map<Text, Link> }
   claim every name, link in @links { link.name == name }
 
 pub data NoRoute { reason: Text }
@@ -22,11 +22,11 @@ spec fn is_direction_of(edge: Edge, link: Link) -> Bool {
 pub fn Routes.new(links: [Link]) -> Routes {
   // The search sees every safe direction, since one that it missed could hide a second path.
   claim every edge: Edge {
-    result.edges.has(edge) == any link in links { is_direction_of(edge, link) }
+    result.graph.edges.has(edge) == any link in links { is_direction_of(edge, link) }
   }
 
   Routes {
-    edges: links.flat_map(link => link.steps().map(step => edge_of(step))),
+    graph: Graph(links.flat_map(link => link.steps().map(step => edge_of(step)))),
     links: Map.of(links, link => (link.name, link)),
   }
 }
@@ -136,9 +136,9 @@ pub fn Routes.choose(self, from: Str, to: Str, named: [JoinPath]) -> JoinPath {
   proved require all_end_at(named, to)
 
   claim if succeeds { is_unbroken(from, result, to) }
-  claim if named.is_empty() { succeeds == (paths.up_to_two(@edges, from, to).size == 1) }
+  claim if named.is_empty() { succeeds == (paths.up_to_two(@graph, from, to).size == 1) }
   claim if succeeds and named.is_empty() {
-    leads(@edges, from, result, to) and is_only_way(@edges, from, result, to)
+    leads(@graph.edges, from, result, to) and is_only_way(@graph.edges, from, result, to)
   }
 
   // A detour loses the rows that have no match along it, so none is taken unless it was asked for.
@@ -166,7 +166,8 @@ pub fn Routes.choose(self, from: Str, to: Str, named: [JoinPath]) -> JoinPath {
 
   claim if succeeds and not has_start and not has_passage {
     every path in named {
-      is_cut_off(@edges, from, path[0].from) or is_only_way_onto(@edges, from, path, result)
+      is_cut_off(@graph.edges, from, path[0].from)
+        or is_only_way_onto(@graph.edges, from, path, result)
     }
   }
 
@@ -180,13 +181,13 @@ pub fn Routes.choose(self, from: Str, to: Str, named: [JoinPath]) -> JoinPath {
 
   claim if named is [path] and passes_through(path, from) { succeeds }
   claim if named is [path]
-      and paths.up_to_two(@edges, from, path[0].from) is [approach]
+      and paths.up_to_two(@graph, from, path[0].from) is [approach]
       and every edge in approach { not passes_through(path, edge.from) } {
     succeeds
   }
 
   found = if named.is_empty() {
-    paths.up_to_two(@edges, from, to)
+    paths.up_to_two(@graph, from, to)
   } else {
     @fitting(from, to, named)
   }
@@ -268,16 +269,16 @@ fn Routes.ways_onto_any(self, from: Str, to: Str, named: [JoinPath]) -> List<Joi
 
   claim if are_all_the_same(result) {
     every path in named {
-      is_cut_off(@edges, from, path[0].from)
-        or (result.size > 0 and is_only_way_onto(@edges, from, path, result[0]))
+      is_cut_off(@graph.edges, from, path[0].from)
+        or (result.size > 0 and is_only_way_onto(@graph.edges, from, path, result[0]))
     }
   }
 
   claim if named is [path] {
-    result.size == paths.up_to_two(@edges, from, path[0].from).size
+    result.size == paths.up_to_two(@graph, from, path[0].from).size
   }
 
-  claim if named is [path] and paths.up_to_two(@edges, from, path[0].from) is [approach] {
+  claim if named is [path] and paths.up_to_two(@graph, from, path[0].from) is [approach] {
     result[0] == approach + path
   }
 
@@ -289,25 +290,27 @@ fn Routes.ways_onto(self, from: Str, to: Str, path: [Edge]) -> List<JoinPath> {
   proved require path.size > 0 and is_unbroken(path[0].from, path, to)
 
   claim every whole in result { ends_with(whole, path) and is_unbroken(from, whole, to) }
-  claim if result.size == 0 { is_cut_off(@edges, from, path[0].from) }
-  claim if result.size == 1 { is_only_way_onto(@edges, from, path, result[0]) }
+  claim if result.size == 0 { is_cut_off(@graph.edges, from, path[0].from) }
+  claim if result.size == 1 { is_only_way_onto(@graph.edges, from, path, result[0]) }
   claim if result.size > 1 { result[0] != result[1] }
-  claim result.size == paths.up_to_two(@edges, from, path[0].from).size
-  claim if paths.up_to_two(@edges, from, path[0].from) is [approach] {
+  claim result.size == paths.up_to_two(@graph, from, path[0].from).size
+  claim if paths.up_to_two(@graph, from, path[0].from) is [approach] {
     result[0] == approach + path
   }
 
-  paths.up_to_two(@edges, from, path[0].from).map(approach => approach + path)
+  paths.up_to_two(@graph, from, path[0].from).map(approach => approach + path)
 }
 
 fn Routes.why_unreachable(self, from: Str, to: Str) -> Text {
-  if paths.shortest(@edges, from, to) is some(path) {
+  if paths.shortest(@graph, from, to) is some(path) {
     return "no path that `via` names can be reached from {from}. Add one, such as `{spell(path)}`"
   }
 
-  backward = @edges.map(edge => Edge { link: edge.link, from: edge.to, to: edge.from })
-  path = paths.shortest(@edges + backward, from, to) else return "no links connect {from} to {to}"
-  fan_out = path.first_where(edge => not @edges.has(edge)) else panic("no safe path was found")
+  backward = @graph.edges.map(edge => Edge { link: edge.link, from: edge.to, to: edge.from })
+  path = paths.shortest(Graph(@graph.edges + backward), from, to)
+    else return "no links connect {from} to {to}"
+  fan_out =
+    path.first_where(edge => not @graph.edges.has(edge)) else panic("no safe path was found")
   "one row of {fan_out.from} has many rows of {fan_out.to} (link {fan_out.link}), "
     + "so rows of {from} would be counted more than once"
 }

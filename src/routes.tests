@@ -102,11 +102,11 @@ test "every path that a refusal suggests is accepted" {
   routes = Routes(catalog_of(with_shop(staff)).links)
   from = each("items", "orders", "shipments", "customers", "staff", "badges")
   to = each("orders", "regions", "countries", "staff")
-  last_links = routes.edges.filter(edge => edge.to == to)
+  last_links = routes.graph.edges.filter(edge => edge.to == to)
   var all = last_links.map(edge => List<Edge>() + [edge])
   for _ in 0..2 {
     all.append(all.flat_map(path => {
-      routes.edges.filter(edge => edge.to == path[0].from).map(edge => [edge] + path)
+      routes.graph.edges.filter(edge => edge.to == path[0].from).map(edge => [edge] + path)
     }))
   }
 

@@ -24,4 +24,4 @@ awk 'BEGIN {
 }' > wide.metrics
 
 ulimit -t 30
-test "$("$PROGRAM" check wide.metrics)" = 'ok: 1000 tables, 5300 links, 5000 metrics, 2000 reports'
+test "$("$PROGRAM" check wide.metrics)" = 'ok: 1,000 tables, 5,300 links, 5,000 metrics, 2,000 reports'
