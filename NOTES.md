@@ -4,6 +4,10 @@
 - **Which database?** The spec names none. The queries keep to SQL that SQLite and PostgreSQL share.
 - **Is a distinct count or a maximum allowed after a join that repeats rows?** Repeats wouldn't change one group's value, but a row would then be in several groups. It's refused, as a sum is.
 - **May a row's amount be divided before it's summed,** as in a currency conversion? The spec says that ratios divide totals only at the end, so it's refused.
+- **Should a path be taken when it isn't the obvious one?** Only paths that repeat no rows count as possible. So if stores have a featured product, `revenue` by `products.category` goes by that, with no `via`, since the way through the order's items would repeat rows. The dictionary shows the path. The alternative is to ask for a `via` whenever an unsafe path is shorter.
+- **What does a `via` mean for the table that it ends at?** That table is grouped by its own column, as customers are by `via buyer`. So `by employees.name via head` groups employees by their own names, and `via department.head` is needed for their department's head. The alternative is to refuse it when the table can also reach the path's start. But then customers with a link to their last order couldn't be shown `via buyer`.
+- **Are any dates stored as numbers?** A period needs ISO dates. In SQLite, a Unix time gives a month such as `1798761`, with no error. The alternative is a column type for those.
+- **Should a database's limits be checked?** They aren't, so such a query fails when it's run. SQLite 3.40 refuses divisions that are nested 19 deep. PostgreSQL cuts names to 63 bytes, so names of tables or metrics that have over 50 may clash.
 
 ## Rules that must always hold
 1. No row is counted twice. A sum is never taken after a join that can repeat its rows.
@@ -23,7 +27,7 @@
 - A query writes `true` as `(1 = 1)` and `false` as `(1 = 0)`, since SQLite would take those words for a column of that name.
 - As in SQL, a NULL passes only `is null`, so `!=` and `not in` leave it out.
 - A report's filter applies to all of its metrics, on both sides of a ratio.
-- Only paths that repeat no rows count as possible. One that comes back to a table, such as to an employee's manager, is taken only if it's named. A one-to-one link within one table is followed toward the end that's written first.
+- A path that comes back to a table, such as to an employee's manager, is taken only if it's named. A one-to-one link within one table is followed toward the end that's written first.
 - With no `via`, each metric's table takes its own only path, even if those differ. With one, no table falls back on a path that wasn't named.
 - If a named path passes through a metric's table twice, that table takes what follows the first visit.
 - A total's filter that has two paths names one in the metric, so it means the same in every report.
@@ -33,7 +37,7 @@
 - Names are lower-case ASCII letters, digits and underscores, and can't be `true` or `false`. Text goes in either kind of quote, which is doubled to include it.
 - Lines end in LF or CR LF. A bare CR between two lines is refused, even after a comment.
 - The columns at the two ends of a link need the same types. A many-to-many link is refused.
-- A calculation may have 1,000 parts, with the metrics that it uses written out. SQLite allows about that depth, though some versions refuse a query whose parentheses are nested 20 deep.
+- A calculation may have 1,000 parts, with the metrics that it uses written out.
 - Mistakes are reported one for each definition, and only for the first kind that has any: syntax, tables, links, metrics, then reports.
 - A file counts as generated if it begins with the tool's notice and that names this file. Edits to such a file are lost. A symbolic link never counts. If any other file has an output's name, the build stops before it writes.
 - Each file is replaced whole, but one at a time. A build that's cut short leaves some old and some new, until it's run again.
