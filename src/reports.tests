@@ -55,3 +55,58 @@ test "only a date has periods" {
   expect report_refusal(["show revenue", "by week(orders.placed_at)"])
     == "week isn't year, month or day"
 }
+
+// Orders reach products through their items, which repeats them, or by their store's featured one.
+const featuring = """
+  table categories
+    key id
+    column id number
+    column name text
+  table products
+    key id
+    column id number
+    column category_id number
+    column name text
+  table stores
+    key id
+    column id number
+    column featured_id number
+    column name text
+  table orders
+    key id
+    column id number
+    column store_id number
+    column amount number
+  table items
+    column order_id number
+    column product_id number
+  link category: one categories(id) to many products(category_id)
+  link featured: one products(id) to many stores(featured_id)
+  link seller: one stores(id) to many orders(store_id)
+  link item_order: one orders(id) to many items(order_id)
+  link item_product: one products(id) to many items(product_id)
+  metric revenue = sum(orders.amount)
+  metric order_count = count(orders)
+
+  """
+
+test "revenue doesn't go by a store's featured product unless that's named" {
+  (definition, safe_path) = each(
+    ("report r\n show revenue\n by products.name", "seller.featured"),
+    ("report r\n show revenue\n by categories.name via category", "seller.featured.category"),
+    ("report r\n show revenue\n where products.name = 'Emma'", "seller.featured"),
+    ("metric m = sum(orders.amount)\n where categories.name = 'books'", "seller.featured.category"),
+  )
+  message = refusal(featuring + definition)
+  expect message.contains("(link item_order)") and message.ends_with("`via {safe_path}`")
+}
+
+test "revenue goes by a store's featured product if that's named" {
+  breakdown = each(
+    "products.name via seller.featured",
+    "categories.name via featured.category",
+    "categories.name via category, featured.category",
+    "stores.name",
+  )
+  expect refusal("{featuring}report r\n show revenue, order_count\n by {breakdown}") == "accepted"
+}
