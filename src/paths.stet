@@ -3,6 +3,8 @@
 // A link that may be followed in one direction, between two tables.
 pub data Edge { link: Text, from: Text, to: Text }
 
+pub fn Edge.reversed(self) -> Edge { Edge { link: @link, from: @to, to: @from } }
+
 pub type JoinPath = List<Edge>
 
 // `outgoing` has the edges from each table, so that a search needn't look at all the others.

@@ -122,6 +122,17 @@ pub spec fn is_only_way_onto(edges: [Edge], from: Str, path: [Edge], whole: [Edg
   leads(edges, from, approach, path[0].from) and is_only_way(edges, from, approach, path[0].from)
 }
 
+// Whether every other path between the two tables is longer, whichever way it follows its links.
+pub spec fn has_no_rival(edges: [Edge], from: Str, path: [Edge], to: Str) -> Bool {
+  every other: [Edge] {
+    if is_unbroken(from, other, to)
+        and other.size <= path.size
+        and every edge in other { edges.has(edge) or edges.has(edge.reversed()) } {
+      other == path
+    }
+  }
+}
+
 // Whether the path comes back to a table only where it's following one of the named paths.
 pub spec fn has_only_named_loops(path: [Edge], named: [JoinPath]) -> Bool {
   every i, edge in path {
@@ -168,6 +179,15 @@ pub fn Routes.choose(self, from: Str, to: Str, named: [JoinPath]) -> JoinPath {
     every path in named {
       is_cut_off(@graph.edges, from, path[0].from)
         or is_only_way_onto(@graph.edges, from, path, result)
+    }
+  }
+
+  // What a table finds by itself is the shortest way there, even among those that repeat rows.
+  claim if succeeds and named.is_empty() { has_no_rival(@graph.edges, from, result, to) }
+  claim if succeeds and not named.is_empty() and not has_start and not has_passage {
+    any path in named {
+      ends_with(result, path)
+        and has_no_rival(@graph.edges, from, result[..result.size - path.size], path[0].from)
     }
   }
 

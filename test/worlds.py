@@ -168,19 +168,31 @@ class World:
             [[row[column] for column in columns] for row in rows],
         )
 
-    def all_paths(self, start, end, visited=()):
+    def all_paths(self, start, end, edges=None, visited=()):
         if start == end:
             return [[]]
         visited += (start,)
         return [
             [edge] + rest
-            for edge in self.edges
+            for edge in (self.edges if edges is None else edges)
             if edge.start == start and edge.end not in visited
-            for rest in self.all_paths(edge.end, end, visited)
+            for rest in self.all_paths(edge.end, end, edges, visited)
         ]
 
+    def rivals(self, path):
+        """Lists the other paths between its ends that are no longer, following links either way."""
+        if not path:
+            return []
+        edges = [
+            Edge(link.name, start.table, end.table, start.columns, end.columns)
+            for link in self.links
+            for start, end in (link.ends, link.ends[::-1])
+        ]
+        others = self.all_paths(path[0].start, path[-1].end, edges)
+        return [other for other in others if other != path and len(other) <= len(path)]
+
     def path(self, table, field):
-        found = self.all_paths(table, field.table)
+        found = unnamed = self.all_paths(table, field.table)
         if field.via:
             starting = [path for path in field.via if path[0].start == table]
             passing = [
@@ -190,6 +202,8 @@ class World:
             ]
             joining = [way + p for p in field.via for way in self.all_paths(table, p[0].start)]
             found = starting or passing or joining
+            ways = [way for p in field.via for way in self.all_paths(table, p[0].start)]
+            unnamed = [[]] if starting or passing else ways
         if not found:
             raise Refused("no path")
         if any(path != found[0] for path in found):
@@ -199,6 +213,8 @@ class World:
             is_named = any(path[at - len(found[0]) :] == found[0][at:] for path in field.via)
             if visited in visits[at + 1 :] and not is_named:
                 raise Refused("a loop that wasn't named")
+        if self.rivals(min(unnamed, key=len)):
+            raise Refused("a rival path")
         return found[0]
 
     def value(self, table, row, field):
