@@ -4,7 +4,6 @@
 - **Which database?** The spec names none. The queries keep to SQL that SQLite and PostgreSQL share.
 - **Is a distinct count or a maximum allowed after a join that repeats rows?** Repeats wouldn't change one group's value, but a row would then be in several groups. It's refused, as a sum is.
 - **May a row's amount be divided before it's summed,** as in a currency conversion? The spec says that ratios divide totals only at the end, so it's refused.
-- **Should a path be taken when it isn't the obvious one?** Only paths that repeat no rows count as possible. So if stores have a featured product, `revenue` by `products.category` goes by that, with no `via`, since the way through the order's items would repeat rows. The dictionary shows the path. The alternative is to ask for a `via` whenever an unsafe path is shorter.
 - **What does a `via` mean for the table that it ends at?** That table is grouped by its own column, as customers are by `via buyer`. So `by employees.name via head` groups employees by their own names, and `via department.head` is needed for their department's head. The alternative is to refuse it when the table can also reach the path's start. But then customers with a link to their last order couldn't be shown `via buyer`.
 - **Are any dates stored as numbers?** A period needs ISO dates. In SQLite, a Unix time gives a month such as `1798761`, with no error. The alternative is a column type for those.
 - **Should a database's limits be checked?** They aren't, so such a query fails when it's run. SQLite 3.40 refuses divisions that are nested 19 deep. PostgreSQL cuts names to 63 bytes, so names of tables or metrics that have over 50 may clash.
@@ -29,6 +28,7 @@
 - A report's filter applies to all of its metrics, on both sides of a ratio.
 - A path that comes back to a table, such as to an employee's manager, is taken only if it's named. A one-to-one link within one table is followed toward the end that's written first.
 - With no `via`, each metric's table takes its own only path, even if those differ. With one, no table falls back on a path that wasn't named.
+- If several named paths come to the same thing for a table, only its way to the nearest one's start can have a rival.
 - If a named path passes through a metric's table twice, that table takes what follows the first visit.
 - A total's filter that has two paths names one in the metric, so it means the same in every report.
 - The dictionary lists a table among a metric's breakdowns even if the report would need a `via` to reach it.

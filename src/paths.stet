@@ -51,10 +51,27 @@ spec fn is_reached(arrivals: [Arrival], table: Str) -> Bool {
   any arrival in arrivals { arrival.table == table }
 }
 
-// Whether no edge leads on from these tables to a new one, other than by the avoided link.
-spec fn is_closed(edges: [Edge], avoided: Str?, arrivals: [Arrival]) -> Bool {
+spec fn is_reached_within(arrivals: [Arrival], table: Str, links: Int) -> Bool {
+  any arrival in arrivals { arrival.table == table and arrival.path.size <= links }
+}
+
+// Whether the tables after this one are reached with one more link at most, bar the avoided link.
+spec fn is_followed(edges: [Edge], avoided: Str?, arrivals: [Arrival], here: Arrival) -> Bool {
   every edge in edges {
-    if avoided != edge.link and is_reached(arrivals, edge.from) { is_reached(arrivals, edge.to) }
+    if avoided != edge.link and edge.from == here.table {
+      is_reached_within(arrivals, edge.to, here.path.size + 1)
+    }
+  }
+}
+
+spec fn is_allowed(links: Int, max_links: Int?) -> Bool {
+  if max_links is some(limit) { links <= limit } else { true }
+}
+
+// Whether the search went on from each of these tables, unless that would take too many links.
+spec fn is_closed(edges: [Edge], avoided: Str?, max_links: Int?, arrivals: [Arrival]) -> Bool {
+  every here in arrivals {
+    if is_allowed(here.path.size + 1, max_links) { is_followed(edges, avoided, arrivals, here) }
   }
 }
 
@@ -63,13 +80,18 @@ spec fn avoids(path: [Edge], avoided: Str?) -> Bool {
 }
 
 // Returns each table that `start` leads to without the avoided link, and a shortest path to it.
-pub fn explore(graph: Graph, start: Str, avoided: Str? = none) -> List<Arrival> {
+pub fn explore(
+  graph: Graph,
+  start: Str,
+  avoided: Str? = none,
+  max_links: Int? = none,
+) -> List<Arrival> {
   claim every arrival in result {
     leads(graph.edges, start, arrival.path, arrival.table) and avoids(arrival.path, avoided)
   }
 
   claim every arrival in result { has_no_loop(arrival.path) }
-  claim is_reached(result, start) and is_closed(graph.edges, avoided, result)
+  claim is_reached_within(result, start, 0) and is_closed(graph.edges, avoided, max_links, result)
 
   var arrivals: List<Arrival> = [Arrival { table: start, path: [] }], done = 0
   var reached = Set.of([Text(start)])
@@ -83,17 +105,24 @@ pub fn explore(graph: Graph, start: Str, avoided: Str? = none) -> List<Arrival> 
     }
 
     invariant every table: Text { reached.has(table) == is_reached(arrivals, table) }
-    invariant every i in 0..done {
-      every edge in graph.edges {
-        if avoided != edge.link and edge.from == arrivals[i].table { is_reached(arrivals, edge.to) }
-      }
+    invariant if done < arrivals.size {
+      every arrival in arrivals { arrival.path.size <= arrivals[done].path.size + 1 }
     }
 
+    invariant every j in 0..arrivals.size {
+      every i in 0..j { arrivals[i].path.size <= arrivals[j].path.size }
+    }
+
+    invariant every i in 0..done { is_followed(graph.edges, avoided, arrivals, arrivals[i]) }
+
     here = copy arrivals[done]
+    if max_links is some(limit) and here.path.size >= limit { break }
     if graph.outgoing.get(here.table) is some(group) {
       add_neighbors(edit arrivals, edit reached, group, here, avoided)
     }
 
+    prove every arrival in arrivals { arrival.path.size <= here.path.size + 1 }
+    prove is_followed(graph.edges, avoided, arrivals, here)
     done += 1
   }
 
@@ -112,6 +141,8 @@ fn add_neighbors(
     if (old reached).has(table) { reached.has(table) }
   }
 
+  claim arrivals.size >= (old arrivals).size and arrivals[..(old arrivals).size] == old arrivals
+
   for edge in outgoing {
     if avoided == edge.link or reached.has(edge.to) { continue }
     reached.add(edge.to)
@@ -122,17 +153,22 @@ fn add_neighbors(
 proof fn paths_stay_inside(
   edges: [Edge],
   avoided: Str?,
+  max_links: Int?,
   arrivals: [Arrival],
   from: Str,
   path: [Edge],
   to: Str,
 ) {
-  require is_reached(arrivals, from), is_closed(edges, avoided, arrivals)
+  require is_reached_within(arrivals, from, 0), is_closed(edges, avoided, max_links, arrivals)
 
-  claim if leads(edges, from, path, to) and avoids(path, avoided) { is_reached(arrivals, to) }
+  claim if leads(edges, from, path, to)
+      and avoids(path, avoided)
+      and is_allowed(path.size, max_links) {
+    is_reached_within(arrivals, to, path.size)
+  }
 
   if path.last() is some(last) {
-    paths_stay_inside(edges, avoided, arrivals, from, path[..path.size - 1], last.from)
+    paths_stay_inside(edges, avoided, max_links, arrivals, from, path[..path.size - 1], last.from)
   }
 }
 
@@ -149,7 +185,7 @@ pub fn shortest(graph: Graph, from: Str, to: Str, avoided: Str? = none) -> JoinP
   prove every path: [Edge] {
     if leads(graph.edges, from, path, to) and avoids(path, avoided) { is_reached(arrivals, to) }
   } by {
-    paths_stay_inside(graph.edges, avoided, arrivals, from, path, to)
+    paths_stay_inside(graph.edges, avoided, none, arrivals, from, path, to)
   }
 
   (try arrivals.first_where(arrival => arrival.table == to)).path
@@ -184,6 +220,89 @@ pub fn up_to_two(graph: Graph, from: Str, to: Str) -> List<JoinPath> {
   }
 
   [first]
+}
+
+pub spec fn is_rival(edges: [Edge], from: Str, path: [Edge], to: Str, other: [Edge]) -> Bool {
+  leads(edges, from, other, to) and other.size <= path.size and other != path
+}
+
+// Returns the shortest other way between a path's ends, unless that has more links. Such a way has
+// to join the path for the last time somewhere, so one search of the tables nearby finds it.
+pub fn shortest_rival(graph: Graph, from: Str, path: [Edge], to: Str) -> JoinPath? {
+  claim if leads(graph.edges, from, path, to) and result is some(rival) {
+    is_rival(graph.edges, from, path, to, rival)
+  }
+
+  claim if is_unbroken(from, path, to) and from != to and result is none {
+    every other: [Edge] { not is_rival(graph.edges, from, path, to, other) }
+  }
+
+  arrivals = explore(graph, from, max_links: path.size - 1)
+  rivals = arrivals.flat_map(arrival => rivals_through(graph, path, arrival))
+  prove if is_unbroken(from, path, to) and from != to and rivals.is_empty() {
+    every other: [Edge] { not is_rival(graph.edges, from, path, to, other) }
+  } by {
+    prove every other: [Edge] { not is_rival(graph.edges, from, path, to, other) } by {
+      only_the_path_gets_there(graph.edges, arrivals, from, path, path.size, other)
+    }
+  }
+
+  rivals.min_by(rival => rival.size)
+}
+
+spec fn never_rejoins(edges: [Edge], path: [Edge], arrival: Arrival) -> Bool {
+  every edge in edges {
+    every at in arrival.path.size..path.size {
+      if edge.from == arrival.table and edge.to == path[at].to {
+        edge == path[at] and arrival.path.size == at
+      }
+    }
+  }
+}
+
+// Returns the rivals that go from this arrival straight onto the path.
+fn rivals_through(graph: Graph, path: [Edge], arrival: Arrival) -> List<JoinPath> {
+  claim if result.is_empty() { never_rejoins(graph.edges, path, arrival) }
+  claim every from: Text {
+    every to: Text {
+      if leads(graph.edges, from, path, to)
+          and leads(graph.edges, from, arrival.path, arrival.table) {
+        every rival in result { is_rival(graph.edges, from, path, to, rival) }
+      }
+    }
+  }
+
+  group = graph.outgoing.get(arrival.table) else return []
+  group.filter_map(edge => {
+    at = try path.find_last_where(step => step.to == edge.to)
+    is_new = arrival.path.size < at or (arrival.path.size == at and edge != path[at])
+    if is_new { arrival.path + [edge] + path[at + 1..] } else { none }
+  })
+}
+
+proof fn only_the_path_gets_there(
+  edges: [Edge],
+  arrivals: [Arrival],
+  from: Str,
+  path: [Edge],
+  size: Int,
+  other: [Edge],
+) {
+  require 0 < size <= path.size, every i in 1..path.size { path[i - 1].to == path[i].from }
+  require is_reached_within(arrivals, from, 0), is_closed(edges, none, path.size - 1, arrivals)
+  require every arrival in arrivals { never_rejoins(edges, path, arrival) }
+
+  claim if leads(edges, from, other, path[size - 1].to) and 0 < other.size <= size {
+    other == path[..size]
+  }
+
+  if other.last() is some(last) {
+    before = other[..other.size - 1]
+    paths_stay_inside(edges, none, path.size - 1, arrivals, from, before, last.from)
+    if size > 1 {
+      only_the_path_gets_there(edges, arrivals, from, path, size - 1, before)
+    }
+  }
 }
 
 // Writes a path as a `via` does, such as `buyer.home`.

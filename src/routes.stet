@@ -5,7 +5,11 @@ import ./links { Link, Step }
 import ./paths { Edge, Graph, JoinPath, is_only_way, is_unbroken, leads, spell }
 
 // `graph` has the directions in which the links can be joined without repeating a row.
-pub type Routes { pub readonly graph: Graph, links: Map<Text, Link> }
+// `either_way` has both directions of every link, and is only for refusing a path.
+pub type Routes { pub readonly graph: Graph, either_way: Graph, links: Map<Text, Link> }
+  claim every edge: Edge {
+    @either_way.edges.has(edge) == (@graph.edges.has(edge) or @graph.edges.has(edge.reversed()))
+  }
   claim every name, link in @links { link.name == name }
 
 pub data NoRoute { reason: Text }
@@ -25,8 +29,10 @@ pub fn Routes.new(links: [Link]) -> Routes {
     result.graph.edges.has(edge) == any link in links { is_direction_of(edge, link) }
   }
 
+  edges = links.flat_map(link => link.steps().map(step => edge_of(step)))
   Routes {
-    graph: Graph(links.flat_map(link => link.steps().map(step => edge_of(step)))),
+    graph: Graph(edges),
+    either_way: Graph(edges + edges.map(edge => edge.reversed())),
     links: Map.of(links, link => (link.name, link)),
   }
 }
@@ -115,11 +121,17 @@ pub spec fn is_cut_off(edges: [Edge], from: Str, to: Str) -> Bool {
   every way: [Edge] { not leads(edges, from, way, to) }
 }
 
-// Whether `whole` takes the only way from a table to the start of `path`, and then takes `path`.
+// Whether `whole` takes a way from a table to the start of `path`, and then takes `path`.
+spec fn is_way_onto(edges: [Edge], from: Str, path: [Edge], whole: [Edge]) -> Bool {
+  path.size > 0
+    and ends_with(whole, path)
+    and leads(edges, from, whole[..whole.size - path.size], path[0].from)
+}
+
+// Whether that's the only way to its start.
 pub spec fn is_only_way_onto(edges: [Edge], from: Str, path: [Edge], whole: [Edge]) -> Bool {
-  if path.size == 0 or not ends_with(whole, path) { return false }
-  approach = whole[..whole.size - path.size]
-  leads(edges, from, approach, path[0].from) and is_only_way(edges, from, approach, path[0].from)
+  is_way_onto(edges, from, path, whole)
+    and is_only_way(edges, from, whole[..whole.size - path.size], path[0].from)
 }
 
 // Whether every other path between the two tables is longer, whichever way it follows its links.
@@ -147,7 +159,12 @@ pub fn Routes.choose(self, from: Str, to: Str, named: [JoinPath]) -> JoinPath {
   proved require all_end_at(named, to)
 
   claim if succeeds { is_unbroken(from, result, to) }
-  claim if named.is_empty() { succeeds == (paths.up_to_two(@graph, from, to).size == 1) }
+  claim if named.is_empty() {
+    succeeds
+      == (paths.up_to_two(@graph, from, to) is [only]
+        and has_no_rival(@graph.edges, from, only, to))
+  }
+
   claim if succeeds and named.is_empty() {
     leads(@graph.edges, from, result, to) and is_only_way(@graph.edges, from, result, to)
   }
@@ -202,6 +219,7 @@ pub fn Routes.choose(self, from: Str, to: Str, named: [JoinPath]) -> JoinPath {
   claim if named is [path] and passes_through(path, from) { succeeds }
   claim if named is [path]
       and paths.up_to_two(@graph, from, path[0].from) is [approach]
+      and has_no_rival(@graph.edges, from, approach, path[0].from)
       and every edge in approach { not passes_through(path, edge.from) } {
     succeeds
   }
@@ -215,6 +233,18 @@ pub fn Routes.choose(self, from: Str, to: Str, named: [JoinPath]) -> JoinPath {
   match found {
     [only] => {
       refuse_unnamed_loops(only, named)
+      unnamed = unnamed_part(only, named)
+      prove if not named.is_empty() and not has_start and not has_passage {
+        any path in named {
+          only == unnamed + path and leads(@graph.edges, from, unnamed, path[0].from)
+        }
+      } by {
+        prove not any path in named { ends_with(path, only) }
+        prove any path in named { is_way_onto(@graph.edges, from, path, only) }
+        prove every edge in unnamed { @graph.edges.has(edge) }
+      }
+
+      @refuse_rival(unnamed, only)
       only
     }
     [first, second, ..] => fail NoRoute {
@@ -245,6 +275,46 @@ fn refuse_unnamed_loops(path: [Edge], named: [JoinPath]) {
       reason: "to follow `via`, {start} would have to pass through {edge.from} twice. "
         + "Add a path that starts at {start}, such as `{spell(path[..at] + rest)}`",
     }
+  }
+}
+
+// Returns the start of a chosen path, as far as its table had to find the way by itself.
+fn unnamed_part(path: [Edge], named: [JoinPath]) -> [Edge] {
+  claim result.size <= path.size and result == path[..result.size]
+  claim every other in named {
+    if ends_with(path, other) { result.size + other.size <= path.size }
+  }
+
+  claim if any other in named { ends_with(other, path) } {
+    result.size == 0
+  } else if any other in named { ends_with(path, other) } {
+    any other in named { path == result + other }
+  } else {
+    result == path
+  }
+
+  if named.any(other => other.last_items(path.size) == path) { return path[..0] }
+  endings = named.filter(other => path.last_items(other.size) == other)
+  longest = endings.max_by(ending => ending.size) else return path
+  path[..path.size - longest.size]
+}
+
+// A reader may have a path in mind that repeats rows, and take the safe one's numbers for that.
+fn Routes.refuse_rival(self, unnamed: [Edge], whole: [Edge]) {
+  claim if unnamed.size == 0 { succeeds }
+  claim if unnamed is [first, ..]
+      and unnamed.last() is some(last)
+      and first.from != last.to
+      and leads(@graph.edges, first.from, unnamed, last.to) {
+    succeeds == has_no_rival(@graph.edges, first.from, unnamed, last.to)
+  }
+
+  last = unnamed.last() else return
+  from = unnamed[0].from
+  rival = paths.shortest_rival(@either_way, from, unnamed, last.to) else return
+  fail NoRoute {
+    reason: "{@why_rows_repeat(rival)}. There's a safe path from {from} to {last.to}, "
+      + "but it's no shorter. If you mean that one, name it: `via {spell(whole)}`",
   }
 }
 
@@ -284,7 +354,8 @@ fn Routes.ways_onto_any(self, from: Str, to: Str, named: [JoinPath]) -> List<Joi
   proved require all_end_at(named, to)
 
   claim every whole in result {
-    is_unbroken(from, whole, to) and any path in named { ends_with(whole, path) }
+    is_unbroken(from, whole, to)
+      and any path in named { is_way_onto(@graph.edges, from, path, whole) }
   }
 
   claim if are_all_the_same(result) {
@@ -309,7 +380,10 @@ fn Routes.ways_onto_any(self, from: Str, to: Str, named: [JoinPath]) -> List<Joi
 fn Routes.ways_onto(self, from: Str, to: Str, path: [Edge]) -> List<JoinPath> {
   proved require path.size > 0 and is_unbroken(path[0].from, path, to)
 
-  claim every whole in result { ends_with(whole, path) and is_unbroken(from, whole, to) }
+  claim every whole in result {
+    is_way_onto(@graph.edges, from, path, whole) and is_unbroken(from, whole, to)
+  }
+
   claim if result.size == 0 { is_cut_off(@graph.edges, from, path[0].from) }
   claim if result.size == 1 { is_only_way_onto(@graph.edges, from, path, result[0]) }
   claim if result.size > 1 { result[0] != result[1] }
@@ -326,13 +400,15 @@ fn Routes.why_unreachable(self, from: Str, to: Str) -> Text {
     return "no path that `via` names can be reached from {from}. Add one, such as `{spell(path)}`"
   }
 
-  backward = @graph.edges.map(edge => Edge { link: edge.link, from: edge.to, to: edge.from })
-  path = paths.shortest(Graph(@graph.edges + backward), from, to)
-    else return "no links connect {from} to {to}"
-  fan_out =
-    path.first_where(edge => not @graph.edges.has(edge)) else panic("no safe path was found")
+  path = paths.shortest(@either_way, from, to) else return "no links connect {from} to {to}"
+  @why_rows_repeat(path)
+}
+
+fn Routes.why_rows_repeat(self, path: [Edge]) -> Text {
+  fan_out = path.first_where(edge => not @graph.edges.has(edge))
+    else panic("a safe path would have been found")
   "one row of {fan_out.from} has many rows of {fan_out.to} (link {fan_out.link}), "
-    + "so rows of {from} would be counted more than once"
+    + "so rows of {path[0].from} would be counted more than once"
 }
 
 // Returns the joins that follow a path.

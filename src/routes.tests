@@ -25,8 +25,8 @@ const staff = """
   """
 
 // Returns the chosen path, or the reason why there's none.
-fn route(from: Str, to: Str, via: Str = "") -> Text {
-  routes = Routes(catalog_of(with_shop(staff)).links)
+fn route(from: Str, to: Str, via: Str = "", more: Str = "") -> Text {
+  routes = Routes(catalog_of(with_shop("{staff}\n{more}")).links)
   var line = Line(Place { file: "test", line: 1 }, via)
   named = routes.read_via(edit line, to) catch problem { return problem.message }
   path = routes.choose(from, to, named) catch refusal { return refusal.reason }
@@ -90,6 +90,25 @@ test "a named path settles nothing if there are two ways to its start" {
     .starts_with("more than one join path")
   expect route("items", "countries", "via home.country, buyer.home.country")
     == "item_order.buyer.home.country"
+}
+
+test "the only safe path has to be named if one that repeats rows is as short, or shorter" {
+  featured = "link featured: one products(id) to many stores(id)"
+  expect route("orders", "products", more: featured)
+    == "one row of orders has many rows of items (link item_order), "
+      + "so rows of orders would be counted more than once. "
+      + "There's a safe path from orders to products, but it's no shorter. "
+      + "If you mean that one, name it: `via seller.featured`"
+  expect route("shipments", "products", "via featured", featured) == "shipped.seller.featured"
+
+  best = "link best: one orders(id) to many regions(id)"
+  expect route("customers", "orders", more: best).contains("(link buyer)")
+  expect route("customers", "orders", "via home.best", best) == "home.best"
+}
+
+test "a longer rival changes nothing" {
+  expect route("stores", "products", more: "link featured: one products(id) to many stores(id)")
+    == "featured"
 }
 
 test "a path that ends at the table is suggested by its name" {

@@ -217,8 +217,8 @@ class World:
             raise Refused("a rival path")
         return found[0]
 
-    def value(self, table, row, field):
-        for edge in self.path(table, field):
+    def value(self, path, row, field):
+        for edge in path:
             wanted = [row[column] for column in edge.start_columns]
             matches = [r for r in self.rows[edge.end] if [r[c] for c in edge.end_columns] == wanted]
             if None in wanted or not matches:
@@ -228,7 +228,10 @@ class World:
         return value[: PERIODS[field.period]] if field.period and value else value
 
     def passing(self, table, rows, conditions):
-        return [r for r in rows if all(c.accepts(self.value(table, r, c.field)) for c in conditions)]
+        for condition in conditions:
+            path = self.path(table, condition.field)
+            rows = [row for row in rows if condition.accepts(self.value(path, row, condition.field))]
+        return rows
 
 
 def random_field(rng, world, near):
@@ -394,12 +397,11 @@ def tabulate(world, shown, plans):
     """`plans` has the breakdowns and the conditions for each table that's totaled."""
     groups = {}
     for table, (fields, conditions) in plans.items():
-        for field in fields + [condition.field for condition in conditions]:
-            world.path(table, field)
+        paths = [world.path(table, field) for field in fields]
         if not fields:
             groups.setdefault((), {})
         for row in world.passing(table, world.rows[table], conditions):
-            group = tuple(world.value(table, row, field) for field in fields)
+            group = tuple(world.value(path, row, field) for path, field in zip(paths, fields))
             groups.setdefault(group, {}).setdefault(table, []).append(row)
     return [
         list(group) + [evaluate(world, metric, groups[group]) for metric in shown]
