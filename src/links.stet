@@ -1,6 +1,7 @@
 // The links between tables, and the directions in which they can be joined without repeating rows.
 import ./blocks { Block }
 import ./lines { Line, first_repeated }
+import ./paths { itself }
 import ./tables { Table, Tables }
 
 pub data End { table: Frozen<Table>, columns: List<Text> }
@@ -35,6 +36,10 @@ data DeclaredEnd { is_one: Bool, end: End }
 // link buyer: one customers(id) to many orders(customer_id)
 pub fn read(block: Block, known_tables: Tables) -> Link {
   var head = copy block.head
+  if block.name == itself {
+    fail head.problem("a link can't be named `itself`, which in a `via` means a table's own row")
+  }
+
   head.skip(":")
   first = read_end(edit head, known_tables)
   head.skip("to")

@@ -42,5 +42,7 @@ test "a link's other mistakes are refused" {
   expect link_refusal("one customers(id, id) to many orders(id, id)") == "id is listed twice"
   expect link_refusal("one customers(id) to many orders(x)") == "the table orders has no column x"
   expect link_refusal("one people(id) to many orders(id)") == "there's no table named people"
+  expect refusal("{two_tables}link itself: one customers(id) to many orders(customer_id)")
+    == "a link can't be named `itself`, which in a `via` means a table's own row"
   expect link_refusal("customers(id)") == "expected `one` or `many`, but found `customers`"
 }

@@ -305,5 +305,10 @@ proof fn only_the_path_gets_there(
   }
 }
 
+// The name of the path that has no links, by which a table uses its own row.
+pub const itself = "itself"
+
 // Writes a path as a `via` does, such as `buyer.home`.
-pub fn spell(path: [Edge]) -> Text { path.map(edge => edge.link).join(".") }
+pub fn spell(path: [Edge]) -> Text {
+  if path.is_empty() { itself } else { path.map(edge => edge.link).join(".") }
+}

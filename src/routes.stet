@@ -2,7 +2,7 @@
 // filtered by, or says why there isn't exactly one.
 import ./lines { Line }
 import ./links { Link, Step }
-import ./paths { Edge, Graph, JoinPath, is_only_way, is_unbroken, leads, spell }
+import ./paths { Edge, Graph, JoinPath, is_only_way, is_unbroken, itself, leads, spell }
 
 // `graph` has the directions in which the links can be joined without repeating a row.
 // `either_way` has both directions of every link, and is only for refusing a path.
@@ -41,9 +41,9 @@ fn edge_of(step: Step) -> Edge {
   Edge { link: step.link, from: step.from.table.name, to: step.to.table.name }
 }
 
-// Whether each of these paths has a link or more, and goes to `target` with no gaps.
+// Whether each of these paths goes to `target` with no gaps. One with no links is `itself`.
 pub spec fn all_end_at(named: [JoinPath], target: Str) -> Bool {
-  every path in named { path.size > 0 and is_unbroken(path[0].from, path, target) }
+  every path in named { path.size == 0 or is_unbroken(path[0].from, path, target) }
 }
 
 // Reads an optional `via buyer.home, store.location`, whose paths all end at `target`.
@@ -54,7 +54,11 @@ pub fn Routes.read_via(self, edit line: Line, target: Str) -> List<JoinPath> {
   if not line.eat("via") { return named }
   loop {
     names = line.names("a link", ".")
-    named.push(@follow_backward(names, target, line))
+    if names.size > 1 and names.has(itself) {
+      fail line.problem("`itself` can't be part of a longer path")
+    }
+
+    named.push(if names.has(itself) { [] } else { @follow_backward(names, target, line) })
     if not line.eat(",") { return named }
   }
 }
@@ -98,7 +102,10 @@ fn why_link_misses(link: Link, table: Str) -> Text {
   }
 }
 
-pub spec fn starts_at(path: [Edge], table: Str) -> Bool { path.size > 0 and path[0].from == table }
+// Whether this path to `target` starts at the table.
+pub spec fn starts_at(path: [Edge], table: Str, target: Str) -> Bool {
+  if path.size == 0 { target == table } else { path[0].from == table }
+}
 
 pub spec fn passes_through(path: [Edge], table: Str) -> Bool {
   any edge in path { edge.to == table }
@@ -172,17 +179,19 @@ pub fn Routes.choose(self, from: Str, to: Str, named: [JoinPath]) -> JoinPath {
   // A detour loses the rows that have no match along it, so none is taken unless it was asked for.
   claim if succeeds { has_only_named_loops(result, named) }
 
-  // No table falls back on a path that wasn't named.
+  // No table falls back on a path that wasn't named, or finds its way to another's `itself`.
   claim if succeeds and not named.is_empty() {
-    any path in named { ends_with(path, result) or ends_with(result, path) }
+    any path in named {
+      ends_with(path, result) or (path.size > 0 and ends_with(result, path))
+    }
   }
 
   // Nor is there a guess: all the named paths that suit the table best give this same result.
-  spec has_start = any path in named { starts_at(path, from) }
+  spec has_start = any path in named { starts_at(path, from, to) }
   spec has_passage = any path in named { passes_through(path, from) }
   claim if succeeds {
     every path in named {
-      if starts_at(path, from) { result == path }
+      if starts_at(path, from, to) { result == path }
     }
   }
 
@@ -194,7 +203,8 @@ pub fn Routes.choose(self, from: Str, to: Str, named: [JoinPath]) -> JoinPath {
 
   claim if succeeds and not has_start and not has_passage {
     every path in named {
-      is_cut_off(@graph.edges, from, path[0].from)
+      path.size == 0
+        or is_cut_off(@graph.edges, from, path[0].from)
         or is_only_way_onto(@graph.edges, from, path, result)
     }
   }
@@ -203,21 +213,23 @@ pub fn Routes.choose(self, from: Str, to: Str, named: [JoinPath]) -> JoinPath {
   claim if succeeds and named.is_empty() { has_no_rival(@graph.edges, from, result, to) }
   claim if succeeds and not named.is_empty() and not has_start and not has_passage {
     any path in named {
-      ends_with(result, path)
+      path.size > 0
+        and ends_with(result, path)
         and has_no_rival(@graph.edges, from, result[..result.size - path.size], path[0].from)
     }
   }
 
   // Naming one path from a table always settles it, and so does naming just one that it can take.
   claim every path in named {
-    if starts_at(path, from)
-        and every other in named { other == path or not starts_at(other, from) } {
+    if starts_at(path, from, to)
+        and every other in named { other == path or not starts_at(other, from, to) } {
       succeeds
     }
   }
 
   claim if named is [path] and passes_through(path, from) { succeeds }
   claim if named is [path]
+      and path.size > 0
       and paths.up_to_two(@graph, from, path[0].from) is [approach]
       and has_no_rival(@graph.edges, from, approach, path[0].from)
       and every edge in approach { not passes_through(path, edge.from) } {
@@ -236,7 +248,9 @@ pub fn Routes.choose(self, from: Str, to: Str, named: [JoinPath]) -> JoinPath {
       unnamed = unnamed_part(only, named)
       prove if not named.is_empty() and not has_start and not has_passage {
         any path in named {
-          only == unnamed + path and leads(@graph.edges, from, unnamed, path[0].from)
+          path.size > 0
+            and only == unnamed + path
+            and leads(@graph.edges, from, unnamed, path[0].from)
         }
       } by {
         prove not any path in named { ends_with(path, only) }
@@ -249,18 +263,10 @@ pub fn Routes.choose(self, from: Str, to: Str, named: [JoinPath]) -> JoinPath {
     }
     [first, second, ..] => fail NoRoute {
       reason: "more than one join path leads from {from} to {to}. "
-        + "Name one, such as `{via_for(first, from, named)}` or `{via_for(second, from, named)}`",
+        + "Name one, such as `via {spell(first)}` or `via {spell(second)}`",
     }
     [] => fail NoRoute { reason: @why_unreachable(from, to) }
   }
-}
-
-// A path with no links can't be spelled, so it goes by the named path that ends at the table.
-fn via_for(path: [Edge], from: Str, named: [JoinPath]) -> Text {
-  if not path.is_empty() { return "via {spell(path)}" }
-  whole = named.first_where(other => rest_after(other, from) is some([]))
-    else panic("a choice of paths has an empty one only if that's the rest of a named one")
-  "via {spell(whole)}"
 }
 
 // The way to the start of a named path may pass through a table that the path then comes back to.
@@ -323,7 +329,7 @@ fn Routes.refuse_rival(self, unnamed: [Edge], whole: [Edge]) {
 fn Routes.fitting(self, from: Str, to: Str, named: [JoinPath]) -> List<JoinPath> {
   proved require all_end_at(named, to)
 
-  var found = named.filter(path => path[0].from == from)
+  var found = named.filter(path => if path.is_empty() { to == from } else { path[0].from == from })
   if found.is_empty() { found = named.filter_map(path => rest_after(path, from)) }
   if found.is_empty() { found = @ways_onto_any(from, to, named) }
 
@@ -360,20 +366,23 @@ fn Routes.ways_onto_any(self, from: Str, to: Str, named: [JoinPath]) -> List<Joi
 
   claim if are_all_the_same(result) {
     every path in named {
-      is_cut_off(@graph.edges, from, path[0].from)
+      path.size == 0
+        or is_cut_off(@graph.edges, from, path[0].from)
         or (result.size > 0 and is_only_way_onto(@graph.edges, from, path, result[0]))
     }
   }
 
-  claim if named is [path] {
+  claim if named is [path] and path.size > 0 {
     result.size == paths.up_to_two(@graph, from, path[0].from).size
   }
 
-  claim if named is [path] and paths.up_to_two(@graph, from, path[0].from) is [approach] {
+  claim if named is [path]
+      and path.size > 0
+      and paths.up_to_two(@graph, from, path[0].from) is [approach] {
     result[0] == approach + path
   }
 
-  named.flat_map(path => @ways_onto(from, to, path))
+  named.flat_map(path => if path.is_empty() { [] } else { @ways_onto(from, to, path) })
 }
 
 // Returns up to two ways to reach the start of a path, each followed by that path.

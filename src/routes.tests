@@ -35,7 +35,7 @@ fn route(from: Str, to: Str, via: Str = "", more: Str = "") -> Text {
 }
 
 test "the only path is found" {
-  expect route("orders", "orders") == ""
+  expect route("orders", "orders") == "itself"
   expect route("items", "customers") == "item_order.buyer"
   expect route("staff", "badges") == "badge" and route("badges", "stores") == "badge.workplace"
 }
@@ -53,7 +53,7 @@ test "one named path serves the tables before it and along it" {
   expect route("items", "regions", "via buyer.home") == "item_order.buyer.home"
   expect route("items", "regions", "via home") == "item_order.buyer.home"
   expect route("customers", "regions", "via buyer.home") == "home"
-  expect route("regions", "regions", "via buyer.home") == ""
+  expect route("regions", "regions", "via buyer.home") == "itself"
 }
 
 test "a table never falls back on a path that wasn't named" {
@@ -64,7 +64,7 @@ test "a table never falls back on a path that wasn't named" {
 }
 
 test "a link back to the same table is followed only if it's named" {
-  expect route("staff", "staff") == "" and route("staff", "stores") == "workplace"
+  expect route("staff", "staff") == "itself" and route("staff", "stores") == "workplace"
   expect route("staff", "staff", "via manager.manager") == "manager.manager"
   expect route("badges", "stores", "via manager.workplace") == "badge.manager.workplace"
 }
@@ -111,10 +111,30 @@ test "a longer rival changes nothing" {
     == "featured"
 }
 
-test "a path that ends at the table is suggested by its name" {
+test "`itself` is a path that starts at the column's own table" {
+  expect route("staff", "staff", "via itself") == "itself"
+  expect route("staff", "staff", "via badge.manager, itself") == "itself"
+  expect route("staff", "staff", "via itself, manager").starts_with("more than one join path")
+}
+
+test "no other table can use `itself`, or find its way to it" {
+  expect route("badges", "staff", "via itself")
+    == "no path that `via` names can be reached from badges. Add one, such as `badge`"
+  expect route("badges", "staff", "via itself, manager") == "badge.manager"
+}
+
+test "`itself` isn't a link" {
+  expect route(
+    "staff",
+    "staff",
+    each("via manager.itself", "via itself.manager", "via itself.itself"),
+  ) == "`itself` can't be part of a longer path"
+}
+
+test "a path that ends at the table is suggested as `itself`" {
   expect route("staff", "staff", "via badge, badge.manager")
     == "more than one join path leads from staff to staff. "
-      + "Name one, such as `via badge` or `via manager`"
+      + "Name one, such as `via itself` or `via manager`"
 }
 
 test "every path that a refusal suggests is accepted" {

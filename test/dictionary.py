@@ -126,7 +126,7 @@ def check_metrics(world, database, sections, metrics, reports, tally):
 def breakdown(world, name, metric, table):
     """Writes a report that helps as much as it can, by naming a path from each table that has one."""
     ways = [world.all_paths(source, table)[:1] for source in dict.fromkeys(sources(metric))]
-    field = Field(table, "label", None, [path for way in ways for path in way if path])
+    field = Field(table, "label", None, [path for way in ways for path in way])
     return [f"report {name}_by_{table}", f"  show {name}", f"  by {write_field(field, '')}"]
 
 

@@ -27,6 +27,8 @@ def kinds_tried(world, report):
             kinds.add(f"{metric.function} of {value_type(metric)}, beside another source")
     for field in report.fields + [condition.field for condition in report.conditions]:
         kinds.add(f"{field.period or 'whole'} {TYPES.get(field.column, 'number')}")
+        if [] in field.via and field.table in tables:
+            kinds.add("itself" + ", beside another source" * (len(tables) > 1))
         if world.stored_columns[field.table][field.column] != field.column:
             kinds.add("renamed column")
         for edge in (edge for table in tables for edge in world.path(table, field)):
@@ -96,7 +98,7 @@ def main():
         try_world(seed, tally, kinds)
     print(dict(tally), dict(kinds))
     assert len(tally) == 8 and min(tally.values()) >= 100, "a kind of case was hardly tried"
-    assert len(kinds) == 42 and min(kinds.values()) >= 20, "a kind of query was hardly tried"
+    assert len(kinds) == 44 and min(kinds.values()) >= 20, "a kind of query was hardly tried"
 
 
 main()

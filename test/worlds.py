@@ -194,16 +194,15 @@ class World:
     def path(self, table, field):
         found = unnamed = self.all_paths(table, field.table)
         if field.via:
-            starting = [path for path in field.via if path[0].start == table]
+            starting = [path for path in field.via if (path[0].start if path else field.table) == table]
             passing = [
                 path[[edge.end for edge in path].index(table) + 1 :]
                 for path in field.via
                 if any(edge.end == table for edge in path)
             ]
-            joining = [way + p for p in field.via for way in self.all_paths(table, p[0].start)]
-            found = starting or passing or joining
-            ways = [way for p in field.via for way in self.all_paths(table, p[0].start)]
-            unnamed = [[]] if starting or passing else ways
+            joining = [(way, p) for p in field.via if p for way in self.all_paths(table, p[0].start)]
+            found = starting or passing or [way + path for way, path in joining]
+            unnamed = [[]] if starting or passing else [way for way, _ in joining]
         if not found:
             raise Refused("no path")
         if any(path != found[0] for path in found):
@@ -245,6 +244,8 @@ def random_field(rng, world, near):
             edges = [e for e in world.edges if e.end == (path[0].start if path else table)]
             path = rng.sample(edges, min(1, len(edges))) + path
         via += [path] if path else []
+    if rng.random() < (0.2 if via else 0.03):
+        via.insert(rng.randint(0, len(via)), [])  # This is `itself`.
     column = rng.choice(list(VALUES))
     is_time = column in ("held", "due")
     return Field(table, column, rng.choice([None, *PERIODS]) if is_time else None, via)
@@ -253,7 +254,7 @@ def random_field(rng, world, near):
 def write_field(field, middle):
     column = f"{field.table}.{field.column}"
     text = f"{field.period}({column}) {middle}" if field.period else f"{column} {middle}"
-    paths = ", ".join(".".join(edge.link for edge in path) for path in field.via)
+    paths = ", ".join(".".join(edge.link for edge in path) or "itself" for path in field.via)
     return f"{text} via {paths}" if paths else text
 
 
