@@ -110,3 +110,66 @@ test "revenue goes by a store's featured product if that's named" {
   )
   expect refusal("{featuring}report r\n show revenue, order_count\n by {breakdown}") == "accepted"
 }
+
+// Employees are at the end of `head`, and can also reach its start by their department.
+const staffing = """
+  table cities
+    key id
+    column id number
+    column name text
+  table employees
+    key id
+    column id number
+    column name text
+    column department_id number
+    column city_id number
+  table departments
+    key id
+    column id number
+    column head_id number
+    column budget number
+  table badges
+    key employee_id
+    column employee_id number
+  link home: one cities(id) to many employees(city_id)
+  link department: one departments(id) to many employees(department_id)
+  link head: one employees(id) to many departments(head_id)
+  link holder: one employees(id) to one badges(employee_id)
+  metric headcount = count(employees)
+  metric badge_count = count(badges)
+  metric budget = sum(departments.budget)
+  metric budget_per_head = budget / headcount
+
+  """
+
+test "headcount by department head has to say whose names it means" {
+  (definition, readings) = each(
+    (
+      "report r\n show budget_per_head\n by employees.name via head",
+      "`department.head` or `itself`",
+    ),
+    (
+      "report r\n show headcount\n by cities.name via head.home",
+      "`department.head.home` or `home`",
+    ),
+    (
+      "report r\n show headcount\n where employees.id = 1 via holder, head",
+      "`department.head` or `itself`",
+    ),
+    (
+      "metric m = count(employees)\n where cities.id = 1 via head.home",
+      "`department.head.home` or `home`",
+    ),
+  )
+  expect refusal(staffing + definition).ends_with(readings)
+}
+
+test "a table that can only reach a path's start by that path has one reading" {
+  expect refusal("{staffing}report r\n show badge_count, headcount\n by employees.name via holder")
+    == "accepted"
+}
+
+test "`itself` doesn't serve a report's other tables" {
+  expect refusal("{staffing}report r\n show budget, headcount\n by employees.name via itself")
+    .starts_with("budget can't be broken down by employees.name: no path that `via` names")
+}
