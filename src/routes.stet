@@ -2,7 +2,7 @@
 // filtered by, or says why there isn't exactly one.
 import ./lines { Line }
 import ./links { Link, Step }
-import ./paths { Edge, Graph, JoinPath, is_only_way, is_unbroken, itself, leads, spell }
+import ./paths { Edge, Graph, JoinPath, is_only_way, is_unbroken, itself, leads, spell, uses_link }
 
 // `graph` has the directions in which the links can be joined without repeating a row.
 // `either_way` has both directions of every link, and is only for refusing a path.
@@ -152,6 +152,15 @@ pub spec fn has_no_rival(edges: [Edge], from: Str, path: [Edge], to: Str) -> Boo
   }
 }
 
+// Whether a table can't get to the start of this path without using one of the path's own links.
+pub spec fn is_only_downstream(edges: [Edge], from: Str, path: [Edge]) -> Bool {
+  path.size == 0 or every way: [Edge] {
+    if leads(edges, from, way, path[0].from) {
+      any edge in way { uses_link(path, edge.link) }
+    }
+  }
+}
+
 // Whether the path comes back to a table only where it's following one of the named paths.
 pub spec fn has_only_named_loops(path: [Edge], named: [JoinPath]) -> Bool {
   every i, edge in path {
@@ -206,6 +215,13 @@ pub fn Routes.choose(self, from: Str, to: Str, named: [JoinPath]) -> JoinPath {
       path.size == 0
         or is_cut_off(@graph.edges, from, path[0].from)
         or is_only_way_onto(@graph.edges, from, path, result)
+    }
+  }
+
+  // A table takes the rest of a path only if it couldn't have been meant to take the whole.
+  claim if succeeds and not has_start {
+    every path in named {
+      if passes_through(path, from) { is_only_downstream(@graph.edges, from, path) }
     }
   }
 

@@ -137,6 +137,15 @@ test "a path that ends at the table is suggested as `itself`" {
       + "Name one, such as `via itself` or `via manager`"
 }
 
+fn offers(refusal: NoRoute) -> List<Text> {
+  var found = List<Text>()
+  for index, part in refusal.reason.split('`').list() {
+    if index % 2 == 1 and part != "via" { found.push(part.trim_prefix("via ")) }
+  }
+
+  found
+}
+
 test "every path that a refusal suggests is accepted" {
   routes = Routes(catalog_of(with_shop(staff)).links)
   from = each("items", "orders", "shipments", "customers", "staff", "badges")
@@ -154,11 +163,7 @@ test "every path that a refusal suggests is accepted" {
 
   var suggested = Set<Text>()
   for named in lists {
-    _ = routes.choose(from, to, named) catch refusal {
-      for index, part in refusal.reason.split('`').list() {
-        if index % 2 == 1 and part != "via" { suggested.add(part.trim_prefix("via ")) }
-      }
-    }
+    _ = routes.choose(from, to, named) catch refusal { suggested.extend(offers(refusal)) }
   }
 
   for path in suggested { expect not route(from, to, "via {path}").has(' ') }
@@ -177,4 +182,51 @@ test "missing links are refused" {
   expect route("orders", "regions", "via road") == "there's no link named road"
   expect route("orders", "regions", "via buyer")
     == "buyer doesn't lead to regions: it links orders to customers"
+}
+
+type Node = a | b | c | d
+type FewLinks = List<(Node, Node, Bool)> where it.size <= 7
+type Choices = List<u8> where it.size <= 3
+type FewPaths = List<Choices> where it.size <= 3
+
+fn routes_of(links: FewLinks) -> Routes {
+  var text = Node.all.map(node => "table {node.name}\n key id\n column id number\n").join("")
+  for index, (many, one, is_one_to_one) in links {
+    count = if is_one_to_one { "one" } else { "many" }
+    text.add("link l{index}: one {one.name}(id) to {count} {many.name}(id)\n")
+  }
+
+  Routes(catalog_of(text).links)
+}
+
+// Works back from the table, by the link that each number picks.
+fn path_to(table: Str, choices: Choices, routes: Routes) -> JoinPath {
+  var path = JoinPath(), here: Text = table
+  for choice in choices {
+    edges = routes.graph.edges.filter(edge => edge.to == here)
+    if edges.is_empty() { break }
+    path.insert(0, edges[Int(choice) % edges.size])
+    here = path[0].from
+  }
+
+  path
+}
+
+test "an offered path settles its table's, whatever is named for the others" (
+  links: FewLinks,
+  via: FewPaths,
+) {
+  routes = routes_of(links)
+  for to in Node.all.map(node => node.name) {
+    named = via.map(choices => path_to(to, choices, routes))
+    for from in Node.all.map(node => node.name) {
+      _ = routes.choose(from, to, named) catch refusal {
+        others = named.filter(path => (path.first()?.from else to) != from).map(path => spell(path))
+        for offer in offers(refusal) {
+          var line = Line(Place { file: "test", line: 1 }, "via {(others + [offer]).join(", ")}")
+          expect spell(routes.choose(from, to, routes.read_via(edit line, to))) == offer
+        }
+      }
+    }
+  }
 }

@@ -97,7 +97,7 @@ def main():
     for seed in range(int(sys.argv[1]) if len(sys.argv) > 1 else 550):
         try_world(seed, tally, kinds)
     print(dict(tally), dict(kinds))
-    assert len(tally) == 8 and min(tally.values()) >= 100, "a kind of case was hardly tried"
+    assert len(tally) == 9 and min(tally.values()) >= 100, "a kind of case was hardly tried"
     assert len(kinds) == 44 and min(kinds.values()) >= 20, "a kind of query was hardly tried"
 
 

@@ -191,6 +191,11 @@ class World:
         others = self.all_paths(path[0].start, path[-1].end, edges)
         return [other for other in others if other != path and len(other) <= len(path)]
 
+    def has_two_readings(self, table, path):
+        """Whether the table is on the path, and can also reach its start by other links."""
+        others = [edge for edge in self.edges if all(edge.link != used.link for used in path)]
+        return any(edge.end == table for edge in path) and self.all_paths(table, path[0].start, others)
+
     def path(self, table, field):
         found = unnamed = self.all_paths(table, field.table)
         if field.via:
@@ -202,6 +207,8 @@ class World:
             ]
             joining = [(way, p) for p in field.via if p for way in self.all_paths(table, p[0].start)]
             found = starting or passing or [way + path for way, path in joining]
+            if not starting and any(self.has_two_readings(table, path) for path in field.via):
+                raise Refused("two readings")
             unnamed = [[]] if starting or passing else [way for way, _ in joining]
         if not found:
             raise Refused("no path")
