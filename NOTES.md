@@ -4,17 +4,16 @@
 - **Which database?** The spec names none. The queries keep to SQL that SQLite and PostgreSQL share.
 - **Is a distinct count or a maximum allowed after a join that repeats rows?** Repeats wouldn't change one group's value, but a row would then be in several groups. It's refused, as a sum is.
 - **May a row's amount be divided before it's summed,** as in a currency conversion? The spec says that ratios divide totals only at the end, so it's refused.
-- **What does a `via` mean for the table that it ends at?** That table is grouped by its own column, as customers are by `via buyer`. So `by employees.name via head` groups employees by their own names, and `via department.head` is needed for their department's head. The alternative is to refuse it when the table can also reach the path's start. But then customers with a link to their last order couldn't be shown `via buyer`.
 - **Are any dates stored as numbers?** A period needs ISO dates. In SQLite, a Unix time gives a month such as `1798761`, with no error. The alternative is a column type for those.
 - **Should a database's limits be checked?** They aren't, so such a query fails when it's run. SQLite 3.40 refuses divisions that are nested 19 deep. PostgreSQL cuts names to 63 bytes, so names of tables or metrics that have over 50 may clash.
 
 ## Rules that must always hold
-1. No row is counted twice. A sum is never taken after a join that can repeat its rows.
+1. No row is counted twice, whatever is named. A sum is never taken after a join that can repeat its rows.
 2. No row is lost in a join. The groups of a sum or a row count add up to its grand total.
 3. A ratio divides totals, and only at the end.
-4. The tool never guesses a join path. When two are possible, the report must name one.
+4. The tool never guesses between two readings of a path. When two are possible, the definition must name one. Each path that a refusal offers can be written in the definition, and settles that table's path.
 5. A breakdown or a filter that a metric can't support is refused.
-6. A metric has one definition, and gives the same number whatever else the report shows.
+6. A metric has one definition, and gives the same number and takes the same path whatever else the report shows.
 7. If any definition is refused, nothing is written. A file that the tool didn't write is never replaced or removed.
 
 ## Other rules
@@ -28,6 +27,7 @@
 - A report's filter applies to all of its metrics, on both sides of a ratio.
 - A path that comes back to a table, such as to an employee's manager, is taken only if it's named. A one-to-one link within one table is followed toward the end that's written first.
 - With no `via`, each metric's table takes its own only path, even if those differ. With one, no table falls back on a path that wasn't named.
+- Two different named paths that start at one table are refused. The path that's offered then replaces them, where any other is added to the list.
 - If several named paths come to the same thing for a table, only its way to the nearest one's start can have a rival.
 - If a named path passes through a metric's table twice, that table takes what follows the first visit.
 - A total's filter that has two paths names one in the metric, so it means the same in every report.

@@ -55,10 +55,10 @@ spec fn is_reached_within(arrivals: [Arrival], table: Str, links: Int) -> Bool {
   any arrival in arrivals { arrival.table == table and arrival.path.size <= links }
 }
 
-// Whether the tables after this one are reached with one more link at most, bar the avoided link.
-spec fn is_followed(edges: [Edge], avoided: Str?, arrivals: [Arrival], here: Arrival) -> Bool {
+// Whether the tables after this one are reached with one more link at most, bar the avoided links.
+spec fn is_followed(edges: [Edge], avoided: [Edge], arrivals: [Arrival], here: Arrival) -> Bool {
   every edge in edges {
-    if avoided != edge.link and edge.from == here.table {
+    if not uses_link(avoided, edge.link) and edge.from == here.table {
       is_reached_within(arrivals, edge.to, here.path.size + 1)
     }
   }
@@ -69,21 +69,21 @@ spec fn is_allowed(links: Int, max_links: Int?) -> Bool {
 }
 
 // Whether the search went on from each of these tables, unless that would take too many links.
-spec fn is_closed(edges: [Edge], avoided: Str?, max_links: Int?, arrivals: [Arrival]) -> Bool {
+spec fn is_closed(edges: [Edge], avoided: [Edge], max_links: Int?, arrivals: [Arrival]) -> Bool {
   every here in arrivals {
     if is_allowed(here.path.size + 1, max_links) { is_followed(edges, avoided, arrivals, here) }
   }
 }
 
-spec fn avoids(path: [Edge], avoided: Str?) -> Bool {
-  every edge in path { avoided != edge.link }
+spec fn avoids(path: [Edge], avoided: [Edge]) -> Bool {
+  every edge in path { not uses_link(avoided, edge.link) }
 }
 
-// Returns each table that `start` leads to without the avoided link, and a shortest path to it.
+// Returns each table that `start` leads to without the avoided links, and a shortest path to it.
 pub fn explore(
   graph: Graph,
   start: Str,
-  avoided: Str? = none,
+  avoided: [Edge] = [],
   max_links: Int? = none,
 ) -> List<Arrival> {
   claim every arrival in result {
@@ -134,9 +134,9 @@ fn add_neighbors(
   edit reached: Set<Text>,
   outgoing: [Edge],
   here: Arrival,
-  avoided: Str?,
+  avoided: [Edge],
 ) {
-  claim every edge in outgoing { avoided == edge.link or reached.has(edge.to) }
+  claim every edge in outgoing { uses_link(avoided, edge.link) or reached.has(edge.to) }
   claim every table: Text {
     if (old reached).has(table) { reached.has(table) }
   }
@@ -144,7 +144,7 @@ fn add_neighbors(
   claim arrivals.size >= (old arrivals).size and arrivals[..(old arrivals).size] == old arrivals
 
   for edge in outgoing {
-    if avoided == edge.link or reached.has(edge.to) { continue }
+    if reached.has(edge.to) or avoided.any(other => other.link == edge.link) { continue }
     reached.add(edge.to)
     arrivals.push(Arrival { table: edge.to, path: here.path + [edge] })
   }
@@ -152,7 +152,7 @@ fn add_neighbors(
 
 proof fn paths_stay_inside(
   edges: [Edge],
-  avoided: Str?,
+  avoided: [Edge],
   max_links: Int?,
   arrivals: [Arrival],
   from: Str,
@@ -172,7 +172,7 @@ proof fn paths_stay_inside(
   }
 }
 
-pub fn shortest(graph: Graph, from: Str, to: Str, avoided: Str? = none) -> JoinPath? {
+pub fn shortest(graph: Graph, from: Str, to: Str, avoided: [Edge] = []) -> JoinPath? {
   claim if result is some(path) { leads(graph.edges, from, path, to) and avoids(path, avoided) }
   claim if result is some(path) { has_no_loop(path) }
   claim if result is none {
@@ -216,7 +216,7 @@ pub fn up_to_two(graph: Graph, from: Str, to: Str) -> List<JoinPath> {
 
   first = shortest(graph, from, to) else return []
   for edge in first {
-    if shortest(graph, from, to, edge.link) is some(second) { return [first, second] }
+    if shortest(graph, from, to, [edge]) is some(second) { return [first, second] }
   }
 
   [first]
@@ -289,7 +289,7 @@ proof fn only_the_path_gets_there(
   other: [Edge],
 ) {
   require 0 < size <= path.size, every i in 1..path.size { path[i - 1].to == path[i].from }
-  require is_reached_within(arrivals, from, 0), is_closed(edges, none, path.size - 1, arrivals)
+  require is_reached_within(arrivals, from, 0), is_closed(edges, [], path.size - 1, arrivals)
   require every arrival in arrivals { never_rejoins(edges, path, arrival) }
 
   claim if leads(edges, from, other, path[size - 1].to) and 0 < other.size <= size {
@@ -298,7 +298,7 @@ proof fn only_the_path_gets_there(
 
   if other.last() is some(last) {
     before = other[..other.size - 1]
-    paths_stay_inside(edges, none, path.size - 1, arrivals, from, before, last.from)
+    paths_stay_inside(edges, [], path.size - 1, arrivals, from, before, last.from)
     if size > 1 {
       only_the_path_gets_there(edges, arrivals, from, path, size - 1, before)
     }

@@ -153,7 +153,7 @@ pub spec fn has_no_rival(edges: [Edge], from: Str, path: [Edge], to: Str) -> Boo
 }
 
 // Whether a table can't get to the start of this path without using one of the path's own links.
-pub spec fn is_only_downstream(edges: [Edge], from: Str, path: [Edge]) -> Bool {
+pub spec fn has_one_reading(edges: [Edge], from: Str, path: [Edge]) -> Bool {
   path.size == 0 or every way: [Edge] {
     if leads(edges, from, way, path[0].from) {
       any edge in way { uses_link(path, edge.link) }
@@ -221,7 +221,7 @@ pub fn Routes.choose(self, from: Str, to: Str, named: [JoinPath]) -> JoinPath {
   // A table takes the rest of a path only if it couldn't have been meant to take the whole.
   claim if succeeds and not has_start {
     every path in named {
-      if passes_through(path, from) { is_only_downstream(@graph.edges, from, path) }
+      if passes_through(path, from) { has_one_reading(@graph.edges, from, path) }
     }
   }
 
@@ -243,7 +243,12 @@ pub fn Routes.choose(self, from: Str, to: Str, named: [JoinPath]) -> JoinPath {
     }
   }
 
-  claim if named is [path] and passes_through(path, from) { succeeds }
+  claim if named is [path]
+      and passes_through(path, from)
+      and has_one_reading(@graph.edges, from, path) {
+    succeeds
+  }
+
   claim if named is [path]
       and path.size > 0
       and paths.up_to_two(@graph, from, path[0].from) is [approach]
@@ -260,6 +265,7 @@ pub fn Routes.choose(self, from: Str, to: Str, named: [JoinPath]) -> JoinPath {
 
   match found {
     [only] => {
+      @refuse_two_readings(from, to, named)
       refuse_unnamed_loops(only, named)
       unnamed = unnamed_part(only, named)
       prove if not named.is_empty() and not has_start and not has_passage {
@@ -282,6 +288,28 @@ pub fn Routes.choose(self, from: Str, to: Str, named: [JoinPath]) -> JoinPath {
         + "Name one, such as `via {spell(first)}` or `via {spell(second)}`",
     }
     [] => fail NoRoute { reason: @why_unreachable(from, to) }
+  }
+}
+
+fn start_of(path: [Edge], target: Str) -> Str {
+  if path.is_empty() { target } else { path[0].from }
+}
+
+// A table that's on a named path may also be able to reach its start, and follow all of it.
+fn Routes.refuse_two_readings(self, from: Str, to: Str, named: [JoinPath]) {
+  claim succeeds
+    == ((any path in named { starts_at(path, from, to) }) or every path in named {
+      if passes_through(path, from) { has_one_reading(@graph.edges, from, path) }
+    })
+
+  if named.any(path => start_of(path, to) == from) { return }
+  for path in named {
+    rest = rest_after(path, from) else continue
+    approach = paths.shortest(@graph, from, path[0].from, avoided: path) else continue
+    fail NoRoute {
+      reason: "{from} could follow all of {spell(path)}, or only what comes after {from}. "
+        + "Add the path that you mean: `{spell(approach + path)}` or `{spell(rest)}`",
+    }
   }
 }
 
@@ -345,7 +373,7 @@ fn Routes.refuse_rival(self, unnamed: [Edge], whole: [Edge]) {
 fn Routes.fitting(self, from: Str, to: Str, named: [JoinPath]) -> List<JoinPath> {
   proved require all_end_at(named, to)
 
-  var found = named.filter(path => if path.is_empty() { to == from } else { path[0].from == from })
+  var found = named.filter(path => start_of(path, to) == from)
   if found.is_empty() { found = named.filter_map(path => rest_after(path, from)) }
   if found.is_empty() { found = @ways_onto_any(from, to, named) }
 

@@ -111,6 +111,19 @@ test "a longer rival changes nothing" {
     == "featured"
 }
 
+test "a table that's on a named path, and can also reach its start, has to name its own" {
+  latest = "link latest: one orders(id) to many customers(id)"
+  expect route("customers", "regions", "via buyer.home", latest)
+    == "customers could follow all of buyer.home, or only what comes after customers. "
+      + "Add the path that you mean: `latest.buyer.home` or `home`"
+  expect route("customers", "regions", "via buyer.home, home", latest) == "home"
+  expect route("customers", "regions", "via buyer.home, latest.buyer.home", latest)
+    == "latest.buyer.home"
+
+  // The way from customers to shipments ends with `shipped`, which is one of the path's own links.
+  expect route("customers", "regions", "via shipped.buyer.home", latest) == "home"
+}
+
 test "`itself` is a path that starts at the column's own table" {
   expect route("staff", "staff", "via itself") == "itself"
   expect route("staff", "staff", "via badge.manager, itself") == "itself"
