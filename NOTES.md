@@ -1,11 +1,7 @@
 # Notes
 
 ## Open questions
-- **Which database?** The spec names none. The queries keep to SQL that SQLite and PostgreSQL share.
-- **Is a distinct count or a maximum allowed after a join that repeats rows?** Repeats wouldn't change one group's value, but a row would then be in several groups. It's refused, as a sum is.
-- **May a row's amount be divided before it's summed,** as in a currency conversion? The spec says that ratios divide totals only at the end, so it's refused.
-- **Are any dates stored as numbers?** A period needs ISO dates. In SQLite, a Unix time gives a month such as `1798761`, with no error. The alternative is a column type for those.
-- **Should a database's limits be checked?** They aren't, so such a query fails when it's run. SQLite 3.40 refuses divisions that are nested 19 deep. PostgreSQL cuts names to 63 bytes, so names of tables or metrics that have over 50 may clash.
+None.
 
 ## Rules that must always hold
 1. No row is counted twice, whatever is named. A sum is never taken after a join that can repeat its rows.
@@ -18,6 +14,7 @@
 
 ## Other rules
 - Rule 1 relies on each declared key being unique in the data.
+- A distinct count, a minimum or a maximum is refused after a join that repeats rows, as a sum is.
 - A row with no match in a joined table goes in the NULL group, along with rows whose value is NULL. That group is listed last.
 - A report has a row for each group that has any rows after the report's filters. A metric's own filters never add or remove a group.
 - A sum or a count of no rows is 0. A minimum, a maximum or an average of none is NULL, and so is a division by 0.
@@ -32,7 +29,7 @@
 - If a named path passes through a metric's table twice, that table takes what follows the first visit.
 - A total's filter that has two paths names one in the metric, so it means the same in every report.
 - The dictionary lists a table among a metric's breakdowns even if the report would need a `via` to reach it.
-- A period is text, such as `2027-01`. It's cut from the database's own text for the date, so it needs ISO dates, and follows the session's time zone.
+- A period is text, such as `2027-01`. It's cut from the database's own text for the date, so it follows the session's time zone.
 - A breakdown's column is named after its column or its period, unless it has an `as`.
 - Names are lower-case ASCII letters, digits and underscores, and can't be `true` or `false`. Text goes in either kind of quote, which is doubled to include it.
 - Lines end in LF or CR LF. A bare CR between two lines is refused, even after a comment.
