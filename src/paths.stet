@@ -80,6 +80,7 @@ spec fn avoids(path: [Edge], avoided: [Edge]) -> Bool {
 }
 
 // Returns each table that `start` leads to without the avoided links, and a shortest path to it.
+// It leaves out those that are more than `max_links` away.
 pub fn explore(
   graph: Graph,
   start: Str,
@@ -222,6 +223,7 @@ pub fn up_to_two(graph: Graph, from: Str, to: Str) -> List<JoinPath> {
   [first]
 }
 
+// Whether `other` is a different way between the same tables, with as few links or fewer.
 pub spec fn is_rival(edges: [Edge], from: Str, path: [Edge], to: Str, other: [Edge]) -> Bool {
   leads(edges, from, other, to) and other.size <= path.size and other != path
 }
@@ -239,17 +241,18 @@ pub fn shortest_rival(graph: Graph, from: Str, path: [Edge], to: Str) -> JoinPat
 
   arrivals = explore(graph, from, max_links: path.size - 1)
   rivals = arrivals.flat_map(arrival => rivals_through(graph, path, arrival))
-  prove if is_unbroken(from, path, to) and from != to and rivals.is_empty() {
-    every other: [Edge] { not is_rival(graph.edges, from, path, to, other) }
-  } by {
-    prove every other: [Edge] { not is_rival(graph.edges, from, path, to, other) } by {
-      only_the_path_gets_there(graph.edges, arrivals, from, path, path.size, other)
+  prove every other: [Edge] {
+    if is_unbroken(from, path, to) and from != to and rivals.is_empty() {
+      not is_rival(graph.edges, from, path, to, other)
     }
+  } by {
+    only_the_path_gets_there(graph.edges, arrivals, from, path, path.size, other)
   }
 
   rivals.min_by(rival => rival.size)
 }
 
+// Whether the only edge from this arrival onto the path, in time to rival it, is the path's own.
 spec fn never_rejoins(edges: [Edge], path: [Edge], arrival: Arrival) -> Bool {
   every edge in edges {
     every at in arrival.path.size..path.size {
@@ -280,6 +283,7 @@ fn rivals_through(graph: Graph, path: [Edge], arrival: Arrival) -> List<JoinPath
   })
 }
 
+// If nothing rejoins a path, then its first links are the only way that short to where they lead.
 proof fn only_the_path_gets_there(
   edges: [Edge],
   arrivals: [Arrival],

@@ -144,9 +144,9 @@ pub spec fn is_only_way_onto(edges: [Edge], from: Str, path: [Edge], whole: [Edg
 // Whether every other path between the two tables is longer, whichever way it follows its links.
 pub spec fn has_no_rival(edges: [Edge], from: Str, path: [Edge], to: Str) -> Bool {
   every other: [Edge] {
-    if is_unbroken(from, other, to)
-        and other.size <= path.size
-        and every edge in other { edges.has(edge) or edges.has(edge.reversed()) } {
+    if is_unbroken(from, other, to) and other.size <= path.size and every edge in other {
+      edges.has(edge) or edges.has(Edge { link: edge.link, from: edge.to, to: edge.from })
+    } {
       other == path
     }
   }
@@ -276,8 +276,6 @@ pub fn Routes.choose(self, from: Str, to: Str, named: [JoinPath]) -> JoinPath {
         }
       } by {
         prove not any path in named { ends_with(path, only) }
-        prove any path in named { is_way_onto(@graph.edges, from, path, only) }
-        prove every edge in unnamed { @graph.edges.has(edge) }
       }
 
       @refuse_rival(unnamed, only)
