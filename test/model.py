@@ -94,7 +94,7 @@ def try_world(seed, tally, kinds):
 
 def main():
     tally, kinds = Counter(), Counter()
-    for seed in range(int(sys.argv[1]) if len(sys.argv) > 1 else 550):
+    for seed in range(int(sys.argv[1]) if len(sys.argv) > 1 else 620):
         try_world(seed, tally, kinds)
     print(dict(tally), dict(kinds))
     assert len(tally) == 9 and min(tally.values()) >= 100, "a kind of case was hardly tried"
