@@ -1,22 +1,30 @@
 # Notes
 
 ## Open questions
-None.
+1. May a report that looks back use a total's date column by another path, such as the manager's `hired_on` beside hires that are dated by their own? That would lose no period, but the ticket refuses "a column that dates one of m's totals", so it's refused by any path.
+2. Should a date such as 9999-12-31, which often stands for "never", get a row one period later? That period would need a five-digit year, and would sort and filter as if it came before 2027. So no period after 9999 is listed.
 
 ## Rules that must always hold
-1. No row is counted twice, whatever is named. A sum is never taken after a join that can repeat its rows.
-2. No row is lost in a join. The groups of a sum or a row count add up to its grand total.
+1. No row is counted twice in a number, whatever is named. A sum is never taken after a join that can repeat its rows.
+2. No row is lost in a join, or for having no date. The groups of a sum or a row count add up to its grand total.
 3. A ratio divides totals, and only at the end.
 4. The tool never guesses between two readings of a path. When two are possible, the definition must name one. Each path that a refusal offers can be written in the definition, and settles that table's path.
 5. A breakdown or a filter that a metric can't support is refused.
 6. A metric has one definition, and gives the same number and takes the same path whatever else the report shows.
 7. If any definition is refused, nothing is written. A file that the tool didn't write is never replaced or removed.
+8. Looking back gives exactly the metric's number for those earlier periods, whichever periods the report lists.
 
 ## Other rules
 - Rule 1 relies on each declared key being unique in the data.
 - A distinct count, a minimum or a maximum is refused after a join that repeats rows, as a sum is.
 - A row with no match in a joined table goes in the NULL group, along with rows whose value is NULL. That group is listed last.
-- A report has a row for each group that has any rows after the report's filters. A metric's own filters never add or remove a group.
+- A report has a row for each group in which any total's table has a row, by that total's date, after the report's filters. Looking back adds to those. A metric's own filters never add or remove a group.
+- A row whose path to its date finds no match has no date. Such rows are in no period's `running`.
+- A period that's listed only because of `previous` or `year_before` counts as one in which the report has a row, so `running` carries its groups there too.
+- A total's own `where` may test the column that dates it. That's part of the metric, so it applies to the earlier periods too. It can't use a bare period.
+- A report with no bare period ignores `dated` lines.
+- `year`, `quarter`, `month` and `day` are still a table's name before a `.`, and `previous`, `year_before` and `running` are still a metric's name unless a `(` follows.
+- The dictionary never says that the groups of a metric that looks back add up, since it has no overall value.
 - A sum or a count of no rows is 0. A minimum, a maximum or an average of none is NULL, and so is a division by 0.
 - A minimum or a maximum of a boolean is given as 0 or 1, since PostgreSQL has none of booleans.
 - A query writes `true` as `(1 = 1)` and `false` as `(1 = 0)`, since SQLite would take those words for a column of that name.
@@ -29,7 +37,7 @@ None.
 - If a named path passes through a metric's table twice, that table takes what follows the first visit.
 - A total's filter that has two paths names one in the metric, so it means the same in every report.
 - The dictionary lists a table among a metric's breakdowns even if the report would need a `via` to reach it.
-- A period is text, such as `2027-01`. It's cut from the database's own text for the date, so it follows the session's time zone.
+- A period is text, such as `2027-01` or `2027-Q1`. Quarters are the calendar's. A period is cut from the database's own text for the date, so it follows the session's time zone.
 - A breakdown's column is named after its column or its period, unless it has an `as`.
 - Names are lower-case ASCII letters, digits and underscores, and can't be `true` or `false`. Text goes in either kind of quote, which is doubled to include it.
 - Lines end in LF or CR LF. A bare CR between two lines is refused, even after a comment.
