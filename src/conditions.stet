@@ -1,9 +1,9 @@
 // Conditions: the `where` lines that choose which rows a metric or a report counts.
-import time
 import ./expressions { Notation }
-import ./fields { Field, JoinedField, Period }
+import ./fields { Field, JoinedField }
 import ./lines { Line }
 import ./paths { JoinPath }
+import ./periods { Period }
 import ./problems { Place }
 import ./routes { Routes, all_end_at }
 import ./tables { Tables }
@@ -105,11 +105,7 @@ fn read_value(edit line: Line, field: Field) -> Value {
 fn read_period(edit line: Line, period: Period) -> Value {
   wanted = "a {period.name} such as '{period.example}'"
   text = line.eat_quoted() else line.eat_number() else fail line.expected(wanted)
-  first_day = text + "2027-01-01"[period.example.size..]
-  if not (time.Date.parse(first_day) is some(date) and "{date}" == first_day) {
-    fail line.problem("expected {wanted}, but found '{text}'")
-  }
-
+  if not period.is_named_by(text) { fail line.problem("expected {wanted}, but found '{text}'") }
   :text(text)
 }
 

@@ -45,6 +45,13 @@ test "a date has to exist, and be as long as its period" {
   expect written("month(events.held_on) = '{month}'").starts_with("expected a month such as")
 }
 
+test "a quarter is written as a report shows it" {
+  expect written("quarter(events.held_on) >= '2026-Q4'") == ">= '2026-Q4'"
+  quarter = each("2027-Q0", "2027-Q5", "2027-q1", "2027-01", "2027", "27-Q1", "2027-01-Q1", "-Q1")
+  expect written("quarter(events.held_on) = '{quarter}'")
+    .starts_with("expected a quarter such as '2027-Q1'")
+}
+
 test "a filter needs one safe path, as a breakdown does" {
   expect refusal(with_metrics("metric m = sum(orders.amount)\n where items.price > 5"))
     .starts_with("m can't be filtered by items.price: one row of orders has many rows of items")

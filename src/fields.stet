@@ -2,15 +2,9 @@
 import ./lines { Line }
 import ./links { Step, is_chain }
 import ./paths { JoinPath }
+import ./periods { Period }
 import ./routes { Routes, all_end_at, stands_for }
 import ./tables { Column, Tables }
-
-// A period is written as the start of an ISO date, such as 2027-01 for a month.
-pub table Period | example: Str {
-  year           | "2027"
-  month          | "2027-01"
-  day            | "2027-01-31"
-}
 
 pub data Field { table: Text, column: Column, period: Period? = none }
 
@@ -24,7 +18,8 @@ pub spec fn JoinedField.is_joined_from(self, table: Str) -> Bool {
 // Reads `orders.status`, or a period such as `month(orders.placed_at)`.
 pub fn read(edit line: Line, known_tables: Tables) -> Field {
   function = line.eat_function() else return read_column(edit line, known_tables)
-  period = Period.from_name(function) else fail line.problem("{function} isn't year, month or day")
+  period = Period.from_name(function)
+    else fail line.problem("{function} isn't year, quarter, month or day")
   field = read_column(edit line, known_tables)
   line.skip(")")
   if field.column.kind is not (:date | :timestamp) {

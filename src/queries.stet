@@ -52,9 +52,7 @@ fn total_source(source: Source, report: Report) -> List<Text> {
 fn write_field(joined: JoinedField, joins: Joins) -> Text {
   column = joins.column(joined.steps, joined.field.column.name)
   period = joined.field.period else return column
-
-  // Each database has its own date functions, but they write dates as text alike.
-  "SUBSTR(CAST({column} AS VARCHAR), 1, {period.example.size})"
+  period.write_around("CAST({column} AS VARCHAR)")
 }
 
 fn write_filters(filters: [Filter], joins: Joins) -> Text {

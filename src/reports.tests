@@ -53,7 +53,7 @@ test "only a date has periods" {
   expect report_refusal(["show revenue", "by month(orders.status)"])
     == "orders.status isn't a date or a timestamp"
   expect report_refusal(["show revenue", "by week(orders.placed_at)"])
-    == "week isn't year, month or day"
+    == "week isn't year, quarter, month or day"
 }
 
 // Orders reach products through their items, which repeats them, or by their store's featured one.

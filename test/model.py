@@ -98,7 +98,7 @@ def main():
         try_world(seed, tally, kinds)
     print(dict(tally), dict(kinds))
     assert len(tally) == 9 and min(tally.values()) >= 100, "a kind of case was hardly tried"
-    assert len(kinds) == 44 and min(kinds.values()) >= 20, "a kind of query was hardly tried"
+    assert len(kinds) == 46 and min(kinds.values()) >= 20, "a kind of query was hardly tried"
 
 
 main()

@@ -18,8 +18,11 @@ TABLES = ["order", "group", "totals", "stacked", "order_2", "totals_of_order"]
 VALUES = {
     "n": [None, -3, 0, 1, 2, 7],
     "label": [None, "", "a", "it's"],
-    "held": [None, "2026-12-31 23:00:00", "2027-01-01 00:00:00", "2027-01-31 09:30:00"],
-    "due": [None, "2026-12-31", "2027-01-01", "2027-01-31", "2027-02-01"],
+    "held": [
+        None, "2026-01-01 00:00:00", "2026-09-30 23:59:59", "2026-10-01 00:00:00",
+        "2026-12-31 23:00:00", "2027-01-01 00:00:00", "2027-01-31 09:30:00",
+    ],
+    "due": [None, "2025-12-31", "2026-12-31", "2027-01-01", "2027-01-31", "2027-02-01", "2027-04-01"],
     "flag": [None, True, False],
 }
 TYPES = {"label": "text", "held": "timestamp", "due": "date", "flag": "boolean"}
@@ -28,7 +31,14 @@ TYPES = {"label": "text", "held": "timestamp", "due": "date", "flag": "boolean"}
 # They're the words that a query leaves unquoted, and names that it gives to its own columns.
 UNDESCRIBED = """true false null nulls last is not in and case when then else end distinct sum count
     min max coalesce nullif substr cast varchar integer stacked rowid m0 m1 m7 m8""".split()
-PERIODS = {"year": 4, "month": 7, "day": 10}
+
+# These name the period that a date is in, and go from the longest to the shortest.
+PERIODS = {
+    "year": lambda date: date[:4],
+    "quarter": lambda date: f"{date[:4]}-Q{(int(date[5:7]) + 2) // 3}",
+    "month": lambda date: date[:7],
+    "day": lambda date: date[:10],
+}
 COMPARISONS = {
     "=": operator.eq, "!=": operator.ne,
     "<": operator.lt, "<=": operator.le, ">": operator.gt, ">=": operator.ge,
@@ -231,7 +241,7 @@ class World:
                 return None
             (row,) = matches
         value = row[field.column]
-        return value[: PERIODS[field.period]] if field.period and value else value
+        return PERIODS[field.period](value) if field.period and value else value
 
     def passing(self, table, rows, conditions):
         for condition in conditions:
@@ -275,7 +285,7 @@ def random_condition(rng, world, near):
         field = field._replace(period="day")  # A timestamp is compared by its period.
     a, b = rng.sample(VALUES[field.column][1:], 2)
     if field.period:
-        a, b = a[: PERIODS[field.period]], b[: PERIODS[field.period]]
+        a, b = map(PERIODS[field.period], (a, b))
     first, second = (f'"{v}"' if isinstance(v, str) else str(v).lower() for v in (a, b))
     symbol = rng.choice(list(COMPARISONS))
     comparison = (f"{symbol} {first}", lambda v: v is not None and COMPARISONS[symbol](v, a))
