@@ -3,24 +3,33 @@
 metric revenue = sum(orders.amount)
   about "What customers paid, before refunds."
   where orders.status = 'paid'
+  dated orders.placed_at
 
 metric order_count = count(orders)
   about "How many orders were paid."
   where orders.status = 'paid'
+  dated orders.placed_at
 
 metric customer_count = count(customers)
   about "Everyone with an account, whether or not they've ordered."
 
+metric signups = count(customers)
+  about "How many accounts were opened."
+  dated customers.joined_on
+
 metric refunded = sum(refunds.amount)
   about "What was paid back."
+  dated refunds.paid_on
 
 metric item_sales = sum(items.quantity * items.price)
   about "Revenue by order line. Unlike revenue, it can be broken down by product."
   where orders.status = 'paid'
+  dated orders.placed_at
 
 metric average_order = average(orders.amount)
   about "The average value of a paid order."
   where orders.status = 'paid'
+  dated orders.placed_at
 
 metric net_revenue = revenue - refunded
   about "What the shop kept."

@@ -12,6 +12,7 @@ table customers
   column id number
   column region_id number about "The region that they live in."
   column segment text about "Either consumer or business."
+  column joined_on date about "When they signed up. The oldest accounts have no date."
 
 table stores
   about "One row for each store."
@@ -47,6 +48,7 @@ table refunds
   about "One row for each refund. An order may have several."
   column order_id number
   column amount number about "What was paid back, in dollars."
+  column paid_on date
 
 link home: one regions(id) to many customers(region_id)
   about "Where the customer lives."

@@ -115,7 +115,13 @@ fn describe_metric(metric: Metric, catalog: Catalog) -> List<Text> {
     facts.push("It's `{formula}`, worked out after totaling.")
   }
 
-  for total in metric.totals { facts.push("`{total.name}` is {describe_total(total)}.") }
+  for total in metric.totals {
+    facts.push("`{total.name}` is {describe_total(total)}.")
+    if total.date is some(date) {
+      facts.push("`{total.name}` is dated by `{date.field}`{describe_path(date)}.")
+    }
+  }
+
   facts.push(
     if adds_up(metric) {
       "Its groups add up to its overall value."

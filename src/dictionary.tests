@@ -34,6 +34,14 @@ test "a metric's section lists only the breakdowns that all its totals support" 
   expect text.contains("of [`customers`](#table-customers), [`regions`](#table-regions).")
 }
 
+test "a metric's section gives each total's date, and the path to it" {
+  text = section("Metric m", "metric m = item_sales - refunded")
+  expect text.contains(
+    "`item_sales` is dated by `orders.placed_at` (following `item_order` to `orders`)."
+  )
+  expect text.contains("`refunded` is dated by `refunds.paid_on`.")
+}
+
 test "only sums and counts are said to add up" {
   (definition, is_additive) = each(
     ("revenue - refunded", true),

@@ -20,13 +20,19 @@ pub fn read(edit line: Line, known_tables: Tables) -> Field {
   function = line.eat_function() else return read_column(edit line, known_tables)
   period = Period.from_name(function)
     else fail line.problem("{function} isn't year, quarter, month or day")
-  field = read_column(edit line, known_tables)
+  field = read_date(edit line, known_tables)
   line.skip(")")
+  Field { ..field, period }
+}
+
+// Reads a column that's a date or a timestamp.
+pub fn read_date(edit line: Line, known_tables: Tables) -> Field {
+  field = read_column(edit line, known_tables)
   if field.column.kind is not (:date | :timestamp) {
     fail line.problem("{field} isn't a date or a timestamp")
   }
 
-  Field { ..field, period }
+  field
 }
 
 fn read_column(edit line: Line, known_tables: Tables) -> Field {

@@ -57,6 +57,7 @@ pub fn read_all(blocks: [Block], known_tables: Tables, routes: Routes) -> Metric
 
 // metric revenue = sum(orders.amount)
 //   where orders.status = 'paid'
+//   dated orders.placed_at
 // metric revenue_per_customer = revenue / customer_count
 fn read(block: Block, known_tables: Tables, routes: Routes, metric_names: Set<Text>) -> Draft {
   var head = copy block.head
@@ -67,7 +68,7 @@ fn read(block: Block, known_tables: Tables, routes: Routes, metric_names: Set<Te
     else fail head.problem("{function} isn't sum, count, count_distinct, average, min or max")
   var total = totals.read(edit head, block.name, aggregate, known_tables)
   if head.tokens_left() > 0 { fail total_in_formula(head) }
-  total.read_filters(block.details, known_tables, routes)
+  total.read_details(block.details, known_tables, routes)
 
   (parts, formula) = if is_average { as_average(total) } else { ([total], :name(total.name)) }
   :complete(Metric {
@@ -102,7 +103,7 @@ fn read_derived(edit head: Line, block: Block, metric_names: Set<Text>) -> Deriv
   if written.names().is_empty() { fail head.problem("a formula has to use a metric") }
   if block.details.first() is some(detail) {
     fail detail.problem(
-      "a formula has only `about` lines. Put a `where` on the totals that it uses"
+      "a formula has only `about` lines. Put a `where` or a `dated` on the totals that it uses"
     )
   }
 

@@ -34,6 +34,45 @@ test "a total's other mistakes are refused" {
   expect metric_refusal("median(orders.amount)").starts_with("median isn't sum, count")
 }
 
+fn date_of(definition: Str) -> List<Text> {
+  metric(definition).totals.filter_map(total => {
+    date = try total.date
+    "{date.field} [{date.steps.map(step => step.link).join(".")}]"
+  })
+}
+
+test "a total is dated by a column of its own table, or of one that it leads to" {
+  expect date_of("count(orders)") == []
+  expect date_of("sum(refunds.amount)\n dated refunds.paid_on") == ["refunds.paid_on []"]
+  expect date_of("count(refunds)\n dated orders.placed_at via refunded_order")
+    == ["orders.placed_at [refunded_order]"]
+  expect date_of("average(items.price)\n dated customers.joined_on\n where items.price > 0")
+    == ["customers.joined_on [item_order.buyer]", "customers.joined_on [item_order.buyer]"]
+}
+
+test "a date needs one safe path, as a filter does" {
+  expect metric_refusal("count(customers)\n dated orders.placed_at")
+    == "m can't be dated by orders.placed_at: one row of customers has many rows of orders "
+      + "(link buyer), so rows of customers would be counted more than once"
+
+  payer = "link payer: one customers(id) to many orders(store_id)"
+  expect metric_refusal("count(orders)\n dated customers.joined_on\n{payer}")
+    .starts_with("m can't be dated by customers.joined_on: more than one join path")
+  expect date_of("count(orders)\n dated customers.joined_on via payer\n{payer}")
+    == ["customers.joined_on [payer]"]
+}
+
+test "a date's other mistakes are refused" {
+  expect metric_refusal("count(orders)\n dated orders.status")
+    == "orders.status isn't a date or a timestamp"
+  expect metric_refusal("count(orders)\n dated month(orders.placed_at)")
+    .starts_with("`dated` takes a column by itself")
+  expect metric_refusal("count(orders)\n dated orders.placed_at\n dated orders.placed_at")
+    == "m can have only one `dated` line"
+  expect formula_refusal("metric m = a\n dated orders.placed_at")
+    .starts_with("a formula has only `about` lines")
+}
+
 const two_totals = "metric a = sum(orders.amount)\nmetric b = count(customers)\n"
 
 fn formula(definitions: Str) -> Text {

@@ -1,6 +1,7 @@
 // Totals: the sums, counts and extremes that are taken over the rows of one table.
 import ./conditions { Filter }
 import ./expressions { Expression }
+import ./fields { JoinedField }
 import ./lines { Line }
 import ./routes { Routes }
 import ./tables { ColumnType, Table, Tables }
@@ -11,15 +12,18 @@ pub type Aggregate = sum | count | count_distinct | min | max
 pub type Amount { pub readonly expression: Expression }
   claim not @expression.has_operator(:divide)
 
-// A count of rows has no amount. Only the rows that pass all the filters are totaled.
+// A count of rows has no amount. Only the rows that pass all the filters are totaled. `date`
+// is the column that puts a row in a period, for a report that has a bare one.
 pub type Total {
   pub readonly name: Text,
   pub readonly table: Frozen<Table>,
   pub readonly aggregate: Aggregate,
   pub readonly amount: Amount?,
   pub readonly filters: List<Filter> = [],
+  pub readonly date: JoinedField? = none,
 }
   claim every filter in @filters { filter.joined.is_joined_from(@table.name) }
+  claim if @date is some(date) { date.is_joined_from(@table.name) }
 
 // Returns another total of the same rows and amounts.
 pub fn Total.variant(self, name: Str, aggregate: Aggregate) -> Total {
@@ -51,15 +55,34 @@ pub fn read(edit line: Line, name: Str, aggregate: Aggregate, known_tables: Tabl
   Total { name, table, aggregate, amount }
 }
 
-// Reads the `where` lines below a total.
-pub fn Total.read_filters(edit self, details: [Line], known_tables: Tables, routes: Routes) {
-  @filters = details.map(detail => {
+// Reads the `where` and `dated` lines below a total.
+pub fn Total.read_details(edit self, details: [Line], known_tables: Tables, routes: Routes) {
+  for detail in details {
     var line = copy detail
-    if not line.eat("where") { fail line.expected("`where` or `about`") }
-    condition = conditions.read(edit line, known_tables, routes)
-    line.finish()
-    condition.filter_for(@table.name, @name, routes)
-  })
+    if line.eat("where") {
+      condition = conditions.read(edit line, known_tables, routes)
+      line.finish()
+      @filters.push(condition.filter_for(@table.name, @name, routes))
+    } else if line.eat("dated") {
+      if @date is not none { fail line.problem("{@name} can have only one `dated` line") }
+      @date = @read_date(edit line, known_tables, routes)
+    } else {
+      fail line.expected("`where`, `dated` or `about`")
+    }
+  }
+}
+
+fn Total.read_date(self, edit line: Line, known_tables: Tables, routes: Routes) -> JoinedField {
+  if line.eat_function() is not none {
+    fail line.problem("`dated` takes a column by itself. Each report chooses its own period")
+  }
+
+  field = fields.read_date(edit line, known_tables)
+  via = routes.read_via(edit line, field.table)
+  line.finish()
+  field.join_from(@table.name, via, routes) catch refusal {
+    fail line.problem("{@name} can't be dated by {field}: {refusal.reason}")
+  }
 }
 
 fn read_amount(edit line: Line, known_tables: Tables) -> (Frozen<Table>, Amount) {
