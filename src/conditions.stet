@@ -4,7 +4,7 @@ import ./fields { Field, JoinedField }
 import ./lines { Line }
 import ./paths { JoinPath }
 import ./periods { Period }
-import ./problems { Place }
+import ./problems { Place, Problem }
 import ./routes { Routes, all_end_at }
 import ./tables { Tables }
 
@@ -37,10 +37,24 @@ pub type Condition {
 // A condition, as it applies to the rows of one table.
 pub data Filter { joined: JoinedField, test: Test }
 
+// A report's test of a bare period, such as `year = 2027`.
+pub data PeriodFilter { period: Period, test: Test }
+
+pub fn PeriodFilter.on(self, date: JoinedField) -> Filter {
+  Filter { joined: date.by_period(@period), test: @test }
+}
+
+// Reads what follows a bare period.
+pub fn read_period_filter(edit line: Line, period: Period) -> PeriodFilter {
+  wanted = read_test(edit line, (edit rest) => read_period(edit rest, period))
+  fields.refuse_via(edit line, period)
+  PeriodFilter { period, test: wanted }
+}
+
 // Reads what follows `where`, such as `regions.name = 'North' via buyer.home`.
 pub fn read(edit line: Line, known_tables: Tables, routes: Routes) -> Condition {
   field = fields.read(edit line, known_tables)
-  wanted = read_test(edit line, field)
+  wanted = read_test(edit line, (edit rest) => read_value(edit rest, field))
   Condition { field, test: wanted, via: routes.read_via(edit line, field.table), place: line.place }
 }
 
@@ -57,9 +71,9 @@ pub fn Condition.filter_for(self, table: Str, metric: Str, routes: Routes) -> Fi
   Filter { joined, test: @test }
 }
 
-fn read_test(edit line: Line, field: Field) -> Test {
+fn read_test(edit line: Line, read_one: fn(edit Line) -> Value fails Problem) -> Test {
   for comparison in Comparison.all {
-    if line.eat(comparison.symbol) { return :compare(comparison, read_value(edit line, field)) }
+    if line.eat(comparison.symbol) { return :compare(comparison, read_one(edit line)) }
   }
 
   if line.eat("is") {
@@ -68,16 +82,16 @@ fn read_test(edit line: Line, field: Field) -> Test {
     return if is_negated { :is_not_null } else { :is_null }
   }
 
-  if line.eat("in") { return :among(read_values(edit line, field)) }
+  if line.eat("in") { return :among(read_values(edit line, read_one)) }
   if not line.eat("not") { fail line.expected("a comparison, `in`, `not in` or `is`") }
   line.skip("in")
-  :not_among(read_values(edit line, field))
+  :not_among(read_values(edit line, read_one))
 }
 
-fn read_values(edit line: Line, field: Field) -> List<Value> {
+fn read_values(edit line: Line, read_one: fn(edit Line) -> Value fails Problem) -> List<Value> {
   line.skip("(")
-  var values: List<Value> = [read_value(edit line, field)]
-  while line.eat(",") { values.push(read_value(edit line, field)) }
+  var values: List<Value> = [read_one(edit line)]
+  while line.eat(",") { values.push(read_one(edit line)) }
   line.skip(")")
   values
 }

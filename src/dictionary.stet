@@ -7,7 +7,7 @@ import ./links { End, Link }
 import ./markdown_text { code, escape }
 import ./metrics { Metric }
 import ./paths
-import ./reports { Report, Source }
+import ./reports { Breakdown, Report, Source }
 import ./tables { Table }
 import ./totals { Total }
 
@@ -43,7 +43,7 @@ pub fn write(catalog: Catalog) -> Text {
 }
 
 fn describe_report(report: Report) -> List<Text> {
-  groups = report.breakdowns.map(breakdown => "`{breakdown.name}` is `{breakdown.field}`.")
+  groups = report.breakdowns.map(breakdown => describe_breakdown(breakdown))
   shown = report.metrics.map(metric => "{link_to("metric", metric.name)}. {escape(metric.about)}")
   rows = if groups.is_empty() { "one row" } else { "one row for each group" }
   [
@@ -54,6 +54,13 @@ fn describe_report(report: Report) -> List<Text> {
     "How it's calculated:",
     calculation_steps(report),
   ]
+}
+
+fn describe_breakdown(breakdown: Breakdown) -> Text {
+  match breakdown.grouping {
+    :column(field) => "`{breakdown.name}` is `{field}`."
+    :bare(period) => "`{breakdown.name}` is the {period.name} of each total's own date, or NULL for a row that has none."
+  }
 }
 
 fn calculation_steps(report: Report) -> Text {
@@ -75,7 +82,7 @@ fn calculation_steps(report: Report) -> Text {
 }
 
 fn describe_source(source: Source) -> Text {
-  details = source.filters.map(filter => "Keep those where {describe_filter(filter)}.")
+  details = source.all_filters().map(filter => "Keep those where {describe_filter(filter)}.")
     + source.groups.map(group => "Group them by `{group.field}`{describe_path(group)}.")
     + source.totals.map(total => "`{total.name}` is {describe_total(total)}.")
   nested = details.map(detail => "\n    - {detail}").join("")

@@ -15,6 +15,30 @@ pub spec fn JoinedField.is_joined_from(self, table: Str) -> Bool {
   is_chain(table, @steps, @field.table)
 }
 
+pub fn JoinedField.by_period(self, period: Period) -> JoinedField {
+  JoinedField { ..self, field: Field { ..@field, period } }
+}
+
+// Consumes a period that has no column, such as `month`, which stands for each total's own date.
+pub fn eat_bare_period(edit line: Line) -> Period? {
+  var ahead = copy line
+  period = try Period.from_name(try ahead.eat_word())
+
+  // A table may have a period's name.
+  if ahead.eat("(") or ahead.eat(".") { return none }
+  line = ahead
+  period
+}
+
+// Each total has its own path to its date.
+pub fn refuse_via(edit line: Line, period: Period) {
+  if line.eat("via") {
+    fail line.problem(
+      "a bare {period.name} takes no `via`. Name the path in a total's `dated` line"
+    )
+  }
+}
+
 // Reads `orders.status`, or a period such as `month(orders.placed_at)`.
 pub fn read(edit line: Line, known_tables: Tables) -> Field {
   function = line.eat_function() else return read_column(edit line, known_tables)

@@ -28,7 +28,7 @@ pub fn write(report: Report) -> Text {
 }
 
 fn joins_for(source: Source) -> Joins {
-  filters = source.filters + source.totals.flat_map(total => total.filters)
+  filters = source.all_filters() + source.totals.flat_map(total => total.filters)
   joined = source.groups + filters.map(filter => filter.joined)
   Joins(source.table, joined.map(field => field.steps))
 }
@@ -45,7 +45,8 @@ fn total_source(source: Source, report: Report) -> List<Text> {
   }
 
   var lines = select(columns) + joins.from_clause()
-  if not source.filters.is_empty() { lines.push("WHERE {write_filters(source.filters, joins)}") }
+  filters = source.all_filters()
+  if not filters.is_empty() { lines.push("WHERE {write_filters(filters, joins)}") }
   lines + group_by(report)
 }
 

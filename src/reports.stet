@@ -1,53 +1,96 @@
 // Reports, and the plan for each: which tables are totaled, and what each one is joined to.
 import ./blocks { Block }
-import ./conditions { Condition, Filter }
+import ./conditions { Condition, Filter, PeriodFilter }
 import ./fields { Field, JoinedField }
 import ./lines { Line, first_repeated }
 import ./metrics { Metric, Metrics }
 import ./paths { JoinPath }
+import ./periods { Period }
 import ./problems { Place }
 import ./routes { Routes, all_end_at }
 import ./tables { Table, Tables }
 import ./totals { Total }
 
+// A bare period is that of each total's own date.
+pub type Grouping = column(Field) | bare(Period)
+
 // `name` is its column's name in the report.
 pub type Breakdown {
   pub readonly name: Text,
-  pub readonly field: Field,
+  pub readonly grouping: Grouping,
   via: List<JoinPath>,
   place: Place,
 }
-  claim all_end_at(@via, @field.table)
+  claim if @grouping is :column(field) { all_end_at(@via, field.table) }
 
 // What a report's lines ask for.
 data Request {
+  place: Place,
   metrics: List<Frozen<Metric>> = [],
   breakdowns: List<Breakdown> = [],
   conditions: List<Condition> = [],
+  period_filters: List<PeriodFilter> = [],
 }
 
-// A table that's totaled on its own.
+fn has_bare_period(breakdowns: [Breakdown], period_filters: [PeriodFilter]) -> Bool {
+  breakdowns.any(breakdown => breakdown.grouping is :bare(_)) or not period_filters.is_empty()
+}
+
+// A table that's totaled on its own. If the report has a bare period, then that's of `date`, and
+// the table has a source for each date that its totals go by.
 pub type Source {
   pub readonly table: Frozen<Table>,
+  pub readonly date: JoinedField?,
   pub readonly totals: List<Total>,
   pub readonly groups: List<JoinedField>,
   pub readonly filters: List<Filter>,
+  pub readonly date_filters: List<Filter>,
 }
-  // It takes only its own table's totals, and none twice.
+  // It takes only its own table's totals, none twice, and none by another total's date.
   claim every total in @totals { total.table.name == @table.name }
   claim @totals.all_distinct(total => total.name)
+  claim @date is none or every total in @totals { total.date == @date }
   // Every join is part of an unbroken chain of Steps that starts at this table.
   claim every group in @groups { group.is_joined_from(@table.name) }
   claim every filter in @filters { filter.joined.is_joined_from(@table.name) }
+  claim every filter in @date_filters { filter.joined.is_joined_from(@table.name) }
+
+pub fn Source.all_filters(self) -> List<Filter> { @filters + @date_filters }
+
+data SourceKey { table: Text, date: JoinedField? }
+
+fn Source.key(self) -> SourceKey { SourceKey { table: @table.name, date: @date } }
+
+// Whether the field is this period of the source's date, reached by the same joins.
+spec fn Source.is_period_of_date(self, joined: JoinedField, period: Period) -> Bool {
+  @date is some(date)
+    and joined.steps == date.steps
+    and joined.field.table == date.field.table
+    and joined.field.column == date.field.column
+    and joined.field.period == period
+}
 
 // Whether it has each of these breakdowns and conditions, in order, and no others.
 spec fn Source.applies(self, breakdowns: [Breakdown], conditions: [Condition]) -> Bool {
   @groups.size == breakdowns.size
     and @filters.size == conditions.size
-    and (every i, breakdown in breakdowns { @groups[i].field == breakdown.field })
+    and (every i, breakdown in breakdowns {
+      match breakdown.grouping {
+        :column(field) => @groups[i].field == field
+        :bare(period) => @is_period_of_date(@groups[i], period)
+      }
+    })
     and every i, condition in conditions {
       @filters[i].joined.field == condition.field and @filters[i].test == condition.test
     }
+}
+
+// The same, for the filters of bare periods.
+spec fn Source.applies_to_date(self, period_filters: [PeriodFilter]) -> Bool {
+  @date_filters.size == period_filters.size and every i, filter in period_filters {
+    @is_period_of_date(@date_filters[i].joined, filter.period)
+      and @date_filters[i].test == filter.test
+  }
 }
 
 // Whether each field is joined as it would be if this table and that field were the whole report.
@@ -59,8 +102,9 @@ spec fn Source.takes_chosen_paths(
 ) -> Bool {
   @applies(breakdowns, conditions)
     and (every i, breakdown in breakdowns {
-      breakdown.field.join_from(@table.name, breakdown.via, routes) returns joined
-        and @groups[i] == joined
+      if breakdown.grouping is :column(field) {
+        field.join_from(@table.name, breakdown.via, routes) returns joined and @groups[i] == joined
+      }
     })
     and every i, condition in conditions {
       condition.field.join_from(@table.name, condition.via, routes) returns joined
@@ -83,11 +127,17 @@ pub type Report {
   pub readonly metrics: List<Frozen<Metric>>,
   pub readonly breakdowns: List<Breakdown>,
   conditions: List<Condition>,
+  period_filters: List<PeriodFilter>,
   pub readonly sources: List<Source>,
 }
   claim every source in @sources { source.applies(@breakdowns, @conditions) }
-  // No table is totaled twice, and the totals that are taken are just those that the metrics need.
-  claim @sources.all_distinct(source => source.table.name)
+  claim every source in @sources { source.applies_to_date(@period_filters) }
+  // Dates play no part in a report that has no bare period.
+  claim every source in @sources {
+    (source.date is not none) == has_bare_period(@breakdowns, @period_filters)
+  }
+  // No table is totaled twice by one date, and the totals taken are just those that are needed.
+  claim @sources.all_distinct(source => source.key())
   claim every metric in @metrics {
     every total in metric.totals {
       any source in @sources { source.takes(total) }
@@ -100,6 +150,7 @@ pub type Report {
 // report revenue_by_region
 //   show revenue, order_count
 //   by regions.name as region via buyer.home
+//   by month
 //   where year(orders.placed_at) = 2027
 pub fn read(block: Block, known_tables: Tables, routes: Routes, known_metrics: Metrics) -> Report {
   claim if succeeds {
@@ -109,7 +160,7 @@ pub fn read(block: Block, known_tables: Tables, routes: Routes, known_metrics: M
   }
 
   block.head.finish()
-  var request = Request {}
+  var request = Request { place: block.head.place }
   for detail in block.details {
     var line = copy detail
     if line.eat("show") {
@@ -117,7 +168,11 @@ pub fn read(block: Block, known_tables: Tables, routes: Routes, known_metrics: M
     } else if line.eat("by") {
       request.breakdowns.push(read_breakdown(edit line, known_tables, routes))
     } else if line.eat("where") {
-      request.conditions.push(conditions.read(edit line, known_tables, routes))
+      if fields.eat_bare_period(edit line) is some(period) {
+        request.period_filters.push(conditions.read_period_filter(edit line, period))
+      } else {
+        request.conditions.push(conditions.read(edit line, known_tables, routes))
+      }
     } else {
       fail line.expected("`show`, `by`, `where` or `about`")
     }
@@ -126,7 +181,11 @@ pub fn read(block: Block, known_tables: Tables, routes: Routes, known_metrics: M
   }
 
   if request.metrics.is_empty() { fail block.head.problem("a report needs a `show` line") }
-  refuse_repeated_columns(request, block.head.place)
+  if request.breakdowns.filter(breakdown => breakdown.grouping is :bare(_)) is [_, second, ..] {
+    fail second.place.problem("a report can have only one `by` with a bare period")
+  }
+
+  refuse_repeated_columns(request)
   sources = plan_sources(request, routes)
   Report {
     name: block.name,
@@ -134,6 +193,7 @@ pub fn read(block: Block, known_tables: Tables, routes: Routes, known_metrics: M
     metrics: request.metrics,
     breakdowns: request.breakdowns,
     conditions: request.conditions,
+    period_filters: request.period_filters,
     sources,
   }
 }
@@ -145,14 +205,25 @@ fn read_metrics(edit line: Line, known_metrics: Metrics) -> List<Frozen<Metric>>
 }
 
 fn read_breakdown(edit line: Line, known_tables: Tables, routes: Routes) -> Breakdown {
+  if fields.eat_bare_period(edit line) is some(period) {
+    name = read_alias(edit line) else period.name
+    fields.refuse_via(edit line, period)
+    return Breakdown { name, grouping: :bare(period), via: [], place: line.place }
+  }
+
   field = fields.read(edit line, known_tables)
-  name = if line.eat("as") { line.name("a name for the column") } else { field.default_name() }
-  Breakdown { name, field, via: routes.read_via(edit line, field.table), place: line.place }
+  name = read_alias(edit line) else field.default_name()
+  via = routes.read_via(edit line, field.table)
+  Breakdown { name, grouping: :column(field), via, place: line.place }
 }
 
-fn refuse_repeated_columns(request: Request, place: Place) {
+fn read_alias(edit line: Line) -> Text? {
+  if line.eat("as") { line.name("a name for the column") } else { none }
+}
+
+fn refuse_repeated_columns(request: Request) {
   shown = request.metrics.map(metric => metric.name)
-  if first_repeated(shown) is some(name) { fail place.problem("{name} is shown twice") }
+  if first_repeated(shown) is some(name) { fail request.place.problem("{name} is shown twice") }
 
   // A total is a column inside the query, even if it isn't shown.
   var taken = Set.of(shown)
@@ -168,10 +239,10 @@ fn refuse_repeated_columns(request: Request, place: Place) {
   }
 }
 
-// Gathers the totals by table. Two tables' totals are never taken from one join, where each
-// table's rows would multiply the other's.
+// Gathers the totals by table and date. Two tables' totals are never taken from one join, where
+// each table's rows would multiply the other's.
 fn plan_sources(request: Request, routes: Routes) -> List<Source> {
-  claim if succeeds { result.all_distinct(source => source.table.name) }
+  claim if succeeds { result.all_distinct(source => source.key()) }
   claim if succeeds {
     every source in result { source.is_part_of(request, routes) }
   }
@@ -184,7 +255,7 @@ fn plan_sources(request: Request, routes: Routes) -> List<Source> {
     }
   }
 
-  var sources = Map<Text, Source>()
+  var sources = Map<SourceKey, Source>()
   for done, metric in request.metrics {
     for at, total in metric.totals {
       invariant every i in 0..done {
@@ -202,31 +273,31 @@ fn plan_sources(request: Request, routes: Routes) -> List<Source> {
 
 spec fn Source.is_part_of(self, request: Request, routes: Routes) -> Bool {
   @takes_chosen_paths(request.breakdowns, request.conditions, routes)
+    and @applies_to_date(request.period_filters)
+    and (@date is not none) == has_bare_period(request.breakdowns, request.period_filters)
     and @totals.size > 0
     and every total in @totals { is_needed(total, request.metrics) }
 }
 
-spec fn is_taken(total: Total, sources: Map<Text, Source>) -> Bool {
-  sources.get(total.table.name) is some(source) and source.takes(total)
+spec fn is_taken(total: Total, sources: Map<SourceKey, Source>) -> Bool {
+  any _, source in sources { source.takes(total) }
 }
 
-// Puts a total in its own table's source, unless an earlier metric has put it there.
+// Puts a total in the source for its own table and date, unless an earlier metric has put it there.
 fn add_total(
-  edit sources: Map<Text, Source>,
+  edit sources: Map<SourceKey, Source>,
   total: Total,
   metric: Str,
   request: Request,
   routes: Routes,
 ) {
   proved require is_needed(total, request.metrics)
-  proved require every name, source in sources {
-    source.table.name == name and source.is_part_of(request, routes)
+  proved require every key, source in sources {
+    source.key() == key and source.is_part_of(request, routes)
   }
 
   claim if succeeds {
-    every name, source in sources {
-      source.table.name == name and source.is_part_of(request, routes)
-    }
+    every key, source in sources { source.key() == key and source.is_part_of(request, routes) }
   }
 
   claim if succeeds { is_taken(total, sources) }
@@ -236,28 +307,53 @@ fn add_total(
     }
   }
 
-  edit source = sources.get_or_insert_by(total.table.name, () => {
-    new_source(total.table, metric, request, routes)
+  is_by_date = has_bare_period(request.breakdowns, request.period_filters)
+  if is_by_date and total.date is none {
+    fail request.place.problem(
+      "{metric} can't go by a bare period, since {total.metric_name()} has no `dated` line"
+    )
+  }
+
+  date = if is_by_date { total.date } else { none }
+  edit source = sources.get_or_insert_by(SourceKey { table: total.table.name, date }, () => {
+    new_source(total.table, date, metric, request, routes)
   })
 
   if not source.totals.any(other => other.name == total.name) { source.totals.push(total) }
 }
 
 // `metric` is the one to name if the table can't be joined as the report asks.
-fn new_source(table: Frozen<Table>, metric: Str, request: Request, routes: Routes) -> Source {
-  claim if succeeds { result.table.name == table.name and result.totals.size == 0 }
+fn new_source(
+  table: Frozen<Table>,
+  date: JoinedField?,
+  metric: Str,
+  request: Request,
+  routes: Routes,
+) -> Source {
+  proved require if date is some(joined) { joined.is_joined_from(table.name) }
+
+  claim if succeeds {
+    result.table.name == table.name and result.date == date and result.totals.size == 0
+  }
+
   claim if succeeds {
     result.takes_chosen_paths(request.breakdowns, request.conditions, routes)
   }
 
-  groups = request.breakdowns.map(breakdown => {
-    breakdown.field.join_from(table.name, breakdown.via, routes) catch refusal {
-      fail breakdown.place.problem(
-        "{metric} can't be broken down by {breakdown.field}: {refusal.reason}"
-      )
+  claim if succeeds { result.applies_to_date(request.period_filters) }
+
+  groups = request.breakdowns.map(breakdown => match breakdown.grouping {
+    :bare(period) => known_date(date).by_period(period)
+    :column(field) => field.join_from(table.name, breakdown.via, routes) catch refusal {
+      fail breakdown.place.problem("{metric} can't be broken down by {field}: {refusal.reason}")
     }
   })
 
   filters = request.conditions.map(condition => condition.filter_for(table.name, metric, routes))
-  Source { table, totals: [], groups, filters }
+  date_filters = request.period_filters.map(filter => filter.on(known_date(date)))
+  Source { table, date, totals: [], groups, filters, date_filters }
+}
+
+fn known_date(date: JoinedField?) -> JoinedField {
+  date else panic("a report that has a bare period is refused if a total has no date")
 }

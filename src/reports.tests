@@ -56,6 +56,74 @@ test "only a date has periods" {
     == "week isn't year, quarter, month or day"
 }
 
+const order_dates = """
+  metric new_money = sum(orders.amount)
+    dated customers.joined_on
+  metric mean_refund = average(refunds.amount)
+
+  """
+
+// Returns each source's totals, and the fields that it's grouped by and filtered by.
+fn dated_plan(details: Str) -> List<Text> {
+  catalog_of(with_metrics("{order_dates}report r\n {details}")).reports[0].sources.map(source => {
+    joined = source.groups + source.all_filters().map(filter => filter.joined)
+    totals = source.totals.map(total => total.name).join(", ")
+    "{totals}: {joined.map(used => "{used.field}").join(", ")}"
+  })
+}
+
+fn dated_refusal(details: Str) -> Text {
+  refusal(with_metrics("{order_dates}report r\n {details}"))
+}
+
+test "a bare period is of each total's own date, even within one table" {
+  expect dated_plan("show revenue, new_money, order_count, refunded\n by month\n where year = 2026")
+    == [
+      "revenue, order_count: month(orders.placed_at), year(orders.placed_at)",
+      "new_money: month(customers.joined_on), year(customers.joined_on)",
+      "refunded: month(refunds.paid_on), year(refunds.paid_on)",
+    ]
+  expect dated_plan("show revenue, new_money\n where day is null")
+    == ["revenue: day(orders.placed_at)", "new_money: day(customers.joined_on)"]
+}
+
+test "dates don't split a table's totals if the report has no bare period" {
+  expect dated_plan("show revenue, new_money\n by month(orders.placed_at)")
+    == ["revenue, new_money: month(orders.placed_at)"]
+}
+
+test "a bare period is refused if a total has no date" {
+  line = each("by month", "where year = 2026")
+  (shown, total) = each(("revenue_per_customer", "customer_count"), ("mean_refund", "mean_refund"))
+  expect dated_refusal("show revenue, {shown}\n {line}")
+    == "{shown} can't go by a bare period, since {total} has no `dated` line"
+}
+
+test "a bare period's other mistakes are refused" {
+  expect dated_refusal("show revenue\n by month\n by year")
+    == "a report can have only one `by` with a bare period"
+  line = each("by year via buyer", "by year as y via itself", "where year = 2026 via buyer")
+  expect dated_refusal("show revenue\n {line}").starts_with("a bare year takes no `via`")
+  expect dated_refusal("show revenue\n where month = 2026").starts_with("expected a month such as")
+  expect refusal(
+    with_metrics("metric m = count(orders)\n dated orders.placed_at\n where year = 2026")
+  ).starts_with("only a report can use a bare year")
+}
+
+test "a table can still have a period's name" {
+  expect refusal("""
+    table month
+      column day date
+    metric m = count(month)
+      where month.day is not null
+    report r
+      show m
+      by month.day
+      where month.day > '2027-01-01'
+    """)
+    == "accepted"
+}
+
 // Orders reach products through their items, which repeats them, or by their store's featured one.
 const featuring = """
   table categories

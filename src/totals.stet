@@ -30,6 +30,9 @@ pub fn Total.variant(self, name: Str, aggregate: Aggregate) -> Total {
   Total { ..self, name, aggregate }
 }
 
+// Returns the metric that defines it. An average's totals have a word after that name.
+pub fn Total.metric_name(self) -> Str { @name.cut(' ').0 }
+
 // Only a `min` or a `max` can be anything but a number, such as a date.
 pub fn Total.kind(self) -> ColumnType {
   if @aggregate is not (:min | :max) { return :number }
@@ -60,6 +63,10 @@ pub fn Total.read_details(edit self, details: [Line], known_tables: Tables, rout
   for detail in details {
     var line = copy detail
     if line.eat("where") {
+      if fields.eat_bare_period(edit line) is some(period) {
+        fail line.problem("only a report can use a bare {period.name}. Give it a column here")
+      }
+
       condition = conditions.read(edit line, known_tables, routes)
       line.finish()
       @filters.push(condition.filter_for(@table.name, @name, routes))

@@ -12,7 +12,7 @@ from collections import Counter
 
 from worlds import (
     Condition, End, Field, Formula, Refused, Total, World, are_same_rows, expected_rows,
-    random_metrics, random_report, run, save, sources, tabulate, write_field,
+    random_metrics, random_report, run, save, sources, tabulate, totals, write_field,
 )
 
 FUNCTIONS = {
@@ -78,15 +78,17 @@ def follow_report(world, section):
     for table, details in re.findall(r"Take the rows of \[`(\w+)`.*((?:\n    - .*)*)", steps):
         groups = re.findall(rf"Group them by {JOINED}\.", details)
         filters = re.findall(r"Keep those where (.*)\.", details)
-        plans[table] = (
+        plan = (
             [read_field(world, table, *group) for group in groups],
             [read_condition(world, table, text) for text in filters],
         )
-        totals |= read_totals(world, details)
+        for name, total in read_totals(world, details).items():
+            totals[name], plans[id(total)] = total, plan
     formulas = dict(re.findall(r"work out `(\w+)` as `(.*)`", steps))
     metrics = re.findall(r"^- \[`(\w+)`", columns, flags=re.M)
-    shown = [Formula(as_identifiers(formulas.get(name, name)), totals) for name in metrics]
-    return re.findall(r"^- `(\w+)` is", columns, flags=re.M) + metrics, tabulate(world, shown, plans)
+    texts = [as_identifiers(formulas.get(name, name)) for name in metrics]
+    rows = tabulate(world, [Formula(text, totals) for text in texts], lambda total: plans[id(total)])
+    return re.findall(r"^- `(\w+)` is", columns, flags=re.M) + metrics, rows
 
 
 def read_metric(world, sections, name):
@@ -111,13 +113,19 @@ def check_reports(world, database, sections, reports, tally):
         assert [column[0] for column in found.description] == columns, name
         assert are_same_rows(found.fetchall(), rows), name
         tally["reports followed"] += 1
+        tally["reports by a bare period followed"] += "each total's own date" in sections[f"Report {name}"]
 
 
 def check_metrics(world, database, sections, metrics, reports, tally):
     for name in metrics:
         described = read_metric(world, sections, name)
-        rows = tabulate(world, [described], dict.fromkeys(world.tables, ([], [])))
+        rows = tabulate(world, [described], lambda total: ([], []))
         assert are_same_rows(run_query(database, f"all_{name}").fetchall(), rows), name
+        dates = re.findall(rf"is dated by {JOINED}\.", sections[f"Metric {name}"])
+        assert {(text, *re.findall(r"`(\w+)` to", hops)) for text, hops in dates} == {
+            (f"{t.date.table}.{t.date.column}", *(edge.link for edge in world.path(t.table, t.date)))
+            for t in totals(metrics[name]) if t.date
+        }, name
         users = [report for report, lines in reports.items() if name in re.findall(r"\w+", lines[1])]
         assert re.findall(r"#report-(\w+)", sections[f"Metric {name}"]) == users, name
         tally["metrics followed"] += 1
@@ -195,8 +203,9 @@ def check_keys(world, database, sections, tally):
 def random_reports(rng, world, metrics):
     """Returns the lines of some reports that the model accepts, and of one for each metric alone."""
     reports = {f"all_{name}": [f"report all_{name}", f"  show {name}"] for name in metrics}
-    for name in (f"r{number}" for number in range(20)):
-        report, lines = random_report(rng, world, metrics, name)
+    for number in range(40):
+        name = f"r{number}"
+        report, lines = random_report(rng, world, metrics, name, has_bare_periods=number >= 20)
         try:
             expected_rows(world, report)
         except Refused:
@@ -237,7 +246,7 @@ def main():
             print(f"in world {seed}:", file=sys.stderr)
             raise
     print(dict(tally))
-    assert len(tally) == 10 and min(tally.values()) >= 20, "a kind of case was hardly tried"
+    assert len(tally) == 11 and min(tally.values()) >= 20, "a kind of case was hardly tried"
 
 
 main()

@@ -55,15 +55,33 @@ def expect_refused(seed, accepted, refused):
     assert checked.returncode == (1 if refused else 0), seed
 
 
+def check_metrics(seed, definitions, refused):
+    save("shared", definitions)
+    for number, lines in enumerate(refused):
+        save(f"m{number}", lines)
+    expect_refused(seed, [], [f"m{number}" for number in range(len(refused))])
+
+
+def check_reports(seed, world, accepted, refused):
+    """`accepted` has the rows that each of those reports should give."""
+    expect_refused(seed, accepted, refused)
+    built = run("build", "shared", *accepted, "--out", "out")
+    assert built.returncode == 0, (seed, built.stderr)
+    database = world.database()
+    for name, expected in accepted.items():
+        with open(f"out/{name}.sql") as file:
+            query = file.read()
+        check_form(query)
+        found = database.execute(query).fetchall()
+        assert are_same_rows(found, expected), (seed, name, found, expected)
+
+
 def try_world(seed, tally, kinds):
     rng = random.Random(seed)
     world = World(rng)
     metrics, metric_lines, refused_metrics = random_metrics(rng, world)
-    save("shared", world.definitions() + metric_lines)
-    for number, lines in enumerate(refused_metrics):
-        save(f"m{number}", lines)
-    expect_refused(seed, [], [f"m{number}" for number in range(len(refused_metrics))])
-    tally["a metric's filter refused"] += len(refused_metrics)
+    check_metrics(seed, world.definitions() + metric_lines, refused_metrics)
+    tally["a metric's filter or date refused"] += len(refused_metrics)
 
     accepted, refused = {}, {}
     for name in (f"r{number}" for number in range(20)):
@@ -79,26 +97,18 @@ def try_world(seed, tally, kinds):
             refused[name] = str(reason)
             tally[str(reason)] += 1
 
-    expect_refused(seed, accepted, refused)
-    built = run("build", "shared", *accepted, "--out", "out")
-    assert built.returncode == 0, (seed, built.stderr)
-    database = world.database()
-    for name, expected in accepted.items():
-        with open(f"out/{name}.sql") as file:
-            query = file.read()
-        check_form(query)
-        found = database.execute(query).fetchall()
-        assert are_same_rows(found, expected), (seed, name, found, expected)
-        tally["queries"] += 1
+    check_reports(seed, world, accepted, refused)
+    tally["queries"] += len(accepted)
 
 
 def main():
     tally, kinds = Counter(), Counter()
-    for seed in range(int(sys.argv[1]) if len(sys.argv) > 1 else 620):
+    for seed in range(int(sys.argv[1]) if len(sys.argv) > 1 else 800):
         try_world(seed, tally, kinds)
     print(dict(tally), dict(kinds))
     assert len(tally) == 9 and min(tally.values()) >= 100, "a kind of case was hardly tried"
     assert len(kinds) == 46 and min(kinds.values()) >= 20, "a kind of query was hardly tried"
 
 
-main()
+if __name__ == "__main__":
+    main()

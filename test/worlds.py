@@ -58,9 +58,9 @@ AGGREGATES = {
 Edge = namedtuple("Edge", "link start end start_columns end_columns")
 Link = namedtuple("Link", "name ends")
 End = namedtuple("End", "count table columns")
-Field = namedtuple("Field", "table column period via")
+Field = namedtuple("Field", "table column period via")  # A bare period has no table or column.
 Condition = namedtuple("Condition", "field test accepts")
-Total = namedtuple("Total", "table function amount conditions")
+Total = namedtuple("Total", "table function amount conditions date", defaults=[None])
 Formula = namedtuple("Formula", "text operands")
 Report = namedtuple("Report", "shown fields conditions")
 
@@ -268,7 +268,13 @@ def random_field(rng, world, near):
     return Field(table, column, rng.choice([None, *PERIODS]) if is_time else None, via)
 
 
+def bare(period):
+    return Field(None, None, period, [])
+
+
 def write_field(field, middle):
+    if not field.table:
+        return f"{field.period} {middle}"
     column = f"{field.table}.{field.column}"
     text = f"{field.period}({column}) {middle}" if field.period else f"{column} {middle}"
     paths = ", ".join(".".join(edge.link for edge in path) or "itself" for path in field.via)
@@ -283,7 +289,11 @@ def random_condition(rng, world, near):
     field = random_field(rng, world, near)
     if field.column == "held" and not field.period:
         field = field._replace(period="day")  # A timestamp is compared by its period.
-    a, b = rng.sample(VALUES[field.column][1:], 2)
+    return random_test(rng, field)
+
+
+def random_test(rng, field):
+    a, b = rng.sample(VALUES[field.column or rng.choice(["held", "due"])][1:], 2)
     if field.period:
         a, b = map(PERIODS[field.period], (a, b))
     first, second = (f'"{v}"' if isinstance(v, str) else str(v).lower() for v in (a, b))
@@ -343,11 +353,14 @@ def random_total(rng, world):
     if function not in ("sum", "average"):
         amounts += [f"{table}.{column}" for column in rng.sample(list(TYPES), 2)]
     amounts += [table] * (function == "count")
-    return Total(table, function, rng.choice(amounts), random_conditions(rng, world, table))
+    date = random_field(rng, world, table)._replace(column=rng.choice(["held", "due"]), period=None)
+    conditions = random_conditions(rng, world, table)
+    return Total(table, function, rng.choice(amounts), conditions, date if rng.random() < 0.9 else None)
 
 
 def write_total(name, total):
-    return [f"metric {name} = {total.function}({total.amount})"] + write_conditions(total.conditions)
+    dated = [f"  dated {write_field(total.date, '')}"] if total.date else []
+    return [f"metric {name} = {total.function}({total.amount})"] + write_conditions(total.conditions) + dated
 
 
 def value_type(metric):
@@ -364,6 +377,8 @@ def random_metrics(rng, world):
         name, total = f"m{len(metrics)}", random_total(rng, world)
         try:
             [world.path(total.table, condition.field) for condition in total.conditions]
+            if total.date:
+                world.path(total.table, total.date)
         except Refused:
             refused.append(write_total(f"refused{len(refused)}", total))
             continue
@@ -392,10 +407,11 @@ def sources(metric):
     return [total.table for total in totals(metric)]
 
 
-def evaluate(world, metric, rows_by_table):
+def evaluate(world, metric, group, rows_in):
+    """`rows_in` gives the rows that a total has in a group."""
     if isinstance(metric, Formula):
-        return calculate(metric.text, lambda name: evaluate(world, metric.operands[name], rows_by_table))
-    rows = world.passing(metric.table, rows_by_table.get(metric.table, []), metric.conditions)
+        return calculate(metric.text, lambda name: evaluate(world, metric.operands[name], group, rows_in))
+    rows = world.passing(metric.table, rows_in(metric, group), metric.conditions)
     if metric.amount == metric.table:
         return len(rows)
     amounts = [calculate(metric.amount, lambda name: row[name.split(".")[1]]) for row in rows]
@@ -406,34 +422,63 @@ def evaluate(world, metric, rows_by_table):
     return float(result) if isinstance(result, Fraction) and metric.function != "average" else result
 
 
+def own_field(total, field):
+    """A bare period means the total's own date."""
+    if field.table:
+        return field
+    if not total.date:
+        raise Refused("a total has no date")
+    return total.date._replace(period=field.period)
+
+
 def expected_rows(world, report):
-    tables = [table for metric in report.shown for table in sources(metric)]
-    return tabulate(world, report.shown, dict.fromkeys(tables, (report.fields, report.conditions)))
+    if sum(not field.table for field in report.fields) > 1:
+        raise Refused("two bare breakdowns")
+
+    def plan_of(total):
+        conditions = [c._replace(field=own_field(total, c.field)) for c in report.conditions]
+        return [own_field(total, field) for field in report.fields], conditions
+
+    return tabulate(world, report.shown, plan_of)
 
 
-def tabulate(world, shown, plans):
-    """`plans` has the breakdowns and the conditions for each table that's totaled."""
-    groups = {}
-    for table, (fields, conditions) in plans.items():
-        paths = [world.path(table, field) for field in fields]
-        if not fields:
-            groups.setdefault((), {})
-        for row in world.passing(table, world.rows[table], conditions):
-            group = tuple(world.value(path, row, field) for path, field in zip(paths, fields))
-            groups.setdefault(group, {}).setdefault(table, []).append(row)
+def group_rows(world, table, fields, conditions):
+    paths = [world.path(table, field) for field in fields]
+    groups = {} if fields else {(): []}
+    for row in world.passing(table, world.rows[table], conditions):
+        group = tuple(world.value(path, row, field) for path, field in zip(paths, fields))
+        groups.setdefault(group, []).append(row)
+    return groups
+
+
+def tabulate(world, shown, plan_of):
+    """`plan_of` gives the breakdowns and the conditions for a total's rows."""
+    used = [total for metric in shown for total in totals(metric)]
+    grouped = {id(total): group_rows(world, total.table, *plan_of(total)) for total in used}
+    groups = {group for found in grouped.values() for group in found}
+
+    def rows_in(total, group):
+        return grouped[id(total)].get(group, [])
+
     return [
-        list(group) + [evaluate(world, metric, groups[group]) for metric in shown]
+        list(group) + [evaluate(world, metric, group, rows_in) for metric in shown]
         for group in sorted(groups, key=lambda group: [(v is None, v) for v in group])
     ]
 
 
-def random_report(rng, world, metrics, name):
+def random_report(rng, world, metrics, name, has_bare_periods=False):
     names = rng.sample(list(metrics), rng.randint(1, 3))
     near = sources(metrics[names[0]])[0]
-    fields = [random_field(rng, world, near) for _ in range(rng.choice([0, 1, 1, 1, 2]))]
+    counts = [0, 0, 1, 1, 2] if has_bare_periods else [0, 1, 1, 1, 2]
+    fields = [random_field(rng, world, near) for _ in range(rng.choice(counts))]
     conditions = random_conditions(rng, world, near)
+    if has_bare_periods:
+        for _ in range(rng.choices([0, 1, 2], [10, 87, 3])[0]):
+            fields.insert(rng.randint(0, len(fields)), bare(rng.choice(list(PERIODS))))
+        for period in rng.choices(list(PERIODS), [5, 3, 2, 1], k=rng.choice([0, 0, 1, 1, 2])):
+            conditions.insert(rng.randint(0, len(conditions)), random_test(rng, bare(period)))
     lines = [f"report {name}", f"  show {', '.join(names)}"]
-    lines += [f"  by {write_field(f, f'as {alias}')}" for f, alias in zip(fields, ["n", "id"])]
+    lines += [f"  by {write_field(f, f'as {alias}')}" for f, alias in zip(fields, ["n", "id", "due", "held"])]
     return Report([metrics[n] for n in names], fields, conditions), lines + write_conditions(conditions)
 
 

@@ -1,0 +1,54 @@
+#!/usr/bin/env python3
+"""Compares the built program with the model as model.py does, on reports that have bare periods."""
+import random
+import sys
+from collections import Counter
+
+from model import check_metrics, check_reports
+from worlds import Refused, World, expected_rows, random_metrics, random_report, save, totals
+
+
+def kinds_tried(world, report, rows):
+    """Names the kinds of case in a report that's accepted, so that none goes untried unnoticed."""
+    used = [total for metric in report.shown for total in totals(metric) if total.date]
+    kinds = {f"where {c.field.period}" for c in report.conditions if not c.field.table}
+    for at, field in enumerate(report.fields):
+        if not field.table:
+            kinds.add(f"by {field.period}")
+            kinds.update("the NULL period" for row in rows if row[at] is None)
+            kinds.update("a date by a join" for total in used if world.path(total.table, total.date))
+            if any(a.table == b.table and a.date.column != b.date.column for a in used for b in used):
+                kinds.add("two dates for one table")
+    return kinds
+
+
+def try_world(seed, tally):
+    rng = random.Random(f"periods {seed}")
+    world = World(rng)
+    metrics, metric_lines, refused_metrics = random_metrics(rng, world)
+    check_metrics(seed, world.definitions() + metric_lines, refused_metrics)
+
+    accepted, refused = {}, []
+    for name in (f"r{number}" for number in range(40)):
+        report, lines = random_report(rng, world, metrics, name, has_bare_periods=True)
+        save(name, lines)
+        try:
+            accepted[name] = expected_rows(world, report)
+            tally.update(kinds_tried(world, report, accepted[name]))
+        except Refused as reason:
+            refused.append(name)
+            tally[str(reason)] += 1
+
+    check_reports(seed, world, accepted, refused)
+    tally["queries"] += len(accepted)
+
+
+def main():
+    tally = Counter()
+    for seed in range(int(sys.argv[1]) if len(sys.argv) > 1 else 300):
+        try_world(seed, tally)
+    print(dict(tally))
+    assert len(tally) == 19 and min(tally.values()) >= 10, "a kind of case was hardly tried"
+
+
+main()

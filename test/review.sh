@@ -1,0 +1,114 @@
+#!/bin/sh
+# Runs reports by each total's own date in SQLite, and compares them with the owner's numbers.
+set -eu
+
+cat > shop.metrics <<'END'
+table regions
+  key id
+  column id number
+  column name text
+
+table customers
+  key id
+  column id number
+  column region_id number
+  column joined_on date
+
+table orders
+  key id
+  column id number
+  column customer_id number
+  column placed_at timestamp
+  column shipped_on date
+  column amount number
+
+table refunds
+  column order_id number
+  column paid_on date
+  column amount number
+
+link home: one regions(id) to many customers(region_id)
+link buyer: one customers(id) to many orders(customer_id)
+link refunded_order: one orders(id) to many refunds(order_id)
+
+metric revenue = sum(orders.amount)
+  dated orders.placed_at
+metric shipped = sum(orders.amount)
+  dated orders.shipped_on
+metric average_order = average(orders.amount)
+  dated orders.placed_at
+metric buyers = count_distinct(orders.customer_id)
+  dated orders.placed_at
+metric refunded = sum(refunds.amount)
+  dated refunds.paid_on
+metric later_refunded = sum(refunds.amount)
+  dated orders.placed_at via refunded_order
+metric signups = count(customers)
+  dated customers.joined_on
+metric accounts = count(customers)
+
+metric net_revenue = revenue - refunded
+
+report monthly_review
+  show revenue, shipped, refunded, later_refunded, net_revenue, signups
+  by month
+
+report regions_in_2026
+  show revenue, refunded, signups
+  by regions.name as region
+  where year = 2026
+
+report order_quarters
+  show revenue, refunded
+  by quarter(orders.placed_at)
+  where quarter(orders.placed_at) >= '2026-Q4'
+END
+
+sqlite3 shop.db <<'END'
+CREATE TABLE regions (id INTEGER, name TEXT);
+INSERT INTO regions VALUES (1, 'North'), (2, 'South');
+CREATE TABLE customers (id INTEGER, region_id INTEGER, joined_on DATE);
+INSERT INTO customers VALUES
+  (1, 1, '2025-11-20'), (2, 2, '2026-11-05'), (3, 1, '2026-12-31'), (4, NULL, '2027-01-02'), (5, 2, NULL);
+CREATE TABLE orders (id INTEGER, customer_id INTEGER, placed_at TIMESTAMP, shipped_on DATE, amount NUMERIC);
+INSERT INTO orders VALUES
+  (1, 1, '2026-01-15 10:00:00', '2026-01-16', 40),
+  (2, 1, '2026-11-03 09:15:00', '2026-11-04', 100),
+  (3, 2, '2026-11-30 23:59:00', '2026-12-02', 60),
+  (4, 1, '2026-12-24 16:30:00', '2027-01-04', 80),
+  (5, 3, '2027-01-02 12:00:00', NULL, 120),
+  (6, NULL, '2027-03-01 00:00:00', '2027-03-02', 50);
+CREATE TABLE refunds (order_id INTEGER, paid_on DATE, amount NUMERIC);
+INSERT INTO refunds VALUES (2, '2027-01-05', 10), (2, '2027-01-06', 30), (3, '2026-12-10', 5);
+END
+
+"$PROGRAM" build shop.metrics --out out > /dev/null
+
+# Compares a report's rows with standard input. SQLite writes a whole quotient as 40.0.
+expect_rows() {
+  sqlite3 -header -nullvalue NULL shop.db < "out/$1.sql" | sed -E 's/\.0(\||$)/\1/g' > found
+  diff - found
+}
+
+expect_rows monthly_review <<'END'
+month|revenue|shipped|refunded|later_refunded|net_revenue|signups
+2025-11|0|0|0|0|0|1
+2026-01|40|40|0|0|40|0
+2026-11|160|100|0|45|160|1
+2026-12|80|60|5|0|75|1
+2027-01|120|80|40|0|80|1
+2027-03|50|50|0|0|50|0
+NULL|0|120|0|0|0|1
+END
+
+expect_rows regions_in_2026 <<'END'
+region|revenue|refunded|signups
+North|220|0|1
+South|60|5|1
+END
+
+expect_rows order_quarters <<'END'
+quarter|revenue|refunded
+2026-Q4|240|45
+2027-Q1|170|0
+END
