@@ -72,6 +72,11 @@ pub Field is Shown {
   }
 }
 
+// Whether they're of one column, whatever their periods.
+pub fn Field.is_same_column(self, other: Field) -> Bool {
+  @table == other.table and @column.name == other.column.name
+}
+
 pub fn Field.default_name(self) -> Text {
   if @period is some(period) { period.name } else { @column.name }
 }

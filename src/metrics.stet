@@ -2,12 +2,14 @@
 import ./blocks { Block }
 import ./expressions { Expression, max_size }
 import ./lines { Line }
+import ./look_backs { Earlier, LookBack }
 import ./problems { Place, Problem, Refused, read_each }
 import ./routes { Routes }
 import ./tables { Tables }
 import ./totals { Aggregate, Total }
 
 // If the metric is defined by other metrics, `written` is its formula in terms of those.
+// `look_backs` has those in its formula, and in the formulas of the metrics that it uses.
 pub type Metric {
   pub readonly name: Text,
   pub readonly about: Text,
@@ -15,6 +17,7 @@ pub type Metric {
   pub readonly totals: List<Total>,
   pub readonly formula: Expression,
   pub readonly written: Expression? = none,
+  pub readonly look_backs: List<Earlier> = [],
 }
   // The formula's names are those of its totals, so it can't divide anything else. And no total
   // is there without being used, to restrict the metric's breakdowns for nothing.
@@ -26,8 +29,19 @@ spec fn has_total(totals: [Total], name: Str) -> Bool {
 
 pub type Metrics = Map<Text, Frozen<Metric>>
 
-// A metric whose formula uses others, which may not have been read yet.
-data Derived { name: Text, about: Text, place: Place, written: Expression }
+// A metric whose formula uses others, which may not have been read yet. A look back is one name in
+// `written`, such as `previous(revenue)`, and `look_backs` says what each of those names means.
+data Derived {
+  name: Text,
+  about: Text,
+  place: Place,
+  written: Expression,
+  look_backs: Map<Text, Earlier>,
+}
+
+fn Derived.used_metrics(self) -> List<Text> {
+  @written.names().map(name => @look_backs.get(name)?.of else name)
+}
 
 type Draft = complete(Metric) | derived(Derived)
 
@@ -43,7 +57,7 @@ pub fn read_all(blocks: [Block], known_tables: Tables, routes: Routes) -> Metric
   }
 
   while not waiting.is_empty() {
-    ready = waiting.filter(derived => derived.written.names().all(name => known.has(name)))
+    ready = waiting.filter(derived => derived.used_metrics().all(name => known.has(name)))
     if ready.is_empty() { fail Refused { problems: [find_cycle(waiting)] } }
     for metric in read_each(ready, derived => expand(derived, known)) {
       known[metric.name] = Frozen.of(metric)
@@ -62,7 +76,8 @@ pub fn read_all(blocks: [Block], known_tables: Tables, routes: Routes) -> Metric
 fn read(block: Block, known_tables: Tables, routes: Routes, metric_names: Set<Text>) -> Draft {
   var head = copy block.head
   head.skip("=")
-  function = head.eat_function() else return :derived(read_derived(edit head, block, metric_names))
+  function =
+    eat_total_function(edit head) else return :derived(read_derived(edit head, block, metric_names))
   is_average = function == "average"
   aggregate = Aggregate.from_name(if is_average { "sum" } else { function })
     else fail head.problem("{function} isn't sum, count, count_distinct, average, min or max")
@@ -80,6 +95,15 @@ fn read(block: Block, known_tables: Tables, routes: Routes, metric_names: Set<Te
   })
 }
 
+// A formula may begin with a function too, if that looks back.
+fn eat_total_function(edit line: Line) -> Text? {
+  var ahead = copy line
+  function = try ahead.eat_function()
+  if LookBack.from_name(function) is not none { return none }
+  line = ahead
+  function
+}
+
 fn total_in_formula(line: Line) -> Problem {
   line.problem("a total stands alone. To calculate with it, use its name in another metric")
 }
@@ -92,11 +116,19 @@ fn as_average(summed: Total) -> (List<Total>, Expression) {
 }
 
 fn read_derived(edit head: Line, block: Block, metric_names: Set<Text>) -> Derived {
+  var look_backs = Map<Text, Earlier>()
   written = expressions.read(edit head, (edit rest) => {
-    name = rest.name("a metric")
-    if rest.eat("(") { fail total_in_formula(rest) }
-    if not metric_names.has(name) { fail rest.problem("there's no metric named {name}") }
-    name
+    function = rest.eat_function() else return read_metric_name(edit rest, metric_names)
+    kind = LookBack.from_name(function) else fail total_in_formula(rest)
+    var ahead = copy rest
+    if ahead.eat_word() is none or not ahead.eat(")") {
+      fail rest.problem("{block.name} has to give `{function}` just the name of a metric")
+    }
+
+    earlier = Earlier { kind, of: read_metric_name(edit rest, metric_names) }
+    rest.skip(")")
+    look_backs["{earlier}"] = earlier
+    "{earlier}"
   })
 
   head.finish()
@@ -107,20 +139,37 @@ fn read_derived(edit head: Line, block: Block, metric_names: Set<Text>) -> Deriv
     )
   }
 
-  Derived { name: block.name, about: block.about, place: head.place, written }
+  Derived { name: block.name, about: block.about, place: head.place, written, look_backs }
+}
+
+fn read_metric_name(edit line: Line, metric_names: Set<Text>) -> Text {
+  name = line.name("a metric")
+  if not metric_names.has(name) { fail line.problem("there's no metric named {name}") }
+  name
 }
 
 // Writes a formula out in terms of totals.
 fn expand(derived: Derived, known: Metrics) -> Metric {
-  formula = derived.written.substitute(name => known[name].formula)
+  names = derived.written.names()
+  operands = Map.of(
+    names,
+    name => (
+      name,
+      match derived.look_backs.get(name) {
+        some(earlier) => Frozen.of(known[earlier.of].looking_back(earlier.kind, derived))
+        none => known[name]
+      },
+    ),
+  )
+
+  formula = derived.written.substitute(name => operands[name].formula)
   if formula.size() > max_size {
     fail derived.place.problem("written out in full, {derived.name} has more than {max_size} parts")
   }
 
-  names = derived.written.names()
   for name in names {
     if derived.written is not :name(_)
-        and known[name].totals.any(total => total.kind() is not :number) {
+        and operands[name].totals.any(total => total.kind() is not :number) {
       fail derived.place.problem("{name} isn't a number")
     }
   }
@@ -129,10 +178,44 @@ fn expand(derived: Derived, known: Metrics) -> Metric {
     name: derived.name,
     about: derived.about,
     place: derived.place,
-    totals: totals_of(names, known),
+    totals: totals_of(names, operands),
     formula,
     written: derived.written,
+    look_backs: Set.of(names.flat_map(name => operands[name].look_backs)).keys(),
   }
+}
+
+// Each total looks back, and the formula stays as it is. So a ratio still divides last.
+fn Metric.looking_back(self, kind: LookBack, user: Derived) -> Metric {
+  claim succeeds == every total in @totals {
+    total.earlier is none and total.date is not none and total.kind() is :number
+  }
+
+  earlier = Earlier { kind, of: @name }
+  for total in @totals {
+    if why_not_look_back(total) is some(reason) {
+      fail user.place.problem("{user.name} can't use {earlier}, since {@name} {reason}")
+    }
+  }
+
+  Metric {
+    name: "{earlier}",
+    about: @about,
+    place: @place,
+    totals: @totals.map(total => total.looking_back(kind)),
+    formula: @formula.substitute(name => :name("{Earlier { kind, of: name }}")),
+    look_backs: [earlier],
+  }
+}
+
+fn why_not_look_back(total: Total) -> Text? {
+  if total.earlier is not none { return "already looks back" }
+  if total.kind() is not :number { return "isn't a number" }
+  if total.date is none {
+    return "has a total with no `dated` line: {total.metric_name()}"
+  }
+
+  none
 }
 
 // Returns the totals that these metrics use, once each.
@@ -153,7 +236,7 @@ fn find_cycle(waiting: [Derived]) -> Problem {
   var trail = Set<Text>(), name = waiting[0].name
   while not trail.has(name) {
     trail.add(name)
-    name = by_name[name].written.names().first_where(used => by_name.has(used))
+    name = by_name[name].used_metrics().first_where(used => by_name.has(used))
       else panic("a metric waits only for another that's waiting")
   }
 

@@ -114,3 +114,44 @@ test "a formula's other mistakes are refused" {
   expect formula_refusal("metric last = max(orders.placed_at)\nmetric m = last + 1")
     == "last isn't a number"
 }
+
+const dated_totals = """
+  metric sales = sum(orders.amount)
+    dated orders.placed_at
+  metric mean = average(refunds.amount)
+    dated refunds.paid_on
+  metric latest = max(orders.placed_at)
+    dated orders.placed_at
+
+  """
+
+test "looking back at a formula looks back at each of its totals" {
+  expect formula("{dated_totals}metric m = sales / previous(sales) - 1")
+    == "sales / previous(sales) - 1"
+  expect formula("{dated_totals}metric m = year_before(x) * 2\nmetric x = 1 + sales / mean")
+    == "(1 + year_before(sales) / (year_before(mean sum) / year_before(mean count))) * 2"
+}
+
+test "only a dated number that doesn't look back can be looked back at" {
+  kind = each(LookBack.all).name
+  (operand, reason) = each(
+    ("1 + previous(sales)", "already looks back"),
+    ("sales / b", "has a total with no `dated` line: b"),
+    ("latest", "isn't a number"),
+  )
+  expect formula_refusal("{dated_totals}metric m = {kind}(x)\nmetric x = {operand}")
+    == "m can't use {kind}(x), since x {reason}"
+}
+
+test "a look back's other mistakes are refused" {
+  operand = each("previous(sales)", "sales - mean", "sum(orders.amount)", "1", "")
+  expect formula_refusal("{dated_totals}metric m = previous({operand})")
+    == "m has to give `previous` just the name of a metric"
+  expect formula_refusal("metric m = previous(c)") == "there's no metric named c"
+  expect formula_refusal("metric m = a + previous(m)") == "m is defined in terms of itself: m -> m"
+}
+
+test "a metric can still have a look back's name" {
+  expect formula("{dated_totals}metric previous = sales\nmetric m = previous - previous(previous)")
+    == "sales - previous(sales)"
+}

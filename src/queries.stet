@@ -3,28 +3,48 @@
 import ./conditions { Filter }
 import ./fields { JoinedField }
 import ./joins { Joins, quote, unused_name }
-import ./reports { Report, Source }
+import ./look_backs { LookBack }
+import ./periods { Period }
+import ./reports { Report, Source, Timeline }
 import ./totals { Aggregate, Total }
 
-// One part of a WITH clause. `name` is quoted.
-data Subquery { name: Text, lines: List<Text> }
+// The subqueries that are written so far, and the names that a new one can't have.
+data WithClause { subqueries: List<Text> = [], taken: Set<Text> }
+
+// Returns the subquery's name, quoted.
+fn WithClause.add(edit self, wanted_name: Str, lines: [Text]) -> Text {
+  name = unused_name(wanted_name, edit @taken)
+  @subqueries.push("{name} AS (\n{indent(lines).join("\n")}\n)")
+  name
+}
+
+// A subquery that has a column for each breakdown, and for these totals, which no other part has.
+data Part { name: Text, totals: List<Total> }
 
 pub fn write(report: Report) -> Text {
   // A subquery would hide a real table that had its name.
-  var taken = Set.of(report.sources.flat_map(source => joins_for(source).stored_names()))
-  var subqueries = report.sources.map(source => Subquery {
-    name: unused_name("totals_of_{source.table.name}", edit taken),
-    lines: total_source(source, report),
-  })
-
-  if subqueries.size > 1 {
-    lines = combine(report, subqueries.map(subquery => subquery.name))
-    subqueries.push(Subquery { name: unused_name("totals", edit taken), lines })
+  var clause = WithClause {
+    taken: Set.of(report.sources.flat_map(source => joins_for(source).stored_names())),
   }
 
-  parts = subqueries.map(subquery => "{subquery.name} AS (\n{indent(subquery.lines).join("\n")}\n)")
-  last = subqueries[subqueries.size - 1].name
-  "WITH {parts.join(",\n")}\n{calculate(report, last).join("\n")};\n"
+  var parts = report.sources.map(source => Part {
+    name: clause.add("totals_of_{source.table.name}", total_source(source, report)),
+    totals: source.current_totals(),
+  })
+
+  timeline = report.timeline()
+  if timeline is some(periods) { add_later_rows(edit clause, edit parts, report, periods) }
+  var last = if parts is [only] {
+    copy only.name
+  } else {
+    clause.add("totals", combine(report, parts))
+  }
+
+  if timeline is some(periods) {
+    last = clause.add("looking_back", look_back(report, periods, last))
+  }
+
+  "WITH {clause.subqueries.join(",\n")}\n{calculate(report, last).join("\n")};\n"
 }
 
 fn joins_for(source: Source) -> Joins {
@@ -40,7 +60,7 @@ fn total_source(source: Source, report: Report) -> List<Text> {
     columns.push("{write_field(group, joins)} AS {quote(report.breakdowns[index].name)}")
   }
 
-  for total in source.totals {
+  for total in source.current_totals() {
     columns.push("{write_total(total, joins)} AS {quote(total.name)}")
   }
 
@@ -85,28 +105,80 @@ fn write_total(total: Total, joins: Joins) -> Text {
   }
 }
 
-// The sources' rows are stacked and not joined. That keeps a group that only some sources have, and
+// `parts` begins with one for each source. This adds those that carry its groups to later periods.
+fn add_later_rows(
+  edit clause: WithClause,
+  edit parts: List<Part>,
+  report: Report,
+  timeline: Timeline,
+) {
+  for index, source in report.sources {
+    for kind in LookBack.all {
+      totals = source.looking_back(kind)
+      if totals.is_empty() { continue }
+      lines =
+        move_later(parts[index].name, totals, kind.distance(timeline.period), report, timeline)
+      parts.push(Part { name: clause.add("{kind.name}_of_{source.table.name}", lines), totals })
+    }
+  }
+}
+
+// Each period's totals are put in the period that looks back at them. The filter leaves out the
+// NULL period, and any that would be moved past the year 9999.
+fn move_later(
+  from: Str,
+  totals: [Total],
+  distance: Period,
+  report: Report,
+  timeline: Timeline,
+) -> List<Text> {
+  period = quote(timeline.column)
+  groups = group_columns(report).map(group => {
+    if group == period { "{distance.write_after(period)} AS {period}" } else { group }
+  })
+
+  moved = totals.map(total => "{quote(total.current().name)} AS {quote(total.name)}")
+  select(groups + moved) + ["FROM {from}", "WHERE {period} < '{distance.last}'"]
+}
+
+// Nothing comes before the NULL period, so what looks back from it is NULL, and not 0.
+fn look_back(report: Report, timeline: Timeline, totals_name: Str) -> List<Text> {
+  totals = report.sources.flat_map(source => source.totals).map(total => {
+    column = quote(total.name)
+    if total.earlier is none { return column }
+    "CASE WHEN {quote(timeline.column)} IS NOT NULL THEN {column} END AS {column}"
+  })
+
+  select(group_columns(report) + totals) + ["FROM {totals_name}"]
+}
+
+fn write_period_filters(timeline: Timeline) -> List<Text> {
+  timeline.filters.map(filter => {
+    period = filter.period.write_containing(quote(timeline.column), timeline.period)
+    "{period} {filter.test.write(:sql)}"
+  })
+}
+
+// The parts' rows are stacked and not joined. That keeps a group that only some parts have, and
 // matches up NULL groups, which a join on `=` wouldn't. A group gets one value for each total, from
-// its own source, and only blanks from the others.
-fn combine(report: Report, subquery_names: [Text]) -> List<Text> {
-  groups = report.breakdowns.map(breakdown => quote(breakdown.name))
+// its own part, and only blanks from the others.
+fn combine(report: Report, parts: [Part]) -> List<Text> {
+  groups = group_columns(report)
   var stacked = List<Text>()
-  for index, name in subquery_names {
+  for index, part in parts {
     var cells = copy groups
-    for owner, source in report.sources {
-      for total in source.totals {
+    for at, owner in parts {
+      for total in owner.totals {
         column = quote(total.name)
-        cells.push(
-          if owner == index { column } else { "{blank(total, subquery_names[owner])} AS {column}" }
-        )
+        cells.push(if at == index { column } else { "{blank(total, owner.name)} AS {column}" })
       }
     }
 
     if index > 0 { stacked.push("UNION ALL") }
-    stacked.push("SELECT {cells.join(", ")} FROM {name}")
+    stacked.push("SELECT {cells.join(", ")} FROM {part.name}")
   }
 
-  merged = report.sources.flat_map(source => source.totals).map(total => {
+  merged = parts.flat_map(part => part.totals).map(total => {
     function = if is_zero_without_rows(total.aggregate) { "SUM" } else { "MAX" }
     "{function}({quote(total.name)}) AS {quote(total.name)}"
   })
@@ -127,18 +199,26 @@ fn blank(total: Total, subquery_name: Str) -> Text {
 }
 
 fn calculate(report: Report, totals_name: Str) -> List<Text> {
-  groups = report.breakdowns.map(breakdown => quote(breakdown.name))
+  groups = group_columns(report)
   metrics = report.metrics.map(metric => {
     formula = metric.formula.write(:sql, name => quote(name))
     if formula == quote(metric.name) { formula } else { "{formula} AS {quote(metric.name)}" }
   })
 
   var lines = select(groups + metrics) + ["FROM {totals_name}"]
+  if report.timeline() is some(timeline) and not timeline.filters.is_empty() {
+    lines.push("WHERE {write_period_filters(timeline).join(" AND ")}")
+  }
+
   if not groups.is_empty() {
     lines.push("ORDER BY {groups.map(group => "{group} NULLS LAST").join(", ")}")
   }
 
   lines
+}
+
+fn group_columns(report: Report) -> List<Text> {
+  report.breakdowns.map(breakdown => quote(breakdown.name))
 }
 
 fn select(columns: [Text]) -> List<Text> {

@@ -3,6 +3,7 @@ import ./blocks { Block }
 import ./conditions { Condition, Filter, PeriodFilter }
 import ./fields { Field, JoinedField }
 import ./lines { Line, first_repeated }
+import ./look_backs { LookBack }
 import ./metrics { Metric, Metrics }
 import ./paths { JoinPath }
 import ./periods { Period }
@@ -36,6 +37,21 @@ fn has_bare_period(breakdowns: [Breakdown], period_filters: [PeriodFilter]) -> B
   breakdowns.any(breakdown => breakdown.grouping is :bare(_)) or not period_filters.is_empty()
 }
 
+fn bare_period(breakdowns: [Breakdown]) -> Period? {
+  breakdowns
+    .filter_map(breakdown => if breakdown.grouping is :bare(period) { period } else { none })
+    .first()
+}
+
+fn looks_back(metrics: [Frozen<Metric>]) -> Bool {
+  metrics.any(metric => metric.totals.any(total => total.earlier is not none))
+}
+
+// A report that looks back needs the rows of periods that it doesn't list.
+fn filters_for_rows(metrics: [Frozen<Metric>], period_filters: [PeriodFilter]) -> [PeriodFilter] {
+  if looks_back(metrics) { period_filters[..0] } else { period_filters }
+}
+
 // A table that's totaled on its own. If the report has a bare period, then that's of `date`, and
 // the table has a source for each date that its totals go by.
 pub type Source {
@@ -56,6 +72,15 @@ pub type Source {
   claim every filter in @date_filters { filter.joined.is_joined_from(@table.name) }
 
 pub fn Source.all_filters(self) -> List<Filter> { @filters + @date_filters }
+
+// Returns what's totaled from the rows. A total that looks back is worked out from one of these.
+pub fn Source.current_totals(self) -> List<Total> {
+  Map.of(@totals.map(total => total.current()), total => (total.name, total)).values()
+}
+
+pub fn Source.looking_back(self, kind: LookBack) -> List<Total> {
+  @totals.filter(total => total.earlier?.kind == kind)
+}
 
 data SourceKey { table: Text, date: JoinedField? }
 
@@ -131,7 +156,9 @@ pub type Report {
   pub readonly sources: List<Source>,
 }
   claim every source in @sources { source.applies(@breakdowns, @conditions) }
-  claim every source in @sources { source.applies_to_date(@period_filters) }
+  claim every source in @sources {
+    source.applies_to_date(filters_for_rows(@metrics, @period_filters))
+  }
   // Dates play no part in a report that has no bare period.
   claim every source in @sources {
     (source.date is not none) == has_bare_period(@breakdowns, @period_filters)
@@ -146,6 +173,21 @@ pub type Report {
   claim every source in @sources {
     source.totals.size > 0 and every total in source.totals { is_needed(total, @metrics) }
   }
+
+// The periods of a report that looks back. `column` is the name of its bare `by`, and `filters`
+// only choose which periods are listed.
+pub data Timeline { column: Text, period: Period, filters: List<PeriodFilter> }
+
+pub fn Report.timeline(self) -> Timeline? {
+  if not looks_back(@metrics) { return none }
+  for breakdown in @breakdowns {
+    if breakdown.grouping is :bare(period) {
+      return Timeline { column: breakdown.name, period, filters: @period_filters }
+    }
+  }
+
+  panic("a report that looks back is refused if it has no bare `by`")
+}
 
 // report revenue_by_region
 //   show revenue, order_count
@@ -186,6 +228,7 @@ pub fn read(block: Block, known_tables: Tables, routes: Routes, known_metrics: M
   }
 
   refuse_repeated_columns(request)
+  refuse_look_backs(request)
   sources = plan_sources(request, routes)
   Report {
     name: block.name,
@@ -227,7 +270,10 @@ fn refuse_repeated_columns(request: Request) {
 
   // A total is a column inside the query, even if it isn't shown.
   var taken = Set.of(shown)
-  for metric in request.metrics { taken.extend(metric.totals.map(total => total.name)) }
+  for metric in request.metrics {
+    taken.extend(metric.totals.map(total => total.current().name))
+  }
+
   for breakdown in request.breakdowns {
     if taken.has(breakdown.name) {
       fail breakdown.place.problem(
@@ -237,6 +283,41 @@ fn refuse_repeated_columns(request: Request) {
 
     taken.add(breakdown.name)
   }
+}
+
+fn refuse_look_backs(request: Request) {
+  for metric in request.metrics {
+    for total in metric.totals {
+      if why_not_look_back(total, request) is some(reason) {
+        fail request.place.problem("{metric.name} looks back, so {reason}")
+      }
+    }
+  }
+}
+
+fn why_not_look_back(total: Total, request: Request) -> Text? {
+  earlier = try total.earlier
+  period =
+    bare_period(request.breakdowns) else return "the report needs a bare period, such as `by month`"
+  if period is :day {
+    return "the report can't go by day, which `{earlier.kind.name}` doesn't support"
+  }
+
+  if request.period_filters.first_where(filter => filter.period.is_shorter_than(period))
+      is some(shorter) {
+    return "a filter on a bare {shorter.period.name} can't choose which {period.name}s are listed"
+  }
+
+  date = known_date(total.date).field
+  if request.conditions.any(condition => condition.field.is_same_column(date))
+      or request.breakdowns.any(
+        breakdown => breakdown.grouping is :column(field) and field.is_same_column(date)
+      ) {
+    return "the report can't filter or break down by {date}, which dates {total.current().metric_name()}. "
+      + "That would lose the earlier rows. Use a bare period, as in `where year = 2027`"
+  }
+
+  none
 }
 
 // Gathers the totals by table and date. Two tables' totals are never taken from one join, where
@@ -273,7 +354,7 @@ fn plan_sources(request: Request, routes: Routes) -> List<Source> {
 
 spec fn Source.is_part_of(self, request: Request, routes: Routes) -> Bool {
   @takes_chosen_paths(request.breakdowns, request.conditions, routes)
-    and @applies_to_date(request.period_filters)
+    and @applies_to_date(filters_for_rows(request.metrics, request.period_filters))
     and (@date is not none) == has_bare_period(request.breakdowns, request.period_filters)
     and @totals.size > 0
     and every total in @totals { is_needed(total, request.metrics) }
@@ -340,7 +421,9 @@ fn new_source(
     result.takes_chosen_paths(request.breakdowns, request.conditions, routes)
   }
 
-  claim if succeeds { result.applies_to_date(request.period_filters) }
+  claim if succeeds {
+    result.applies_to_date(filters_for_rows(request.metrics, request.period_filters))
+  }
 
   groups = request.breakdowns.map(breakdown => match breakdown.grouping {
     :bare(period) => known_date(date).by_period(period)
@@ -350,10 +433,11 @@ fn new_source(
   })
 
   filters = request.conditions.map(condition => condition.filter_for(table.name, metric, routes))
-  date_filters = request.period_filters.map(filter => filter.on(known_date(date)))
+  date_filters = filters_for_rows(request.metrics, request.period_filters)
+    .map(filter => filter.on(known_date(date)))
   Source { table, date, totals: [], groups, filters, date_filters }
 }
 
 fn known_date(date: JoinedField?) -> JoinedField {
-  date else panic("a report that has a bare period is refused if a total has no date")
+  date else panic("a total with no date can't go by a bare period or look back")
 }

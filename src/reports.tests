@@ -60,6 +60,8 @@ const order_dates = """
   metric new_money = sum(orders.amount)
     dated customers.joined_on
   metric mean_refund = average(refunds.amount)
+  metric change = revenue / previous(revenue) - 1
+  metric yearly_change = revenue - year_before(revenue)
 
   """
 
@@ -108,6 +110,43 @@ test "a bare period's other mistakes are refused" {
   expect refusal(
     with_metrics("metric m = count(orders)\n dated orders.placed_at\n where year = 2026")
   ).starts_with("only a report can use a bare year")
+}
+
+test "a report that looks back keeps every period's rows, and applies its other filters to them" {
+  expect dated_plan(
+    "show change, refunded\n by month\n where year = 2027\n where orders.amount > 1"
+  )
+    == [
+      "revenue, previous(revenue): month(orders.placed_at), orders.amount",
+      "refunded: month(refunds.paid_on), orders.amount",
+    ]
+}
+
+test "a report that looks back is refused unless it has whole periods to look back at" {
+  shown = each("change", "yearly_change")
+  (lines, reason) = each(
+    ("by stores.name\n where year = 2027", "the report needs a bare period"),
+    ("by month(orders.placed_at)", "the report needs a bare period"),
+    ("by day", "the report can't go by day"),
+    ("by month\n where day <= '2027-01-15'", "a filter on a bare day"),
+    ("by quarter\n where month is null", "a filter on a bare month"),
+    ("by year\n where quarter = '2027-Q1'", "a filter on a bare quarter"),
+    ("by month\n where year(orders.placed_at) = 2027", "the report can't filter or break down by"),
+    ("by month\n by year(orders.placed_at)", "the report can't filter or break down by"),
+    ("by month\n by orders.placed_at", "the report can't filter or break down by"),
+  )
+  expect dated_refusal("show refunded, {shown}\n {lines}")
+    .starts_with("{shown} looks back, so {reason}")
+}
+
+test "a report that looks back may use the date of a total that doesn't" {
+  expect dated_refusal("show change, new_money\n by month\n by year(customers.joined_on)")
+    == "accepted"
+}
+
+test "a breakdown can't take the name of a total that's only looked back at" {
+  expect dated_refusal("show m\n by month as revenue\nmetric m = previous(revenue)")
+    .starts_with("this report already uses the name revenue")
 }
 
 test "a table can still have a period's name" {

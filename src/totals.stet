@@ -3,6 +3,7 @@ import ./conditions { Filter }
 import ./expressions { Expression }
 import ./fields { JoinedField }
 import ./lines { Line }
+import ./look_backs { Earlier, LookBack }
 import ./routes { Routes }
 import ./tables { ColumnType, Table, Tables }
 
@@ -13,7 +14,8 @@ pub type Amount { pub readonly expression: Expression }
   claim not @expression.has_operator(:divide)
 
 // A count of rows has no amount. Only the rows that pass all the filters are totaled. `date`
-// is the column that puts a row in a period, for a report that has a bare one.
+// is the column that puts a row in a period, for a report that has a bare one. If `earlier` is
+// there, this stands for another total's number in earlier periods.
 pub type Total {
   pub readonly name: Text,
   pub readonly table: Frozen<Table>,
@@ -21,13 +23,28 @@ pub type Total {
   pub readonly amount: Amount?,
   pub readonly filters: List<Filter> = [],
   pub readonly date: JoinedField? = none,
+  pub readonly earlier: Earlier? = none,
 }
   claim every filter in @filters { filter.joined.is_joined_from(@table.name) }
   claim if @date is some(date) { date.is_joined_from(@table.name) }
+  claim @earlier is none or @date is not none
 
 // Returns another total of the same rows and amounts.
 pub fn Total.variant(self, name: Str, aggregate: Aggregate) -> Total {
   Total { ..self, name, aggregate }
+}
+
+// Returns the same total of the rows that are dated in earlier periods.
+pub fn Total.looking_back(self, kind: LookBack) -> Total {
+  proved require @date is not none and @earlier is none
+
+  earlier = Earlier { kind, of: @name }
+  Total { ..self, name: "{earlier}", earlier }
+}
+
+// Returns the total that this one looks back at, or else this one.
+pub fn Total.current(self) -> Total {
+  Total { ..self, name: @earlier?.of else @name, earlier: none }
 }
 
 // Returns the metric that defines it. An average's totals have a word after that name.

@@ -1,11 +1,14 @@
 #!/usr/bin/env python3
-"""Compares the built program with the model as model.py does, on reports that have bare periods."""
+"""Compares the built program with the model as model.py does, on bare periods and looking back."""
 import random
 import sys
 from collections import Counter
 
 from model import check_metrics, check_reports
-from worlds import Refused, World, expected_rows, random_metrics, random_report, save, totals
+from worlds import (
+    Refused, World, add_look_backs, expected_rows, look_backs, random_metrics, random_report, save,
+    totals,
+)
 
 
 def kinds_tried(world, report, rows):
@@ -19,14 +22,25 @@ def kinds_tried(world, report, rows):
             kinds.update("a date by a join" for total in used if world.path(total.table, total.date))
             if any(a.table == b.table and a.date.column != b.date.column for a in used for b in used):
                 kinds.add("two dates for one table")
-    return kinds
+            for earlier in (earlier for metric in report.shown for earlier in look_backs(metric)):
+                kinds.add(f"{earlier.kind} by {field.period}")
+                kinds.update(f"{earlier.kind} of {total.function}" for total in totals(earlier))
+                kinds.update(f"{earlier.kind} with a second breakdown" for _ in report.fields[1:])
+                for condition in report.conditions:
+                    kinds.add(f"{earlier.kind} with a {'column' if condition.field.table else 'bare'} filter")
+    return kinds if rows else set()
 
 
 def try_world(seed, tally):
     rng = random.Random(f"periods {seed}")
     world = World(rng)
     metrics, metric_lines, refused_metrics = random_metrics(rng, world)
-    check_metrics(seed, world.definitions() + metric_lines, refused_metrics)
+    look_back_lines, refused_look_backs = add_look_backs(rng, metrics)
+    definitions = world.definitions() + metric_lines + look_back_lines
+    check_metrics(seed, definitions, refused_metrics)
+    for lines in refused_look_backs:
+        check_metrics(seed, definitions, [lines])
+    tally["a look back refused"] += len(refused_look_backs)
 
     accepted, refused = {}, []
     for name in (f"r{number}" for number in range(40)):
@@ -48,7 +62,7 @@ def main():
     for seed in range(int(sys.argv[1]) if len(sys.argv) > 1 else 300):
         try_world(seed, tally)
     print(dict(tally))
-    assert len(tally) == 19 and min(tally.values()) >= 10, "a kind of case was hardly tried"
+    assert len(tally) == 48 and min(tally.values()) >= 10, "a kind of case was hardly tried"
 
 
 main()

@@ -4,6 +4,7 @@ The model uses no SQL and no joins. It lists every path, looks up each row's gro
 counts that row once.
 """
 import ast
+import datetime
 import functools
 import operator
 import os
@@ -62,7 +63,12 @@ Field = namedtuple("Field", "table column period via")  # A bare period has no t
 Condition = namedtuple("Condition", "field test accepts")
 Total = namedtuple("Total", "table function amount conditions date", defaults=[None])
 Formula = namedtuple("Formula", "text operands")
+Earlier = namedtuple("Earlier", "kind metric")
 Report = namedtuple("Report", "shown fields conditions")
+
+# For a report that looks back: where its bare breakdown is, that period, and its bare conditions.
+Timeline = namedtuple("Timeline", "at period conditions")
+LOOK_BACKS = ["previous", "year_before"]
 
 
 class Refused(Exception):
@@ -364,6 +370,8 @@ def write_total(name, total):
 
 
 def value_type(metric):
+    if isinstance(metric, Earlier):
+        return "number"
     if isinstance(metric, Formula):
         return value_type(metric.operands[metric.text]) if metric.text in metric.operands else "number"
     is_extreme = metric.function in ("min", "max")
@@ -397,21 +405,90 @@ def random_metrics(rng, world):
     return metrics, sum(definitions, []), refused
 
 
+def can_look_back(kind, metric):
+    is_dated = all(total.date for total in totals(metric))
+    return is_dated and value_type(metric) == "number" and not look_backs(metric)
+
+
+def add_look_backs(rng, metrics):
+    """Adds formulas that look back. Returns their definitions, and some that have to be refused."""
+    definitions, refused = [], []
+    for _ in range(12):
+        operands = {}
+        for used in rng.sample(list(metrics), rng.choice([1, 1, 2])):
+            kind = rng.choice(LOOK_BACKS)
+            if operands and value_type(metrics[used]) == "number" and rng.random() < 0.5:
+                operands[used] = metrics[used]
+            else:
+                operands[f"{kind}({used})"] = Earlier(kind, metrics[used])
+        text = random_arithmetic(rng, list(operands), "+-*/", rng.randrange(3))
+        written = {name: operands[name] for name in re.findall(r"\w+\(m\d+\)|m\d+", text)}
+        if all(can_look_back(*used) for used in written.values() if isinstance(used, Earlier)):
+            definitions.append(f"metric m{len(metrics)} = {text}")
+            metrics[f"m{len(metrics)}"] = Formula(text, written)
+        else:
+            refused.append([f"metric refused_look{len(refused)} = {text}"])
+    return definitions, refused
+
+
 def totals(metric):
     if isinstance(metric, Total):
         return [metric]
+    if isinstance(metric, Earlier):
+        return totals(metric.metric)
     return [total for operand in metric.operands.values() for total in totals(operand)]
+
+
+def look_backs(metric):
+    if isinstance(metric, Formula):
+        return [found for operand in metric.operands.values() for found in look_backs(operand)]
+    return [metric] if isinstance(metric, Earlier) else []
+
+
+def first_day(period):
+    year, _, rest = period.partition("-")
+    if rest.startswith("Q"):
+        return datetime.date(int(year), 3 * int(rest[1]) - 2, 1)
+    return datetime.date.fromisoformat((period + "-01-01")[:10])
+
+
+@functools.cache
+def is_looked_at(kind, length, then, now):
+    """Whether looking back from the period `now` takes in the period `then`."""
+    start = first_day(now)
+    day = start - datetime.timedelta(days=1) if kind == "previous" else start.replace(year=start.year - 1)
+    return then == PERIODS[length](day.isoformat())
+
+
+@functools.cache
+def calendar(length):
+    """Lists the periods of the data, and of the year after it."""
+    days = (datetime.date(2025, 1, 1) + datetime.timedelta(days=n) for n in range(4 * 366))
+    return {PERIODS[length](day.isoformat()) for day in days}
+
+
+def in_period(group, at, period):
+    return group[:at] + (period,) + group[at + 1 :]
 
 
 def sources(metric):
     return [total.table for total in totals(metric)]
 
 
-def evaluate(world, metric, group, rows_in):
-    """`rows_in` gives the rows that a total has in a group."""
+def evaluate(world, metric, groups, grouped, timeline):
+    """Works out a metric on the rows of these groups. `grouped` has each total's rows, by group."""
     if isinstance(metric, Formula):
-        return calculate(metric.text, lambda name: evaluate(world, metric.operands[name], group, rows_in))
-    rows = world.passing(metric.table, rows_in(metric, group), metric.conditions)
+        return calculate(
+            metric.text, lambda name: evaluate(world, metric.operands[name], groups, grouped, timeline)
+        )
+    if isinstance(metric, Earlier):
+        (group,), (at, length, _) = groups, timeline
+        if group[at] is None:
+            return None
+        periods = [then for then in calendar(length) if is_looked_at(metric.kind, length, then, group[at])]
+        return evaluate(world, metric.metric, [in_period(group, at, p) for p in periods], grouped, None)
+    rows = [row for group in groups for row in grouped[id(metric)].get(group, [])]
+    rows = world.passing(metric.table, rows, metric.conditions)
     if metric.amount == metric.table:
         return len(rows)
     amounts = [calculate(metric.amount, lambda name: row[name.split(".")[1]]) for row in rows]
@@ -431,15 +508,36 @@ def own_field(total, field):
     return total.date._replace(period=field.period)
 
 
+def timeline_of(report):
+    """Returns None for a report that doesn't look back."""
+    found = [earlier for metric in report.shown for earlier in look_backs(metric)]
+    if not found:
+        return None
+    at = next((at for at, field in enumerate(report.fields) if not field.table), None)
+    if at is None:
+        raise Refused("looking back with no bare breakdown")
+    period, conditions = report.fields[at].period, [c for c in report.conditions if not c.field.table]
+    if any(list(PERIODS).index(c.field.period) > list(PERIODS).index(period) for c in conditions):
+        raise Refused("looking back with a shorter filter")
+    if period == "day":
+        raise Refused("looking back by day")
+    dates = {total.date[:2] for earlier in found for total in totals(earlier)}
+    if any(field[:2] in dates for field in report.fields + [c.field for c in report.conditions]):
+        raise Refused("looking back with the date's column")
+    return Timeline(at, period, conditions)
+
+
 def expected_rows(world, report):
     if sum(not field.table for field in report.fields) > 1:
         raise Refused("two bare breakdowns")
+    timeline = timeline_of(report)
+    for_rows = [c for c in report.conditions if c.field.table or not timeline]
 
     def plan_of(total):
-        conditions = [c._replace(field=own_field(total, c.field)) for c in report.conditions]
+        conditions = [c._replace(field=own_field(total, c.field)) for c in for_rows]
         return [own_field(total, field) for field in report.fields], conditions
 
-    return tabulate(world, report.shown, plan_of)
+    return tabulate(world, report.shown, plan_of, timeline)
 
 
 def group_rows(world, table, fields, conditions):
@@ -451,17 +549,35 @@ def group_rows(world, table, fields, conditions):
     return groups
 
 
-def tabulate(world, shown, plan_of):
+def list_periods(groups, shown, grouped, timeline):
+    """Adds the groups that looking back lists, and keeps those that the bare conditions allow."""
+    at, length, conditions = timeline
+
+    def is_allowed(period):
+        start = period and first_day(period).isoformat()
+        return all(c.accepts(start and PERIODS[c.field.period](start)) for c in conditions)
+
+    def later_groups(kinds, periods):
+        return {
+            in_period(group, at, now)
+            for metric in shown for earlier in look_backs(metric) if earlier.kind in kinds
+            for total in totals(earlier) for group in grouped[id(total)] if group[at]
+            for now in periods if is_looked_at(earlier.kind, length, group[at], now)
+        }
+
+    groups = groups | later_groups(["previous", "year_before"], calendar(length))
+    return {group for group in groups if is_allowed(group[at])}
+
+
+def tabulate(world, shown, plan_of, timeline=None):
     """`plan_of` gives the breakdowns and the conditions for a total's rows."""
     used = [total for metric in shown for total in totals(metric)]
     grouped = {id(total): group_rows(world, total.table, *plan_of(total)) for total in used}
     groups = {group for found in grouped.values() for group in found}
-
-    def rows_in(total, group):
-        return grouped[id(total)].get(group, [])
-
+    if timeline:
+        groups = list_periods(groups, shown, grouped, timeline)
     return [
-        list(group) + [evaluate(world, metric, group, rows_in) for metric in shown]
+        list(group) + [evaluate(world, metric, [group], grouped, timeline) for metric in shown]
         for group in sorted(groups, key=lambda group: [(v is None, v) for v in group])
     ]
 
