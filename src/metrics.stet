@@ -188,12 +188,15 @@ fn expand(derived: Derived, known: Metrics) -> Metric {
 // Each total looks back, and the formula stays as it is. So a ratio still divides last.
 fn Metric.looking_back(self, kind: LookBack, user: Derived) -> Metric {
   claim succeeds == every total in @totals {
-    total.earlier is none and total.date is not none and total.kind() is :number
+    total.earlier is none
+      and total.date is not none
+      and total.kind() is :number
+      and not (kind is :running and total.aggregate is :count_distinct)
   }
 
   earlier = Earlier { kind, of: @name }
   for total in @totals {
-    if why_not_look_back(total) is some(reason) {
+    if why_not_look_back(total, kind) is some(reason) {
       fail user.place.problem("{user.name} can't use {earlier}, since {@name} {reason}")
     }
   }
@@ -208,11 +211,15 @@ fn Metric.looking_back(self, kind: LookBack, user: Derived) -> Metric {
   }
 }
 
-fn why_not_look_back(total: Total) -> Text? {
+fn why_not_look_back(total: Total, kind: LookBack) -> Text? {
   if total.earlier is not none { return "already looks back" }
   if total.kind() is not :number { return "isn't a number" }
   if total.date is none {
     return "has a total with no `dated` line: {total.metric_name()}"
+  }
+
+  if kind is :running and total.aggregate is :count_distinct {
+    return "has a distinct count, which can't be added up over periods: {total.name}"
   }
 
   none

@@ -143,6 +143,18 @@ test "only a dated number that doesn't look back can be looked back at" {
     == "m can't use {kind}(x), since x {reason}"
 }
 
+test "a distinct count can be looked back at, but not added up over periods" {
+  buyers = """
+    metric buyers = count_distinct(orders.customer_id)
+      dated orders.placed_at
+    metric spend = sales / buyers
+    """
+  used = each("buyers", "spend")
+  expect formula_refusal("{dated_totals}{buyers}\nmetric m = previous({used})") == "accepted"
+  expect formula_refusal("{dated_totals}{buyers}\nmetric m = running({used})")
+    .starts_with("m can't use running({used}), since {used} has a distinct count")
+}
+
 test "a look back's other mistakes are refused" {
   operand = each("previous(sales)", "sales - mean", "sum(orders.amount)", "1", "")
   expect formula_refusal("{dated_totals}metric m = previous({operand})")

@@ -114,12 +114,22 @@ fn add_later_rows(
 ) {
   for index, source in report.sources {
     for kind in LookBack.all {
+      distance = kind.distance(timeline.period) else continue
       totals = source.looking_back(kind)
       if totals.is_empty() { continue }
-      lines =
-        move_later(parts[index].name, totals, kind.distance(timeline.period), report, timeline)
+      lines = move_later(parts[index].name, totals, distance, report, timeline)
       parts.push(Part { name: clause.add("{kind.name}_of_{source.table.name}", lines), totals })
     }
+  }
+
+  // With no other breakdown, a period that has any row already has its only one.
+  has_running = report.sources.any(source => not source.looking_back(:running).is_empty())
+  if not has_running or report.breakdowns.size == 1 { return }
+  periods = clause.add("periods", list_periods(parts, timeline))
+  for index, source in report.sources {
+    if source.looking_back(:running).is_empty() { continue }
+    lines = carry_on(parts[index].name, periods, report, timeline)
+    parts.push(Part { name: clause.add("later_groups_of_{source.table.name}", lines), totals: [] })
   }
 }
 
@@ -141,22 +151,73 @@ fn move_later(
   select(groups + moved) + ["FROM {from}", "WHERE {period} < '{distance.last}'"]
 }
 
+// Finds the periods in which the report has any row.
+fn list_periods(parts: [Part], timeline: Timeline) -> List<Text> {
+  period = quote(timeline.column)
+  var stacked = List<Text>()
+  for index, part in parts {
+    if index > 0 { stacked.push("UNION ALL") }
+    stacked.push("SELECT {period} FROM {part.name}")
+  }
+
+  ["SELECT DISTINCT {period}", "FROM ("]
+    + indent(stacked)
+    + [") AS stacked"]
+    + where_listed(timeline)
+}
+
+// Lists a source's groups in each period after their first. These rows add nothing to any total.
+fn carry_on(from: Str, periods: Str, report: Report, timeline: Timeline) -> List<Text> {
+  period = quote(timeline.column)
+  others = other_groups(report, timeline).join(", ")
+  groups = group_columns(report).map(group => {
+    "{if group == period { periods } else { "firsts" }}.{group} AS {group}"
+  })
+
+  select(groups) + [
+    "FROM (SELECT MIN({period}) AS {period}, {others} FROM {from} GROUP BY {others}) AS firsts",
+    "JOIN {periods} ON {periods}.{period} > firsts.{period}",
+  ]
+}
+
 // Nothing comes before the NULL period, so what looks back from it is NULL, and not 0.
 fn look_back(report: Report, timeline: Timeline, totals_name: Str) -> List<Text> {
   totals = report.sources.flat_map(source => source.totals).map(total => {
     column = quote(total.name)
-    if total.earlier is none { return column }
-    "CASE WHEN {quote(timeline.column)} IS NOT NULL THEN {column} END AS {column}"
+    earlier = total.earlier else return column
+    value = if earlier.kind is :running { write_running(total, report, timeline) } else { column }
+    "CASE WHEN {quote(timeline.column)} IS NOT NULL THEN {value} END AS {column}"
   })
 
   select(group_columns(report) + totals) + ["FROM {totals_name}"]
 }
 
-fn write_period_filters(timeline: Timeline) -> List<Text> {
-  timeline.filters.map(filter => {
+// The NULL period comes last, so its rows are in no other period's total.
+fn write_running(total: Total, report: Report, timeline: Timeline) -> Text {
+  function = match total.aggregate {
+    :sum | :count => "SUM"
+    :min => "MIN"
+    :max => "MAX"
+    :count_distinct => panic("`running` of a distinct count is refused")
+  }
+
+  others = other_groups(report, timeline)
+  partition = if others.is_empty() { "" } else { "PARTITION BY {others.join(", ")} " }
+  "{function}({quote(total.current().name)}) "
+    + "OVER ({partition}ORDER BY {quote(timeline.column)} NULLS LAST)"
+}
+
+fn where_listed(timeline: Timeline) -> List<Text> {
+  tests = timeline.filters.map(filter => {
     period = filter.period.write_containing(quote(timeline.column), timeline.period)
     "{period} {filter.test.write(:sql)}"
   })
+
+  if tests.is_empty() { [] } else { ["WHERE {tests.join(" AND ")}"] }
+}
+
+fn other_groups(report: Report, timeline: Timeline) -> List<Text> {
+  group_columns(report).filter(group => group != quote(timeline.column))
 }
 
 // The parts' rows are stacked and not joined. That keeps a group that only some parts have, and
@@ -206,10 +267,7 @@ fn calculate(report: Report, totals_name: Str) -> List<Text> {
   })
 
   var lines = select(groups + metrics) + ["FROM {totals_name}"]
-  if report.timeline() is some(timeline) and not timeline.filters.is_empty() {
-    lines.push("WHERE {write_period_filters(timeline).join(" AND ")}")
-  }
-
+  if report.timeline() is some(timeline) { lines.append(where_listed(timeline)) }
   if not groups.is_empty() {
     lines.push("ORDER BY {groups.map(group => "{group} NULLS LAST").join(", ")}")
   }

@@ -299,7 +299,7 @@ fn why_not_look_back(total: Total, request: Request) -> Text? {
   earlier = try total.earlier
   period =
     bare_period(request.breakdowns) else return "the report needs a bare period, such as `by month`"
-  if period is :day {
+  if period is :day and earlier.kind is not :running {
     return "the report can't go by day, which `{earlier.kind.name}` doesn't support"
   }
 

@@ -62,6 +62,7 @@ const order_dates = """
   metric mean_refund = average(refunds.amount)
   metric change = revenue / previous(revenue) - 1
   metric yearly_change = revenue - year_before(revenue)
+  metric so_far = running(revenue)
 
   """
 
@@ -123,11 +124,10 @@ test "a report that looks back keeps every period's rows, and applies its other 
 }
 
 test "a report that looks back is refused unless it has whole periods to look back at" {
-  shown = each("change", "yearly_change")
+  shown = each("change", "yearly_change", "so_far")
   (lines, reason) = each(
     ("by stores.name\n where year = 2027", "the report needs a bare period"),
     ("by month(orders.placed_at)", "the report needs a bare period"),
-    ("by day", "the report can't go by day"),
     ("by month\n where day <= '2027-01-15'", "a filter on a bare day"),
     ("by quarter\n where month is null", "a filter on a bare month"),
     ("by year\n where quarter = '2027-Q1'", "a filter on a bare quarter"),
@@ -137,6 +137,13 @@ test "a report that looks back is refused unless it has whole periods to look ba
   )
   expect dated_refusal("show refunded, {shown}\n {lines}")
     .starts_with("{shown} looks back, so {reason}")
+}
+
+test "only `running` can go by day" {
+  shown = each("change", "yearly_change")
+  expect dated_refusal("show so_far\n by day") == "accepted"
+  expect dated_refusal("show so_far, {shown}\n by day")
+    .starts_with("{shown} looks back, so the report can't go by day")
 }
 
 test "a report that looks back may use the date of a total that doesn't" {

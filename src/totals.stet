@@ -28,6 +28,8 @@ pub type Total {
   claim every filter in @filters { filter.joined.is_joined_from(@table.name) }
   claim if @date is some(date) { date.is_joined_from(@table.name) }
   claim @earlier is none or @date is not none
+  // Adding up each period's distinct count would count a value once for each period that has it.
+  claim not (@earlier?.kind == :running and @aggregate is :count_distinct)
 
 // Returns another total of the same rows and amounts.
 pub fn Total.variant(self, name: Str, aggregate: Aggregate) -> Total {
@@ -37,6 +39,7 @@ pub fn Total.variant(self, name: Str, aggregate: Aggregate) -> Total {
 // Returns the same total of the rows that are dated in earlier periods.
 pub fn Total.looking_back(self, kind: LookBack) -> Total {
   proved require @date is not none and @earlier is none
+  proved require not (kind is :running and @aggregate is :count_distinct)
 
   earlier = Earlier { kind, of: @name }
   Total { ..self, name: "{earlier}", earlier }

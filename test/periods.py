@@ -59,10 +59,10 @@ def try_world(seed, tally):
 
 def main():
     tally = Counter()
-    for seed in range(int(sys.argv[1]) if len(sys.argv) > 1 else 300):
+    for seed in range(int(sys.argv[1]) if len(sys.argv) > 1 else 400):
         try_world(seed, tally)
     print(dict(tally))
-    assert len(tally) == 48 and min(tally.values()) >= 10, "a kind of case was hardly tried"
+    assert len(tally) == 60 and min(tally.values()) >= 10, "a kind of case was hardly tried"
 
 
 main()

@@ -68,7 +68,7 @@ Report = namedtuple("Report", "shown fields conditions")
 
 # For a report that looks back: where its bare breakdown is, that period, and its bare conditions.
 Timeline = namedtuple("Timeline", "at period conditions")
-LOOK_BACKS = ["previous", "year_before"]
+LOOK_BACKS = ["previous", "year_before", "running"]
 
 
 class Refused(Exception):
@@ -406,6 +406,8 @@ def random_metrics(rng, world):
 
 
 def can_look_back(kind, metric):
+    if kind == "running" and any(total.function == "count_distinct" for total in totals(metric)):
+        return False
     is_dated = all(total.date for total in totals(metric))
     return is_dated and value_type(metric) == "number" and not look_backs(metric)
 
@@ -456,6 +458,8 @@ def first_day(period):
 def is_looked_at(kind, length, then, now):
     """Whether looking back from the period `now` takes in the period `then`."""
     start = first_day(now)
+    if kind == "running":
+        return first_day(then) <= start
     day = start - datetime.timedelta(days=1) if kind == "previous" else start.replace(year=start.year - 1)
     return then == PERIODS[length](day.isoformat())
 
@@ -485,7 +489,8 @@ def evaluate(world, metric, groups, grouped, timeline):
         (group,), (at, length, _) = groups, timeline
         if group[at] is None:
             return None
-        periods = [then for then in calendar(length) if is_looked_at(metric.kind, length, then, group[at])]
+        dated = {found[at] for total in totals(metric) for found in grouped[id(total)]} - {None}
+        periods = [then for then in dated if is_looked_at(metric.kind, length, then, group[at])]
         return evaluate(world, metric.metric, [in_period(group, at, p) for p in periods], grouped, None)
     rows = [row for group in groups for row in grouped[id(metric)].get(group, [])]
     rows = world.passing(metric.table, rows, metric.conditions)
@@ -519,7 +524,7 @@ def timeline_of(report):
     period, conditions = report.fields[at].period, [c for c in report.conditions if not c.field.table]
     if any(list(PERIODS).index(c.field.period) > list(PERIODS).index(period) for c in conditions):
         raise Refused("looking back with a shorter filter")
-    if period == "day":
+    if period == "day" and any(earlier.kind != "running" for earlier in found):
         raise Refused("looking back by day")
     dates = {total.date[:2] for earlier in found for total in totals(earlier)}
     if any(field[:2] in dates for field in report.fields + [c.field for c in report.conditions]):
@@ -566,7 +571,8 @@ def list_periods(groups, shown, grouped, timeline):
         }
 
     groups = groups | later_groups(["previous", "year_before"], calendar(length))
-    return {group for group in groups if is_allowed(group[at])}
+    groups = {group for group in groups if is_allowed(group[at])}
+    return groups | later_groups(["running"], {group[at] for group in groups} - {None})
 
 
 def tabulate(world, shown, plan_of, timeline=None):
