@@ -4,12 +4,13 @@ import ./conditions { Filter }
 import ./fields { JoinedField }
 import ./joins { stored_column, stored_name }
 import ./links { End, Link }
+import ./look_backs { Earlier }
 import ./markdown_text { code, escape }
 import ./metrics { Metric }
 import ./paths
 import ./reports { Breakdown, Report, Source }
 import ./tables { Table }
-import ./totals { Total }
+import ./totals { Total, current_totals }
 
 const introduction = """
   Every number is worked out in the same way. Each table is totaled on its own, joined only to
@@ -19,6 +20,9 @@ const introduction = """
   A row with no match, such as an order with no customer, is counted in a group whose label is
   NULL. A sum or a count of no rows is 0, and dividing by 0 gives NULL.
   """
+
+const looking_back =
+  "The other breakdowns stay the same, and in the NULL period each look back is NULL."
 
 const key_warning = """
   The numbers are right only if each key is unique in the database. The query below a key lists
@@ -59,7 +63,8 @@ fn describe_report(report: Report) -> List<Text> {
 fn describe_breakdown(breakdown: Breakdown) -> Text {
   match breakdown.grouping {
     :column(field) => "`{breakdown.name}` is `{field}`."
-    :bare(period) => "`{breakdown.name}` is the {period.name} of each total's own date, or NULL for a row that has none."
+    :bare(period) => "`{breakdown.name}` is the {period.name} of each total's own date, "
+      + "or NULL for a row that has none."
   }
 }
 
@@ -71,6 +76,8 @@ fn calculation_steps(report: Report) -> Text {
     )
   }
 
+  timeline = report.timeline()
+  if timeline is not none { steps.push(describe_look_backs(report)) }
   for metric in report.metrics {
     formula = metric.formula.write(:plain, name => name)
     if formula != metric.name {
@@ -78,15 +85,33 @@ fn calculation_steps(report: Report) -> Text {
     }
   }
 
+  for filter in timeline?.filters else [] {
+    condition = code("{filter.period.name} {filter.test.write(:plain)}")
+    steps.push("List only the periods where {condition}. The others still count for looking back.")
+  }
+
   List.filled_by(steps.size, index => "{index + 1}. {steps[index]}").join("\n")
+}
+
+fn describe_look_backs(report: Report) -> Text {
+  details = report.sources.flat_map(source => source.totals).filter_map(total => {
+    earlier = try total.earlier
+    "{describe_earlier(earlier)} "
+      + "Each dated group of `{earlier.of}` is also listed {earlier.kind.listed}."
+  })
+
+  "Look back. {looking_back}{nested(details)}"
+}
+
+fn describe_earlier(earlier: Earlier) -> Text {
+  "`{earlier}` is `{earlier.of}` worked out on the rows dated in {earlier.kind.when}."
 }
 
 fn describe_source(source: Source) -> Text {
   details = source.all_filters().map(filter => "Keep those where {describe_filter(filter)}.")
     + source.groups.map(group => "Group them by `{group.field}`{describe_path(group)}.")
-    + source.totals.map(total => "`{total.name}` is {describe_total(total)}.")
-  nested = details.map(detail => "\n    - {detail}").join("")
-  "Take the rows of {link_to("table", source.table.name)}.{nested}"
+    + current_totals(source.totals).map(total => "`{total.name}` is {describe_total(total)}.")
+  "Take the rows of {link_to("table", source.table.name)}.{nested(details)}"
 }
 
 fn describe_path(joined: JoinedField) -> Text {
@@ -122,7 +147,9 @@ fn describe_metric(metric: Metric, catalog: Catalog) -> List<Text> {
     facts.push("It's `{formula}`, worked out after totaling.")
   }
 
-  for total in metric.totals {
+  for earlier in metric.look_backs { facts.push(describe_earlier(earlier)) }
+  if not metric.look_backs.is_empty() { facts.push(describe_period(metric)) }
+  for total in current_totals(metric.totals) {
     facts.push("`{total.name}` is {describe_total(total)}.")
     if total.date is some(date) {
       facts.push("`{total.name}` is dated by `{date.field}`{describe_path(date)}.")
@@ -130,7 +157,10 @@ fn describe_metric(metric: Metric, catalog: Catalog) -> List<Text> {
   }
 
   facts.push(
-    if adds_up(metric) {
+    if not metric.look_backs.is_empty() {
+      "It has no overall value, so don't add up its groups. "
+        + "For a whole period, use a report with no other breakdown."
+    } else if adds_up(metric) {
       "Its groups add up to its overall value."
     } else {
       "To get an overall value, don't add up its groups. Use a report with no breakdown."
@@ -142,7 +172,7 @@ fn describe_metric(metric: Metric, catalog: Catalog) -> List<Text> {
     if supported.is_empty() {
       "It can't be broken down."
     } else {
-      "It can be broken down by the columns of {supported.join(", ")}."
+      "It can be broken down by the columns of {supported.join(", ")}{describe_exceptions(metric)}."
     }
   )
 
@@ -157,6 +187,19 @@ fn describe_metric(metric: Metric, catalog: Catalog) -> List<Text> {
   if not users.is_empty() { facts.push("It's shown in {users.join(", ")}.") }
 
   ["### Metric {escape(metric.name)}", escape(metric.about), bullets(facts)]
+}
+
+fn describe_period(metric: Metric) -> Text {
+  is_daily = metric.look_backs.all(earlier => earlier.kind is :running)
+  choices = if is_daily { "`by month` or `by day`" } else { "`by month`, but not `by day`" }
+  "Its report needs a bare period, such as {choices}. {looking_back}"
+}
+
+// A report can't use the date column of a total that it looks back at.
+fn describe_exceptions(metric: Metric) -> Text {
+  looked_at = metric.totals.filter(total => total.earlier is not none)
+  dates = Set.of(looked_at.filter_map(total => total.date.map(date => "`{date.field}`"))).keys()
+  if dates.is_empty() { "" } else { ", apart from {dates.join(", ")}" }
 }
 
 // This errs toward no, as it does for a sum that's multiplied by a number.
@@ -210,6 +253,9 @@ fn describe_link(link: Link) -> Text {
 fn describe_end(end: End) -> Text { "`{end.table.name}({end.columns.join(", ")})`" }
 
 fn bullets(items: [Text]) -> Text { items.map(item => "- {item.trim_end()}").join("\n") }
+
+// Writes a list below a numbered step.
+fn nested(items: [Text]) -> Text { items.map(item => "\n    - {item}").join("") }
 
 // Links to a heading such as "Metric revenue".
 fn link_to(kind: Str, name: Str) -> Text { "[`{name}`](#{kind}-{name})" }

@@ -42,11 +42,45 @@ test "a metric's section gives each total's date, and the path to it" {
   expect text.contains("`refunded` is dated by `refunds.paid_on`.")
 }
 
+test "a metric's section explains each look back, even in a metric that it uses" {
+  text = section("Metric m", "metric m = x / running(signups)\nmetric x = previous(net_revenue)")
+  expect text.contains(
+    "`previous(net_revenue)` is `net_revenue` worked out on the rows dated in the calendar period"
+  )
+  expect text.contains(
+    "`running(signups)` is `signups` worked out on the rows dated in this period"
+  )
+  expect text.contains("such as `by month`, but not `by day`.")
+  expect text.contains("apart from `orders.placed_at`, `refunds.paid_on`, `customers.joined_on`.")
+}
+
+test "a report that looks back chooses its periods last" {
+  definitions = """
+    metric m = year_before(refunded)
+    report r
+      show m
+      by quarter
+      where year = 2027
+    """
+  expect section("Report r", definitions).cut_text("How it's calculated:\n\n").1 == """
+    1. Take the rows of [`refunds`](#table-refunds).
+        - Group them by `quarter(refunds.paid_on)`.
+        - `refunded` is the sum of `refunds.amount`.
+    2. Look back. The other breakdowns stay the same, and in the NULL period each look back is NULL.
+        - `year_before(refunded)` is `refunded` worked out on the rows dated in the same period a year earlier. Each dated group of `refunded` is also listed a year later.
+    3. From the totals, work out `m` as `year_before(refunded)`.
+    4. List only the periods where `year = '2027'`. The others still count for looking back.
+    """
+}
+
 test "only sums and counts are said to add up" {
   (definition, is_additive) = each(
     ("revenue - refunded", true),
     ("count(orders)", true),
     ("revenue + 1", false),
+    ("running(revenue)", false),
+    ("revenue - previous(revenue)", false),
+    ("year_before(revenue)", false),
     ("revenue * refunded", false),
     ("average(orders.amount)", false),
     ("count_distinct(orders.customer_id)", false),

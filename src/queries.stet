@@ -6,7 +6,7 @@ import ./joins { Joins, quote, unused_name }
 import ./look_backs { LookBack }
 import ./periods { Period }
 import ./reports { Report, Source, Timeline }
-import ./totals { Aggregate, Total }
+import ./totals { Aggregate, Total, current_totals }
 
 // The subqueries that are written so far, and the names that a new one can't have.
 data WithClause { subqueries: List<Text> = [], taken: Set<Text> }
@@ -29,7 +29,7 @@ pub fn write(report: Report) -> Text {
 
   var parts = report.sources.map(source => Part {
     name: clause.add("totals_of_{source.table.name}", total_source(source, report)),
-    totals: source.current_totals(),
+    totals: current_totals(source.totals),
   })
 
   timeline = report.timeline()
@@ -60,7 +60,7 @@ fn total_source(source: Source, report: Report) -> List<Text> {
     columns.push("{write_field(group, joins)} AS {quote(report.breakdowns[index].name)}")
   }
 
-  for total in source.current_totals() {
+  for total in current_totals(source.totals) {
     columns.push("{write_total(total, joins)} AS {quote(total.name)}")
   }
 

@@ -73,11 +73,6 @@ pub type Source {
 
 pub fn Source.all_filters(self) -> List<Filter> { @filters + @date_filters }
 
-// Returns what's totaled from the rows. A total that looks back is worked out from one of these.
-pub fn Source.current_totals(self) -> List<Total> {
-  Map.of(@totals.map(total => total.current()), total => (total.name, total)).values()
-}
-
 pub fn Source.looking_back(self, kind: LookBack) -> List<Total> {
   @totals.filter(total => total.earlier?.kind == kind)
 }

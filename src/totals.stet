@@ -50,6 +50,11 @@ pub fn Total.current(self) -> Total {
   Total { ..self, name: @earlier?.of else @name, earlier: none }
 }
 
+// Returns what has to be totaled from the rows for these totals, once each.
+pub fn current_totals(all: [Total]) -> List<Total> {
+  Map.of(all.map(total => total.current()), total => (total.name, total)).values()
+}
+
 // Returns the metric that defines it. An average's totals have a word after that name.
 pub fn Total.metric_name(self) -> Str { @name.cut(' ').0 }
 

@@ -11,8 +11,9 @@ import sys
 from collections import Counter
 
 from worlds import (
-    Condition, End, Field, Formula, Refused, Total, World, are_same_rows, expected_rows,
-    random_metrics, random_report, run, save, sources, tabulate, totals, write_field,
+    Condition, Earlier, End, Field, Formula, Refused, Timeline, Total, World, add_look_backs,
+    are_same_rows, bare, expected_rows, look_backs, random_metrics, random_report, run, save, sources,
+    tabulate, totals, write_field,
 )
 
 FUNCTIONS = {
@@ -23,7 +24,14 @@ FUNCTIONS = {
     "the lowest value of": "min",
     "the highest value of": "max",
 }
+LOOK_BACKS = {
+    "the calendar period just before, even if that had no rows": ("previous", "one period later"),
+    "the same period a year earlier": ("year_before", "a year later"),
+    "this period and all before it": ("running", "in each later period that has any row"),
+}
+EARLIER = r"- `(.*)` is `(.*)` worked out on the rows dated in ([^.]*)\."
 JOINED = r"`([^`]*)`(?: \(following (.*?)\))?"
+NAME = r"\w+\(m\w+\)|m\w+"
 
 calculator = sqlite3.connect(":memory:")
 
@@ -48,11 +56,12 @@ def read_field(world, start, text, hops):
 def read_condition(world, table, text):
     condition, hops = re.fullmatch(JOINED, text).groups()
     field, test = condition.split(" ", 1)
-    return Condition(
-        read_field(world, table, field, hops),
-        test,
-        lambda value: calculator.execute(f"SELECT ? {test}", [value]).fetchone()[0],
-    )
+    return as_condition(read_field(world, table, field, hops), test)
+
+
+def as_condition(field, test):
+    query = f"SELECT ? {test}"
+    return Condition(field, test, lambda value: calculator.execute(query, [value]).fetchone()[0])
 
 
 def as_identifiers(text):
@@ -71,6 +80,15 @@ def read_totals(world, section):
     return totals
 
 
+def read_timeline(columns, steps):
+    if "Look back." not in steps:
+        return None
+    breakdowns = re.findall(r"^- `\w+` is (?:the (\w+) of each total's own date)?", columns, flags=re.M)
+    ((at, period),) = [(at, period) for at, period in enumerate(breakdowns) if period]
+    tests = re.findall(r"List only the periods where `(\w+) (.*)`", steps)
+    return Timeline(at, period, [as_condition(bare(length), test) for length, test in tests])
+
+
 def follow_report(world, section):
     """Returns the names of a report's columns, and the rows that its steps give."""
     columns, steps = section.split("How it's calculated:")
@@ -84,10 +102,16 @@ def follow_report(world, section):
         )
         for name, total in read_totals(world, details).items():
             totals[name], plans[id(total)] = total, plan
+    for name, used, when, listed in re.findall(
+        rf"{EARLIER} Each dated group of `\2` is also listed (.*)\.", steps
+    ):
+        assert listed == LOOK_BACKS[when][1], name
+        totals[as_identifiers(name)] = Earlier(LOOK_BACKS[when][0], totals[as_identifiers(used)])
     formulas = dict(re.findall(r"work out `(\w+)` as `(.*)`", steps))
     metrics = re.findall(r"^- \[`(\w+)`", columns, flags=re.M)
     texts = [as_identifiers(formulas.get(name, name)) for name in metrics]
-    rows = tabulate(world, [Formula(text, totals) for text in texts], lambda total: plans[id(total)])
+    shown = [Formula(text, {name: totals[name] for name in re.findall(NAME, text)}) for text in texts]
+    rows = tabulate(world, shown, lambda total: plans[id(total)], read_timeline(columns, steps))
     return re.findall(r"^- `(\w+)` is", columns, flags=re.M) + metrics, rows
 
 
@@ -96,9 +120,11 @@ def read_metric(world, sections, name):
     operands = read_totals(world, section)
     formula = re.search(r"It's `(.*)`, worked out after totaling", section)
     text = as_identifiers(formula[1]) if formula else name
-    for used in set(re.findall(r"m\w+", text)) - set(operands):
-        operands[used] = read_metric(world, sections, used)
-    return Formula(text, operands)
+    for look_back, used, when in re.findall(EARLIER, section):
+        operands[look_back] = Earlier(LOOK_BACKS[when][0], read_metric(world, sections, used))
+    return Formula(text, {
+        used: operands.get(used) or read_metric(world, sections, used) for used in re.findall(NAME, text)
+    })
 
 
 def run_query(database, name):
@@ -113,14 +139,34 @@ def check_reports(world, database, sections, reports, tally):
         assert [column[0] for column in found.description] == columns, name
         assert are_same_rows(found.fetchall(), rows), name
         tally["reports followed"] += 1
-        tally["reports by a bare period followed"] += "each total's own date" in sections[f"Report {name}"]
+        tally["reports that look back"] += "Look back." in sections[f"Report {name}"]
+        tally["reports by a bare period"] += "each total's own date" in sections[f"Report {name}"]
+
+
+def check_look_back(section, described, metric):
+    """Such a metric has no overall value to compare, so this compares the words with its definition."""
+
+    def outline(metric):
+        return {(earlier.kind, table) for earlier in look_backs(metric) for table in sources(earlier)}
+
+    assert outline(described) == outline(metric), section
+    assert "groups add up" not in section and "don't add up its groups" in section, section
+    assert ("not `by day`" in section) == any(e.kind != "running" for e in look_backs(metric)), section
+    dates = {total.date[:2] for earlier in look_backs(metric) for total in totals(earlier)}
+    if "can't be broken down" not in section:
+        exceptions = re.search("apart from (.*)", section)[1]
+        assert set(re.findall(r"`(\w+)\.(\w+)`", exceptions)) == dates, section
 
 
 def check_metrics(world, database, sections, metrics, reports, tally):
     for name in metrics:
         described = read_metric(world, sections, name)
-        rows = tabulate(world, [described], lambda total: ([], []))
-        assert are_same_rows(run_query(database, f"all_{name}").fetchall(), rows), name
+        if look_backs(described):
+            check_look_back(sections[f"Metric {name}"], described, metrics[name])
+            tally["metrics that look back"] += 1
+        else:
+            rows = tabulate(world, [described], lambda total: ([], []))
+            assert are_same_rows(run_query(database, f"all_{name}").fetchall(), rows), name
         dates = re.findall(rf"is dated by {JOINED}\.", sections[f"Metric {name}"])
         assert {(text, *re.findall(r"`(\w+)` to", hops)) for text, hops in dates} == {
             (f"{t.date.table}.{t.date.column}", *(edge.link for edge in world.path(t.table, t.date)))
@@ -200,12 +246,12 @@ def check_keys(world, database, sections, tally):
             tally[f"repeats in a key of {len(key)}"] += bool(repeated)
 
 
-def random_reports(rng, world, metrics):
-    """Returns the lines of some reports that the model accepts, and of one for each metric alone."""
-    reports = {f"all_{name}": [f"report all_{name}", f"  show {name}"] for name in metrics}
-    for number in range(40):
-        name = f"r{number}"
-        report, lines = random_report(rng, world, metrics, name, has_bare_periods=number >= 20)
+def random_reports(rng, world, plain, metrics):
+    """Returns the lines of some reports that the model accepts, and of one for each plain metric."""
+    reports = {f"all_{name}": [f"report all_{name}", f"  show {name}"] for name in plain}
+    for number in range(50):
+        name, is_dated = f"r{number}", number >= 20
+        report, lines = random_report(rng, world, metrics if is_dated else plain, name, is_dated)
         try:
             expected_rows(world, report)
         except Refused:
@@ -224,13 +270,15 @@ def try_world(seed, tally):
     rng = random.Random(f"dictionary {seed}")
     world = World(rng)
     metrics, metric_lines, _ = random_metrics(rng, world)
-    save("shared", world.definitions() + metric_lines)
-    reports = random_reports(rng, world, metrics)
+    look_back_lines, _ = add_look_backs(rng, metrics)
+    plain = {name: metric for name, metric in metrics.items() if not look_backs(metric)}
+    save("shared", world.definitions() + metric_lines + look_back_lines)
+    reports = random_reports(rng, world, plain, metrics)
     build(reports)
     database, sections = world.database(), read_sections()
     check_reports(world, database, sections, reports, tally)
     check_metrics(world, database, sections, metrics, reports, tally)
-    breakdowns = check_breakdowns(world, sections, metrics, tally)
+    breakdowns = check_breakdowns(world, sections, plain, tally)
     build(reports | breakdowns)
     check_sums(database, sections, metrics, breakdowns, tally)
     check_links(world, sections["Links"], tally)
@@ -246,7 +294,7 @@ def main():
             print(f"in world {seed}:", file=sys.stderr)
             raise
     print(dict(tally))
-    assert len(tally) == 11 and min(tally.values()) >= 20, "a kind of case was hardly tried"
+    assert len(tally) == 13 and min(tally.values()) >= 20, "a kind of case was hardly tried"
 
 
 main()
