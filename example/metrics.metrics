@@ -39,3 +39,14 @@ metric revenue_per_customer = revenue / customer_count
 
 metric net_revenue_per_customer = net_revenue / customer_count
   about "The same as revenue per customer, after refunds."
+
+metric growth = revenue / previous(revenue) - 1
+  about "How much revenue has grown since the period before. 0.1 is ten percent."
+
+metric revenue_last_year = year_before(revenue)
+
+metric customers_so_far = running(signups)
+  about "The accounts opened by the end of the period, without those that have no date."
+
+metric revenue_per_customer_so_far = revenue / customers_so_far
+  about "The period's revenue, for each account that had been opened by its end."

@@ -15,3 +15,11 @@ report item_sales_by_store_region
   show item_sales
   by regions.name as region via seller.location
   by products.category
+
+report monthly_review
+  about "Orders, refunds and signups each count toward the month in which they happened."
+  show revenue, refunded, net_revenue, growth, revenue_last_year
+  show signups, customers_so_far, revenue_per_customer_so_far
+  by month
+  where month >= '2026-12'
+  where month <= '2027-01'

@@ -16,6 +16,9 @@ South|games|90
 month|revenue|refunded|net_revenue|average_order
 2026-11|145|40|105|72.5
 2026-12|90|5|85|45.0
+month|revenue|refunded|net_revenue|growth|revenue_last_year|signups|customers_so_far|revenue_per_customer_so_far
+2026-12|90|5|85|-0.379310344827586|0|2|3|30.0
+2027-01|15|30|-15|-0.833333333333333|0|1|4|3.75
 region|revenue|customer_count|revenue_per_customer
 North|175|2|87.5
 South|60|1|60.0
