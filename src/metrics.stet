@@ -59,7 +59,7 @@ pub fn read_all(blocks: [Block], known_tables: Tables, routes: Routes) -> Metric
   while not waiting.is_empty() {
     ready = waiting.filter(derived => derived.used_metrics().all(name => known.has(name)))
     if ready.is_empty() { fail Refused { problems: [find_cycle(waiting)] } }
-    for metric in read_each(ready, derived => expand(derived, known)) {
+    for metric in read_each(ready, derived => expand(derived, derived.operands(known))) {
       known[metric.name] = Frozen.of(metric)
     }
 
@@ -148,25 +148,22 @@ fn read_metric_name(edit line: Line, metric_names: Set<Text>) -> Text {
   name
 }
 
-// Writes a formula out in terms of totals.
-fn expand(derived: Derived, known: Metrics) -> Metric {
-  names = derived.written.names()
-  operands = Map.of(
-    names,
-    name => (
-      name,
-      match derived.look_backs.get(name) {
-        some(earlier) => Frozen.of(known[earlier.of].looking_back(earlier.kind, derived))
-        none => known[name]
-      },
-    ),
-  )
+// Returns the metric that each name in the formula stands for.
+fn Derived.operands(self, known: Metrics) -> Metrics {
+  Map.of(@written.names(), name => {
+    earlier = @look_backs.get(name) else return (name, known[name])
+    (name, Frozen.of(known[earlier.of].looking_back(earlier.kind, self)))
+  })
+}
 
+// Writes a formula out in terms of totals.
+fn expand(derived: Derived, operands: Metrics) -> Metric {
   formula = derived.written.substitute(name => operands[name].formula)
   if formula.size() > max_size {
     fail derived.place.problem("written out in full, {derived.name} has more than {max_size} parts")
   }
 
+  names = derived.written.names()
   for name in names {
     if derived.written is not :name(_)
         and operands[name].totals.any(total => total.kind() is not :number) {

@@ -141,6 +141,39 @@ spec fn is_needed(total: Total, metrics: [Frozen<Metric>]) -> Bool {
   any metric in metrics { metric.totals.has(total) }
 }
 
+// Whether the total's number is there for every period, whichever of them the report lists: no
+// filter on the source's rows tests their date, bare or by its column.
+spec fn Source.keeps_every_period(self, total: Total) -> Bool {
+  total.date is some(date)
+    and @date == total.date
+    and @date_filters.size == 0
+    and every filter in @filters { not is_of_column(filter.joined.field, date.field) }
+}
+
+spec fn is_of_column(field: Field, date: Field) -> Bool {
+  field.table == date.table and field.column.name == date.column.name
+}
+
+// Whether a report with these lines may use the total. Periods are declared longest first.
+spec fn is_allowed(
+  total: Total,
+  breakdowns: [Breakdown],
+  conditions: [Condition],
+  period_filters: [PeriodFilter],
+) -> Bool {
+  earlier = total.earlier else return true
+  total.date is some(date)
+    and (any breakdown in breakdowns {
+      breakdown.grouping is :bare(period)
+        and (period is not :day or earlier.kind is :running)
+        and every filter in period_filters { Int(filter.period) <= Int(period) }
+    })
+    and (every breakdown in breakdowns {
+      not (breakdown.grouping is :column(field) and is_of_column(field, date.field))
+    })
+    and every condition in conditions { not is_of_column(condition.field, date.field) }
+}
+
 pub type Report {
   pub readonly name: Text,
   pub readonly about: Text,
@@ -167,6 +200,14 @@ pub type Report {
   }
   claim every source in @sources {
     source.totals.size > 0 and every total in source.totals { is_needed(total, @metrics) }
+  }
+  claim @breakdowns.count(breakdown => breakdown.grouping is :bare(_)) <= 1
+  claim every metric in @metrics {
+    every total in metric.totals { is_allowed(total, @breakdowns, @conditions, @period_filters) }
+  }
+  // Looking back never finds that the earlier rows have been filtered out for their date.
+  claim every source in @sources {
+    every total in source.totals { total.earlier is none or source.keeps_every_period(total) }
   }
 
 // The periods of a report that looks back. `column` is the name of its bare `by`, and `filters`
@@ -281,6 +322,14 @@ fn refuse_repeated_columns(request: Request) {
 }
 
 fn refuse_look_backs(request: Request) {
+  claim if succeeds {
+    every metric in request.metrics {
+      every total in metric.totals {
+        is_allowed(total, request.breakdowns, request.conditions, request.period_filters)
+      }
+    }
+  }
+
   for metric in request.metrics {
     for total in metric.totals {
       if why_not_look_back(total, request) is some(reason) {
@@ -291,6 +340,10 @@ fn refuse_look_backs(request: Request) {
 }
 
 fn why_not_look_back(total: Total, request: Request) -> Text? {
+  claim if result is none {
+    is_allowed(total, request.breakdowns, request.conditions, request.period_filters)
+  }
+
   earlier = try total.earlier
   period =
     bare_period(request.breakdowns) else return "the report needs a bare period, such as `by month`"

@@ -33,6 +33,8 @@ pub type Total {
 
 // Returns another total of the same rows and amounts.
 pub fn Total.variant(self, name: Str, aggregate: Aggregate) -> Total {
+  require @earlier is none
+
   Total { ..self, name, aggregate }
 }
 
