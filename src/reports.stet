@@ -184,12 +184,19 @@ pub type Report {
   pub readonly sources: List<Source>,
 }
   claim every source in @sources { source.applies(@breakdowns, @conditions) }
-  claim every source in @sources {
-    source.applies_to_date(filters_for_rows(@metrics, @period_filters))
+  // Bare filters apply to every source's rows, or to none if the report looks back.
+  claim if any metric in @metrics {
+    any total in metric.totals { total.earlier is not none }
+  } {
+    every source in @sources { source.date_filters.size == 0 }
+  } else {
+    every source in @sources { source.applies_to_date(@period_filters) }
   }
   // Dates play no part in a report that has no bare period.
   claim every source in @sources {
-    (source.date is not none) == has_bare_period(@breakdowns, @period_filters)
+    (source.date is not none)
+      == (@period_filters.size > 0
+        or any breakdown in @breakdowns { breakdown.grouping is :bare(_) })
   }
   // No table is totaled twice by one date, and the totals taken are just those that are needed.
   claim @sources.all_distinct(source => source.key())
