@@ -1,8 +1,7 @@
 # Notes
 
 ## Open questions
-1. May a report that looks back use a total's date column by another path, such as the manager's `hired_on` beside hires that are dated by their own? That would lose no period, but the ticket refuses "a column that dates one of m's totals", so it's refused by any path.
-2. Should a date such as 9999-12-31, which often stands for "never", get a row one period later? That period would need a five-digit year, and would sort and filter as if it came before 2027. So no period after 9999 is listed.
+1. What should a metric that looks back have in the total row? The ticket asks for every metric's total, but adding up a `running` column would count rows many times, against rule 1. So a look back there takes each row that any row above looks back at, once. For a sum, `previous` and `year_before` then give their column's sum, and `running` gives the last listed period's number for all groups. The other choice is NULL, since the total row has no period.
 
 ## Rules that must always hold
 1. No row is counted twice in a number, whatever is named. A sum is never taken after a join that can repeat its rows.
@@ -13,6 +12,8 @@
 6. A metric has one definition, and gives the same number and takes the same path whatever else the report shows.
 7. If any definition is refused, nothing is written. A file that the tool didn't write is never replaced or removed.
 8. Looking back gives exactly the metric's number for those earlier periods, whichever periods the report lists.
+9. A report with `total` has exactly one total row, and it comes last.
+10. Adding `total` leaves the other rows, their numbers and their order as they were.
 
 ## Other rules
 - Rule 1 relies on each declared key being unique in the data.
@@ -22,6 +23,11 @@
 - A row whose path to its date finds no match has no date. Such rows are in no period's `running`.
 - A period that's listed only because of `previous` or `year_before` counts as one in which the report has a row, so `running` carries its groups there too.
 - A total's own `where` may test the column that dates it. That's part of the metric, so it applies to the earlier periods too. It can't use a bare period.
+- A report that looks back can't use the column that dates one of m's totals by any path, even one that would lose no period, such as a manager's `hired_on`.
+- No period after 9999 is listed, so a date such as 9999-12-31 gets no row one period later.
+- The total row is worked out from the tables' rows, and not from the numbers above it. So rules 1 and 3 hold there too: a distinct count has a value once, however many groups have it, and a ratio or an average divides the overall totals.
+- In a report that looks back, the total row is for just the periods that are listed. A look back there isn't NULL for having no period, and a sum is 0 if there's nothing to look back at.
+- Only a shown metric or a breakdown clashes with `is_total`. A formula may still use a metric of that name.
 - A report with no bare period ignores `dated` lines.
 - `year`, `quarter`, `month` and `day` are still a table's name before a `.`, and `previous`, `year_before` and `running` are still a metric's name unless a `(` follows.
 - The dictionary never says that the groups of a metric that looks back add up, since it has no overall value.
