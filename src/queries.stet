@@ -5,7 +5,7 @@ import ./fields { JoinedField }
 import ./joins { Joins, quote, unused_name }
 import ./look_backs { LookBack }
 import ./periods { Period }
-import ./reports { Report, Source, Timeline }
+import ./reports { Report, Source, Timeline, total_flag }
 import ./totals { Aggregate, Total, current_totals }
 
 // The subqueries that are written so far, and the names that a new one can't have.
@@ -18,8 +18,14 @@ fn WithClause.add(edit self, wanted_name: Str, lines: [Text]) -> Text {
   name
 }
 
-// A subquery that has a column for each breakdown, and for these totals, which no other part has.
+// A subquery that has a column for each of these totals, which no other part has. Unless it's for
+// the total row, it also has one for each breakdown.
 data Part { name: Text, totals: List<Total> }
+
+// Returns the name of a subquery that has all of the parts' totals.
+fn WithClause.add_combined(edit self, wanted_name: Str, groups: [Text], parts: [Part]) -> Text {
+  if parts is [only] { only.name } else { @add(wanted_name, combine(groups, parts)) }
+}
 
 pub fn write(report: Report) -> Text {
   // A subquery would hide a real table that had its name.
@@ -34,17 +40,20 @@ pub fn write(report: Report) -> Text {
 
   timeline = report.timeline()
   if timeline is some(periods) { add_later_rows(edit clause, edit parts, report, periods) }
-  var last = if parts is [only] {
-    copy only.name
-  } else {
-    clause.add("totals", combine(report, parts))
-  }
-
+  groups = group_columns(report)
+  var last = clause.add_combined("totals", groups, parts)
   if timeline is some(periods) {
     last = clause.add("looking_back", look_back(report, periods, last))
   }
 
-  "WITH {clause.subqueries.join(",\n")}\n{calculate(report, last).join("\n")};\n"
+  ending = if report.has_total_row {
+    overall = add_overall(edit clause, report)
+    list_with_total_row(report, last, overall)
+  } else {
+    list_groups(report, last) + order_by(groups)
+  }
+
+  "WITH {clause.subqueries.join(",\n")}\n{ending.join("\n")};\n"
 }
 
 fn joins_for(source: Source) -> Joins {
@@ -64,10 +73,14 @@ fn total_source(source: Source, report: Report) -> List<Text> {
     columns.push("{write_total(total, joins)} AS {quote(total.name)}")
   }
 
-  var lines = select(columns) + joins.from_clause()
+  select(columns) + from_rows(source, joins) + group_by(source.groups.size)
+}
+
+fn from_rows(source: Source, joins: Joins) -> List<Text> {
+  var lines = joins.from_clause()
   filters = source.all_filters()
   if not filters.is_empty() { lines.push("WHERE {write_filters(filters, joins)}") }
-  lines + group_by(report)
+  lines
 }
 
 fn write_field(joined: JoinedField, joins: Joins) -> Text {
@@ -223,8 +236,7 @@ fn other_groups(report: Report, timeline: Timeline) -> List<Text> {
 // The parts' rows are stacked and not joined. That keeps a group that only some parts have, and
 // matches up NULL groups, which a join on `=` wouldn't. A group gets one value for each total, from
 // its own part, and only blanks from the others.
-fn combine(report: Report, parts: [Part]) -> List<Text> {
-  groups = group_columns(report)
+fn combine(groups: [Text], parts: [Part]) -> List<Text> {
   var stacked = List<Text>()
   for index, part in parts {
     var cells = copy groups
@@ -244,7 +256,7 @@ fn combine(report: Report, parts: [Part]) -> List<Text> {
     "{function}({quote(total.name)}) AS {quote(total.name)}"
   })
 
-  select(groups + merged) + ["FROM ("] + indent(stacked) + [") AS stacked"] + group_by(report)
+  select(groups + merged) + ["FROM ("] + indent(stacked) + [") AS stacked"] + group_by(groups.size)
 }
 
 table is_zero_without_rows(aggregate: Aggregate) -> Bool {
@@ -252,27 +264,59 @@ table is_zero_without_rows(aggregate: Aggregate) -> Bool {
   :min or :max                      => false
 }
 
-// The empty subquery is a NULL of the total's own type. PostgreSQL would take two bare NULLs in a
-// UNION for text.
 fn blank(total: Total, subquery_name: Str) -> Text {
   if is_zero_without_rows(total.aggregate) { return "0" }
-  "(SELECT {quote(total.name)} FROM {subquery_name} WHERE 1 = 0)"
+  null_like(quote(total.name), subquery_name)
 }
 
-fn calculate(report: Report, totals_name: Str) -> List<Text> {
+// The empty subquery is a NULL of the column's own type. PostgreSQL would take two bare NULLs in a
+// UNION for text.
+fn null_like(column: Str, subquery_name: Str) -> Text {
+  "(SELECT {column} FROM {subquery_name} WHERE 1 = 0)"
+}
+
+// Totals each source's rows again for the total row, since the groups' distinct counts can't be
+// added up. With no GROUP BY, each of these subqueries has one row, even if its source has none.
+fn add_overall(edit clause: WithClause, report: Report) -> Text {
+  parts = report.sources.map(source => {
+    joins = joins_for(source)
+    columns = source.totals.map(total => "{write_total(total, joins)} AS {quote(total.name)}")
+    lines = select(columns) + from_rows(source, joins)
+    Part { name: clause.add("overall_of_{source.table.name}", lines), totals: source.totals }
+  })
+
+  clause.add_combined("overall", [], parts)
+}
+
+fn list_with_total_row(report: Report, totals_name: Str, overall_name: Str) -> List<Text> {
   groups = group_columns(report)
-  metrics = report.metrics.map(metric => {
+  flag = quote(total_flag)
+  blanks = groups.map(group => "{null_like(group, totals_name)} AS {group}")
+  list_groups(report, totals_name, ["0 AS {flag}"])
+    + ["UNION ALL"]
+    + select(blanks + calculate(report) + ["1 AS {flag}"])
+    + ["FROM {overall_name}"]
+    + order_by([flag] + groups)
+}
+
+fn list_groups(report: Report, totals_name: Str, last_columns: [Text] = []) -> List<Text> {
+  var lines =
+    select(group_columns(report) + calculate(report) + last_columns) + ["FROM {totals_name}"]
+  if report.timeline() is some(timeline) { lines.append(where_listed(timeline)) }
+  lines
+}
+
+// Writes a column for each metric.
+fn calculate(report: Report) -> List<Text> {
+  report.metrics.map(metric => {
     formula = metric.formula.write(:sql, name => quote(name))
     if formula == quote(metric.name) { formula } else { "{formula} AS {quote(metric.name)}" }
   })
+}
 
-  var lines = select(groups + metrics) + ["FROM {totals_name}"]
-  if report.timeline() is some(timeline) { lines.append(where_listed(timeline)) }
-  if not groups.is_empty() {
-    lines.push("ORDER BY {groups.map(group => "{group} NULLS LAST").join(", ")}")
-  }
-
-  lines
+fn order_by(columns: [Text]) -> List<Text> {
+  if columns.is_empty() { return [] }
+  ["ORDER BY {columns.map(column => "{column} NULLS LAST").join(", ")}"]
 }
 
 fn group_columns(report: Report) -> List<Text> {
@@ -289,9 +333,9 @@ fn select(columns: [Text]) -> List<Text> {
 }
 
 // This goes by position, since a breakdown's name could also be a column of a joined table.
-fn group_by(report: Report) -> List<Text> {
-  if report.breakdowns.is_empty() { return [] }
-  ["GROUP BY {List.filled_by(report.breakdowns.size, index => "{index + 1}").join(", ")}"]
+fn group_by(breakdown_count: Size) -> List<Text> {
+  if breakdown_count == 0 { return [] }
+  ["GROUP BY {List.filled_by(breakdown_count, index => "{index + 1}").join(", ")}"]
 }
 
 fn indent(lines: [Text]) -> List<Text> { lines.map(line => "  {line}") }

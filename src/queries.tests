@@ -122,3 +122,36 @@ test "a report's filter covers every metric, and a metric's covers only itself" 
   expect text.contains(`COUNT(*) AS "placed"`)
   expect text.contains(`WHERE "regions"."name" = 'North' AND "orders"."amount" > 5`)
 }
+
+test "the total row totals the same rows with no groups, and then divides" {
+  text = query("""
+    metric m = average(orders.amount)
+    report r
+      show m
+      by orders.status
+      where orders.amount > 5
+      total
+    """)
+  expect text.cut_text("  GROUP BY 1\n),\n").1 == """
+    "overall_of_orders" AS (
+      SELECT
+        COALESCE(SUM("orders"."amount"), 0) AS "m sum",
+        COUNT("orders"."amount") AS "m count"
+      FROM "orders"
+      WHERE "orders"."amount" > 5
+    )
+    SELECT
+      "status",
+      1.0 * "m sum" / NULLIF("m count", 0) AS "m",
+      0 AS "is_total"
+    FROM "totals_of_orders"
+    UNION ALL
+    SELECT
+      (SELECT "status" FROM "totals_of_orders" WHERE 1 = 0) AS "status",
+      1.0 * "m sum" / NULLIF("m count", 0) AS "m",
+      1 AS "is_total"
+    FROM "overall_of_orders"
+    ORDER BY "is_total" NULLS LAST, "status" NULLS LAST;
+
+    """
+}

@@ -24,6 +24,9 @@ pub type Breakdown {
 }
   claim if @grouping is :column(field) { all_end_at(@via, field.table) }
 
+// The column that tells a total row from the NULL group.
+pub const total_flag = "is_total"
+
 // What a report's lines ask for.
 data Request {
   place: Place,
@@ -31,6 +34,7 @@ data Request {
   breakdowns: List<Breakdown> = [],
   conditions: List<Condition> = [],
   period_filters: List<PeriodFilter> = [],
+  has_total_row: Bool = false,
 }
 
 fn has_bare_period(breakdowns: [Breakdown], period_filters: [PeriodFilter]) -> Bool {
@@ -182,6 +186,7 @@ pub type Report {
   conditions: List<Condition>,
   period_filters: List<PeriodFilter>,
   pub readonly sources: List<Source>,
+  pub readonly has_total_row: Bool,
 }
   claim every source in @sources { source.applies(@breakdowns, @conditions) }
   // Bare filters apply to every source's rows, or to none if the report looks back.
@@ -237,6 +242,7 @@ pub fn Report.timeline(self) -> Timeline? {
 //   by regions.name as region via buyer.home
 //   by month
 //   where year(orders.placed_at) = 2027
+//   total
 pub fn read(block: Block, known_tables: Tables, routes: Routes, known_metrics: Metrics) -> Report {
   claim if succeeds {
     every source in result.sources {
@@ -258,8 +264,11 @@ pub fn read(block: Block, known_tables: Tables, routes: Routes, known_metrics: M
       } else {
         request.conditions.push(conditions.read(edit line, known_tables, routes))
       }
+    } else if line.eat("total") {
+      if request.has_total_row { fail line.problem("a report can have only one `total` line") }
+      request.has_total_row = true
     } else {
-      fail line.expected("`show`, `by`, `where` or `about`")
+      fail line.expected("`show`, `by`, `where`, `total` or `about`")
     }
 
     line.finish()
@@ -270,6 +279,7 @@ pub fn read(block: Block, known_tables: Tables, routes: Routes, known_metrics: M
     fail second.place.problem("a report can have only one `by` with a bare period")
   }
 
+  if request.has_total_row { refuse_total_row(request) }
   refuse_repeated_columns(request)
   refuse_look_backs(request)
   sources = plan_sources(request, routes)
@@ -281,6 +291,7 @@ pub fn read(block: Block, known_tables: Tables, routes: Routes, known_metrics: M
     conditions: request.conditions,
     period_filters: request.period_filters,
     sources,
+    has_total_row: request.has_total_row,
   }
 }
 
@@ -305,6 +316,25 @@ fn read_breakdown(edit line: Line, known_tables: Tables, routes: Routes) -> Brea
 
 fn read_alias(edit line: Line) -> Text? {
   if line.eat("as") { line.name("a name for the column") } else { none }
+}
+
+fn refuse_total_row(request: Request) {
+  if request.breakdowns.is_empty() {
+    fail request.place.problem("`total` needs a `by` line. With none, the only row is the total")
+  }
+
+  clash = "`total` adds a column named {total_flag}"
+  if request.metrics.any(metric => metric.name == total_flag) {
+    fail request.place.problem("{clash}, so this report can't show a metric of that name")
+  }
+
+  if request.breakdowns.first_where(breakdown => breakdown.name == total_flag) is some(named) {
+    fail named.place.problem("{clash}. Choose another name with `as`")
+  }
+
+  if looks_back(request.metrics) {
+    fail request.place.problem("a report that looks back can't have a `total` yet")
+  }
 }
 
 fn refuse_repeated_columns(request: Request) {

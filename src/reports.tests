@@ -49,6 +49,34 @@ test "a report's other mistakes are refused" {
     .starts_with("this report already uses the name revenue")
 }
 
+test "`total` is refused with no `by`, twice, or beside a column named is_total" {
+  expect report_refusal(["show revenue", "total"])
+    == "`total` needs a `by` line. With none, the only row is the total"
+  expect report_refusal(["total", "show revenue", "by month", "total"])
+    == "a report can have only one `total` line"
+  expect report_refusal(["show revenue", "by stores.name as is_total", "total"])
+    == "`total` adds a column named is_total. Choose another name with `as`"
+  expect report_refusal(["show is_total", "by stores.name", "total\nmetric is_total = revenue"])
+    == "`total` adds a column named is_total, so this report can't show a metric of that name"
+  expect report_refusal(["show revenue", "by month", "total revenue"])
+    == "expected the end of the line, but found `revenue`"
+}
+
+test "a table and a breakdown can still be named total" {
+  definitions = """
+    table total
+      column total number
+      column is_total number
+    metric m = count(total)
+    report r
+      total
+      show m
+
+    """
+  expect refusal("{definitions} by total.total\n by total.is_total as flag") == "accepted"
+  expect refusal("{definitions} by total.is_total").starts_with("`total` adds a column named")
+}
+
 test "only a date has periods" {
   expect report_refusal(["show revenue", "by month(orders.status)"])
     == "orders.status isn't a date or a timestamp"
