@@ -1,7 +1,8 @@
 # Notes
 
 ## Open questions
-1. What should a metric that looks back have in the total row? The ticket asks for every metric's total, but adding up a `running` column would count rows many times, against rule 1. So a look back there takes each row that any row above looks back at, once. For a sum, `previous` and `year_before` then give their column's sum, and `running` gives the last listed period's number for all groups. The other choice is NULL, since the total row has no period.
+1. What should a metric that looks back have in the total row? The ticket asks for every metric's total, but adding up a `running` column would count rows many times, against rule 1. So a look back there takes each earlier row once. For a sum, `previous` and `year_before` then give their column's sum, and `running` gives its closing number for all groups. The other choice is NULL, since the total row has no period.
+2. Should `running` close at the last period that the bare filters allow, even if that isn't listed? It does, so under `where year = 2027` it's the number at the end of 2027, even with no row above it. Closing at the last listed period would let another metric change it, against rule 6.
 
 ## Rules that must always hold
 1. No row is counted twice in a number, whatever is named. A sum is never taken after a join that can repeat its rows.
@@ -26,7 +27,7 @@
 - A report that looks back can't use the column that dates one of m's totals by any path, even one that would lose no period, such as a manager's `hired_on`.
 - No period after 9999 is listed, so a date such as 9999-12-31 gets no row one period later.
 - The total row is worked out from the tables' rows, and not from the numbers above it. So rules 1 and 3 hold there too: a distinct count has a value once, however many groups have it, and a ratio or an average divides the overall totals.
-- In a report that looks back, the total row is for just the periods that are listed. A look back there isn't NULL for having no period, and a sum is 0 if there's nothing to look back at.
+- In a report that looks back, the total row is for just the periods that its bare filters allow. A look back there isn't NULL for having no period, and a sum is 0 if there's nothing to look back at.
 - Only a shown metric or a breakdown clashes with `is_total`. A formula may still use a metric of that name.
 - A report with no bare period ignores `dated` lines.
 - `year`, `quarter`, `month` and `day` are still a table's name before a `.`, and `previous`, `year_before` and `running` are still a metric's name unless a `(` follows.

@@ -1,4 +1,5 @@
 // Conditions: the `where` lines that choose which rows a metric or a report counts.
+import time
 import ./expressions { Notation }
 import ./fields { Field, JoinedField }
 import ./lines { Line }
@@ -42,6 +43,52 @@ pub data PeriodFilter { period: Period, test: Test }
 
 pub fn PeriodFilter.on(self, date: JoinedField) -> Filter {
   Filter { joined: date.by_period(@period), test: @test }
+}
+
+// Returns the last day that passes all of the filters. Whether a day passes can only change at the
+// edge of a period that one of them names, so that's where it is, or else at the calendar's end.
+pub fn last_allowed_day(filters: [PeriodFilter]) -> time.Date? {
+  var days: List<time.Date> = [time.Date { year: 9999, month: 12, day: 31 }]
+  for filter in filters {
+    for name in filter.named_periods() { days.append(filter.period.edges(name)) }
+  }
+
+  days.sorted().last_where(day => filters.all(filter => filter.allows(day)))
+}
+
+fn PeriodFilter.named_periods(self) -> List<Text> {
+  match @test {
+    :compare(_, value) => [value.period_name()]
+    :among(values) | :not_among(values) => values.map(value => value.period_name())
+    :is_null | :is_not_null => []
+  }
+}
+
+fn PeriodFilter.allows(self, day: time.Date) -> Bool {
+  name = @period.around(day)
+  match @test {
+    :compare(comparison, value) => comparison.holds(name, value.period_name())
+    :among(values) => values.has(:text(name))
+    :not_among(values) => not values.has(:text(name))
+    :is_null => false
+    :is_not_null => true
+  }
+}
+
+fn Comparison.holds(self, left: Str, right: Str) -> Bool {
+  match self {
+    :equal => left == right
+    :unequal => left != right
+    :less => left < right
+    :at_most => left <= right
+    :greater => left > right
+    :at_least => left >= right
+  }
+}
+
+fn Value.period_name(self) -> Text {
+  :text(name) = self else panic("a period is read as text")
+  name
 }
 
 // Reads what follows a bare period.

@@ -48,12 +48,35 @@ fn write_next_number(digits: Str, width: Int) -> Text {
 }
 
 // Whether the text names a period of this kind, just as a query would write it.
-pub fn Period.is_named_by(self, text: Str) -> Bool {
+pub fn Period.is_named_by(self, text: Str) -> Bool { @first_day(text) is not none }
+
+fn Period.first_day(self, text: Str) -> time.Date? {
   if self is :quarter {
     (year, quarter) = text.cut_text("-Q")
-    return quarter is some("1" | "2" | "3" | "4") and Period.year.is_named_by(year)
+    quarters_before = try ["1", "2", "3", "4"].find_where(number => quarter == number)
+    return (try Period.year.first_day(year)).plus_months(3 * quarters_before)
   }
 
-  first_day = text + "2027-01-01"[@example.size..]
-  time.Date.parse(first_day) is some(date) and "{date}" == first_day
+  written = text + "2027-01-01"[@example.size..]
+  date = try time.Date.parse(written)
+  if "{date}" == written { date } else { none }
+}
+
+// Names the period that the date is in, as a query would.
+pub fn Period.around(self, date: time.Date) -> Text {
+  text = "{date}"
+  if self is :quarter { "{text[..4]}-Q{(date.month + 2) / 3}" } else { text[..@example.size] }
+}
+
+// Returns the day before the named period and its own last day, but none beyond the calendar.
+pub fn Period.edges(self, name: Str) -> List<time.Date> {
+  first = @first_day(name) else panic("periods are checked as the definitions are read")
+  next = match self {
+    :year => first.plus_months(12)
+    :quarter => first.plus_months(3)
+    :month => first.plus_months(1)
+    :day => first.plus_days(1)
+  }
+
+  [first, next].filter_map(start => start?.plus_days(-1))
 }

@@ -47,7 +47,7 @@ pub fn write(report: Report) -> Text {
   }
 
   ending = if report.has_total_row {
-    overall = add_overall(edit clause, report)
+    overall = add_overall(edit clause, report, last)
     list_with_total_row(report, last, overall)
   } else {
     list_groups(report, last) + order_by(groups)
@@ -77,10 +77,7 @@ fn total_source(source: Source, report: Report) -> List<Text> {
 }
 
 fn from_rows(source: Source, joins: Joins) -> List<Text> {
-  var lines = joins.from_clause()
-  filters = source.all_filters()
-  if not filters.is_empty() { lines.push("WHERE {write_filters(filters, joins)}") }
-  lines
+  joins.from_clause() + where_all(write_filters(source.all_filters(), joins))
 }
 
 fn write_field(joined: JoinedField, joins: Joins) -> Text {
@@ -89,24 +86,24 @@ fn write_field(joined: JoinedField, joins: Joins) -> Text {
   period.write_around("CAST({column} AS VARCHAR)")
 }
 
-fn write_filters(filters: [Filter], joins: Joins) -> Text {
-  filters
-    .map(filter => "{write_field(filter.joined, joins)} {filter.test.write(:sql)}")
-    .join(" AND ")
+fn write_filters(filters: [Filter], joins: Joins) -> List<Text> {
+  filters.map(filter => "{write_field(filter.joined, joins)} {filter.test.write(:sql)}")
 }
 
-// A metric's own filters go inside its total, where they can't affect another metric.
-fn write_total(total: Total, joins: Joins) -> Text {
+// A metric's own filters go inside its total, where they can't affect another metric. So do any
+// tests of its rows' periods.
+fn write_total(total: Total, joins: Joins, period_tests: [Text] = []) -> Text {
   var value =
     total.amount.map(amount => amount.expression.write(:sql, name => joins.column([], name)))
 
   // PostgreSQL has no MIN or MAX of booleans. SQLite already keeps them as 0 and 1.
   if total.kind() is :boolean { value = value.map(column => "CAST({column} AS INTEGER)") }
 
-  amount = if total.filters.is_empty() {
+  tests = write_filters(total.filters, joins) + period_tests
+  amount = if tests.is_empty() {
     value else "*"
   } else {
-    "CASE WHEN {write_filters(total.filters, joins)} THEN {value else "1"} END"
+    "CASE WHEN {tests.join(" AND ")} THEN {value else "1"} END"
   }
 
   match total.aggregate {
@@ -146,8 +143,7 @@ fn add_later_rows(
   }
 }
 
-// Each period's totals are put in the period that looks back at them. The filter leaves out the
-// NULL period, and any that would be moved past the year 9999.
+// Each period's totals are put in the period that looks back at them.
 fn move_later(
   from: Str,
   totals: [Total],
@@ -161,8 +157,11 @@ fn move_later(
   })
 
   moved = totals.map(total => "{quote(total.current().name)} AS {quote(total.name)}")
-  select(groups + moved) + ["FROM {from}", "WHERE {period} < '{distance.last}'"]
+  select(groups + moved) + ["FROM {from}", "WHERE {can_move(period, distance)}"]
 }
+
+// This leaves out the NULL period, and any that would be moved past the year 9999.
+fn can_move(period: Str, distance: Period) -> Text { "{period} < '{distance.last}'" }
 
 // Finds the periods in which the report has any row.
 fn list_periods(parts: [Part], timeline: Timeline) -> List<Text> {
@@ -221,11 +220,17 @@ fn write_running(total: Total, report: Report, timeline: Timeline) -> Text {
 }
 
 fn where_listed(timeline: Timeline) -> List<Text> {
-  tests = timeline.filters.map(filter => {
-    period = filter.period.write_containing(quote(timeline.column), timeline.period)
-    "{period} {filter.test.write(:sql)}"
-  })
+  where_all(listing_tests(quote(timeline.column), timeline))
+}
 
+// Writes the tests that a period has to pass to be listed.
+fn listing_tests(period: Str, timeline: Timeline) -> List<Text> {
+  timeline.filters.map(filter => {
+    "{filter.period.write_containing(period, timeline.period)} {filter.test.write(:sql)}"
+  })
+}
+
+fn where_all(tests: [Text]) -> List<Text> {
   if tests.is_empty() { [] } else { ["WHERE {tests.join(" AND ")}"] }
 }
 
@@ -277,15 +282,38 @@ fn null_like(column: Str, subquery_name: Str) -> Text {
 
 // Totals each source's rows again for the total row, since the groups' distinct counts can't be
 // added up. With no GROUP BY, each of these subqueries has one row, even if its source has none.
-fn add_overall(edit clause: WithClause, report: Report) -> Text {
+fn add_overall(edit clause: WithClause, report: Report, totals_name: Str) -> Text {
+  timeline = report.timeline()
   parts = report.sources.map(source => {
     joins = joins_for(source)
-    columns = source.totals.map(total => "{write_total(total, joins)} AS {quote(total.name)}")
+    columns = source.totals.map(total => {
+      tests = timeline.map(periods => counted_periods(total, joins, periods, totals_name)) else []
+      "{write_total(total, joins, tests)} AS {quote(total.name)}"
+    })
+
     lines = select(columns) + from_rows(source, joins)
     Part { name: clause.add("overall_of_{source.table.name}", lines), totals: source.totals }
   })
 
   clause.add_combined("overall", [], parts)
+}
+
+// A report that looks back has every period's rows. This tests whether one counts toward the total
+// in any period that the filters allow. The total row then takes it once, however many those are.
+fn counted_periods(total: Total, joins: Joins, timeline: Timeline, totals_name: Str) -> List<Text> {
+  date = total.date else panic("a report with a bare period has no undated total")
+  own = write_field(date.by_period(timeline.period), joins)
+  earlier = total.earlier else return listing_tests(own, timeline)
+  distance = earlier.kind.distance(timeline.period) else {
+    // Stopping at the last period that's listed would make `running` depend on the other metrics.
+    last = timeline.last_allowed() else return ["1 = 0"]
+    return ["{own} <= '{last}'"]
+  }
+
+  period = quote(timeline.column)
+  is_listed_later = listing_tests(distance.write_after(period), timeline)
+  tests = [can_move(period, distance)] + is_listed_later
+  ["{own} IN (SELECT {period} FROM {totals_name} WHERE {tests.join(" AND ")})"]
 }
 
 fn list_with_total_row(report: Report, totals_name: Str, overall_name: Str) -> List<Text> {

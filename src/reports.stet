@@ -226,6 +226,11 @@ pub type Report {
 // only choose which periods are listed.
 pub data Timeline { column: Text, period: Period, filters: List<PeriodFilter> }
 
+// Returns the last period that the filters allow, whether or not it has any row.
+pub fn Timeline.last_allowed(self) -> Text? {
+  conditions.last_allowed_day(@filters).map(day => @period.around(day))
+}
+
 pub fn Report.timeline(self) -> Timeline? {
   if not looks_back(@metrics) { return none }
   for breakdown in @breakdowns {
@@ -330,10 +335,6 @@ fn refuse_total_row(request: Request) {
 
   if request.breakdowns.first_where(breakdown => breakdown.name == total_flag) is some(named) {
     fail named.place.problem("{clash}. Choose another name with `as`")
-  }
-
-  if looks_back(request.metrics) {
-    fail request.place.problem("a report that looks back can't have a `total` yet")
   }
 }
 

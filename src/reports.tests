@@ -315,3 +315,25 @@ test "`itself` doesn't serve a report's other tables" {
   expect refusal("{staffing}report r\n show budget, headcount\n by employees.name via itself")
     .starts_with("budget can't be broken down by employees.name: no path that `via` names")
 }
+
+test "the last period that bare filters allow is found by the calendar" {
+  (period, filters, last) = each(
+    ("month", "year >= 2027", "9999-12"),
+    ("month", "year = 2027", "2027-12"),
+    ("month", "year = 2027\n where month != '2027-12'", "2027-11"),
+    ("month", "year < 2028\n where quarter not in ('2027-Q3', '2027-Q4')", "2027-06"),
+    ("quarter", "quarter in ('2027-Q2', '2026-Q4', '2028-Q1')\n where year <= 2027", "2027-Q2"),
+    ("day", "month < '2028-03'", "2028-02-29"),
+    ("day", "day < '2027-03-01'\n where day != '2027-02-28'", "2027-02-27"),
+    ("year", "year != 9999\n where year is not null", "9998"),
+    ("quarter", "year = 9999", "9999-Q4"),
+    ("month", "year = 0001", "0001-12"),
+    ("month", "year < 0000", "none"),
+    ("month", "year > 9999", "none"),
+    ("month", "year = 2026\n where month > '2026-12'", "none"),
+    ("month", "year is null", "none"),
+  )
+  definitions = "{order_dates}report r\n show so_far\n by {period}\n where {filters}"
+  timeline = catalog_of(with_metrics(definitions)).reports[0].timeline() else panic("no timeline")
+  expect (timeline.last_allowed() else "none") == last
+}
