@@ -64,7 +64,7 @@ Condition = namedtuple("Condition", "field test accepts")
 Total = namedtuple("Total", "table function amount conditions date", defaults=[None])
 Formula = namedtuple("Formula", "text operands")
 Earlier = namedtuple("Earlier", "kind metric")
-Report = namedtuple("Report", "shown fields conditions")
+Report = namedtuple("Report", "shown fields conditions has_total", defaults=[False])
 
 # For a report that looks back: where its bare breakdown is, that period, and its bare conditions.
 Timeline = namedtuple("Timeline", "at period conditions")
@@ -533,6 +533,8 @@ def timeline_of(report):
 
 
 def expected_rows(world, report):
+    if report.has_total and not report.fields:
+        raise Refused("a total with no breakdown")
     if sum(not field.table for field in report.fields) > 1:
         raise Refused("two bare breakdowns")
     timeline = timeline_of(report)
@@ -542,7 +544,7 @@ def expected_rows(world, report):
         conditions = [c._replace(field=own_field(total, c.field)) for c in for_rows]
         return [own_field(total, field) for field in report.fields], conditions
 
-    return tabulate(world, report.shown, plan_of, timeline)
+    return tabulate(world, report.shown, plan_of, timeline, report.has_total)
 
 
 def group_rows(world, table, fields, conditions):
@@ -554,13 +556,14 @@ def group_rows(world, table, fields, conditions):
     return groups
 
 
+def is_allowed(period, conditions):
+    start = period and first_day(period).isoformat()
+    return all(c.accepts(start and PERIODS[c.field.period](start)) for c in conditions)
+
+
 def list_periods(groups, shown, grouped, timeline):
     """Adds the groups that looking back lists, and keeps those that the bare conditions allow."""
     at, length, conditions = timeline
-
-    def is_allowed(period):
-        start = period and first_day(period).isoformat()
-        return all(c.accepts(start and PERIODS[c.field.period](start)) for c in conditions)
 
     def later_groups(kinds, periods):
         return {
@@ -571,21 +574,43 @@ def list_periods(groups, shown, grouped, timeline):
         }
 
     groups = groups | later_groups(["previous", "year_before"], calendar(length))
-    groups = {group for group in groups if is_allowed(group[at])}
+    groups = {group for group in groups if is_allowed(group[at], conditions)}
     return groups | later_groups(["running"], {group[at] for group in groups} - {None})
 
 
-def tabulate(world, shown, plan_of, timeline=None):
+def evaluate_overall(world, metric, listed, grouped, timeline):
+    """Works out a metric for the total row, on the rows of all the groups that are listed."""
+    if isinstance(metric, Formula):
+        return calculate(
+            metric.text, lambda name: evaluate_overall(world, metric.operands[name], listed, grouped, timeline)
+        )
+    if isinstance(metric, Total):
+        return evaluate(world, metric, listed, grouped, None)
+    at, length, conditions = timeline
+    allowed = [now for now in calendar(length) if is_allowed(now, conditions)]
+    looked_at = {
+        group for total in totals(metric) for group in grouped[id(total)]
+        if group[at] and any(is_looked_at(metric.kind, length, group[at], now) for now in allowed)
+    }
+    return evaluate(world, metric.metric, looked_at, grouped, None)
+
+
+def tabulate(world, shown, plan_of, timeline=None, has_total=False):
     """`plan_of` gives the breakdowns and the conditions for a total's rows."""
     used = [total for metric in shown for total in totals(metric)]
     grouped = {id(total): group_rows(world, total.table, *plan_of(total)) for total in used}
     groups = {group for found in grouped.values() for group in found}
     if timeline:
         groups = list_periods(groups, shown, grouped, timeline)
-    return [
+    rows = [
         list(group) + [evaluate(world, metric, [group], grouped, timeline) for metric in shown]
         for group in sorted(groups, key=lambda group: [(v is None, v) for v in group])
     ]
+    if not has_total:
+        return rows
+    blanks = [None for _ in plan_of(used[0])[0]]
+    overall = [evaluate_overall(world, metric, groups, grouped, timeline) for metric in shown]
+    return [row + [0] for row in rows] + [blanks + overall + [1]]
 
 
 def random_report(rng, world, metrics, name, has_bare_periods=False):

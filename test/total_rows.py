@@ -1,0 +1,96 @@
+#!/usr/bin/env python3
+"""Compares total rows with the model as model.py does, and each report with its twin that has none."""
+import random
+import sys
+from collections import Counter
+
+from model import check_reports
+from worlds import (
+    Earlier, Formula, Refused, World, add_look_backs, expected_rows, look_backs, random_metrics,
+    random_report, save, sources, totals,
+)
+
+
+def adds_up(metric):
+    """Whether a spreadsheet's sum of its column would be right."""
+    if isinstance(metric, Formula):
+        return metric.text in metric.operands and adds_up(metric.operands[metric.text])
+    if isinstance(metric, Earlier):
+        return metric.kind != "running" and adds_up(metric.metric)
+    return metric.function in ("sum", "count")
+
+
+def kinds_tried(report, rows):
+    """Names the kinds of case in a report that's accepted, so that none goes untried unnoticed."""
+    if len(rows) == 1:
+        return {"no other row"}
+    kinds = {total.function for metric in report.shown for total in totals(metric)}
+    kinds.update("the NULL group" for row in rows[:-1] if None in row[: len(report.fields)])
+    kinds.update("several breakdowns" for _ in report.fields[1:])
+    if len({table for metric in report.shown for table in sources(metric)}) > 1:
+        kinds.add("several sources")
+    for earlier in (earlier for metric in report.shown for earlier in look_backs(metric)):
+        kinds.update(f"{earlier.kind} of {total.function}" for total in totals(earlier))
+        kinds.update(f"{earlier.kind} where {c.field.period}" for c in report.conditions if not c.field.table)
+    return kinds
+
+
+def run_query(database, name):
+    with open(f"out/{name}.sql") as file:
+        cursor = database.execute(file.read())
+    return [column[0] for column in cursor.description], cursor.fetchall()
+
+
+def check_twins(seed, database, name, report, tally):
+    """This doesn't use the model. It compares by `repr`, which tells 1 from 1.0."""
+    plain_columns, plain = run_query(database, f"{name}_plain")
+    columns, (*rows, last) = run_query(database, name)
+    assert columns == plain_columns + ["is_total"], (seed, name)
+    assert repr(rows) == repr([row + (0,) for row in plain]), (seed, name)
+    assert set(last[: len(report.fields)]) == {None} and last[-1] == 1, (seed, name)
+    for at, metric in enumerate(report.shown, len(report.fields)):
+        if adds_up(metric):
+            assert last[at] == sum(row[at] or 0 for row in rows), (seed, name)
+            tally["a look back added up" if look_backs(metric) else "a column added up"] += 1
+
+
+def try_world(seed, tally):
+    rng = random.Random(f"total rows {seed}")
+    world = World(rng)
+    metrics, metric_lines, _ = random_metrics(rng, world)
+    plain_metrics = dict(metrics)
+    look_back_lines, _ = add_look_backs(rng, metrics)
+    save("shared", world.definitions() + metric_lines + look_back_lines)
+
+    accepted, refused, reports = {}, [], {}
+    for number in range(40):
+        name, is_dated = f"r{number}", number >= 8
+        plain, (head, *details) = random_report(rng, world, metrics if is_dated else plain_metrics, name, is_dated)
+        report, at = plain._replace(has_total=True), rng.randint(0, len(details))
+        save(name, [head, *details[:at], "  total", *details[at:]])
+        try:
+            accepted[name] = expected_rows(world, report)
+        except Refused:
+            refused.append(name)
+            tally["refused for having no breakdown"] += not report.fields
+            continue
+        save(f"{name}_plain", [f"{head}_plain", *details])
+        accepted[f"{name}_plain"], reports[name] = expected_rows(world, plain), report
+        tally.update(kinds_tried(report, accepted[name]))
+
+    check_reports(seed, world, accepted, refused)
+    database = world.database()
+    for name, report in reports.items():
+        check_twins(seed, database, name, report, tally)
+    tally["queries"] += len(reports)
+
+
+def main():
+    tally = Counter()
+    for seed in range(int(sys.argv[1]) if len(sys.argv) > 1 else 750):
+        try_world(seed, tally)
+    print(dict(tally))
+    assert len(tally) == 41 and min(tally.values()) >= 10, "a kind of case was hardly tried"
+
+
+main()
