@@ -8,7 +8,7 @@ import ./look_backs { Earlier }
 import ./markdown_text { code, escape }
 import ./metrics { Metric }
 import ./paths
-import ./reports { Breakdown, Report, Source }
+import ./reports { Breakdown, Report, Source, Timeline, total_flag }
 import ./tables { Table }
 import ./totals { Total, current_totals }
 
@@ -23,6 +23,10 @@ const introduction = """
 
 const looking_back =
   "The other breakdowns stay the same, and in the NULL period each look back is NULL."
+
+const total_row = "Add the total row, even if there's no other. Take each total again from the "
+  + "same rows, without grouping them, and work out the metrics from those totals. So a distinct "
+  + "count or a ratio isn't the sum of its column."
 
 const key_warning = """
   The numbers are right only if each key is unique in the database. The query below a key lists
@@ -49,12 +53,21 @@ pub fn write(catalog: Catalog) -> Text {
 fn describe_report(report: Report) -> List<Text> {
   groups = report.breakdowns.map(breakdown => describe_breakdown(breakdown))
   shown = report.metrics.map(metric => "{link_to("metric", metric.name)}. {escape(metric.about)}")
-  rows = if groups.is_empty() { "one row" } else { "one row for each group" }
+  var rows = if groups.is_empty() { "one row" } else { "one row for each group" }
+  var columns = groups + shown
+  if report.has_total_row {
+    rows.add(" and then a total row")
+    columns.push(
+      "`{total_flag}` is 1 in the total row, and 0 in the others. "
+        + "Each breakdown is NULL in the total row, so this tells it from the NULL group."
+    )
+  }
+
   [
     "### Report {escape(report.name)}",
     escape(report.about),
     "[{escape(report.name)}.sql]({report.name}.sql) returns {rows}, with these columns:",
-    bullets(groups + shown),
+    bullets(columns),
     "How it's calculated:",
     calculation_steps(report),
   ]
@@ -90,7 +103,30 @@ fn calculation_steps(report: Report) -> Text {
     steps.push("List only the periods where {condition}. The others still count for looking back.")
   }
 
+  if report.has_total_row {
+    steps.push(
+      total_row + (timeline.map(periods => describe_total_periods(report, periods)) else "")
+    )
+  }
+
   List.filled_by(steps.size, index => "{index + 1}. {steps[index]}").join("\n")
+}
+
+// Says which periods' rows are in the total row of a report that looks back.
+fn describe_total_periods(report: Report, timeline: Timeline) -> Text {
+  details = report.sources.flat_map(source => source.totals).map(total => {
+    "`{total.name}` takes {describe_counted_rows(total, timeline)}."
+  })
+
+  nested(details)
+}
+
+fn describe_counted_rows(total: Total, timeline: Timeline) -> Text {
+  earlier = total.earlier else return "the rows of the periods that are listed"
+  if earlier.kind is not :running { return "the rows that the listed periods look back at" }
+  last = timeline.last_allowed() else return "no rows, since the filters allow no dated period"
+  if last == timeline.period.last { return "each dated row once" }
+  "each row dated in or before `{last}` once. That's the last period that the filters allow"
 }
 
 fn describe_look_backs(report: Report) -> Text {

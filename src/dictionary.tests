@@ -73,6 +73,30 @@ test "a report that looks back chooses its periods last" {
     """
 }
 
+test "a report's section explains its total row, and that row's column" {
+  text = section("Report r", "report r\n show refunded\n by stores.name\n total")
+  expect text.contains("returns one row for each group and then a total row, with these columns:")
+  expect text.contains(
+    "What was paid back.\n- `is_total` is 1 in the total row, and 0 in the others."
+  )
+  expect text.ends_with("\n2. {total_row}")
+}
+
+test "a total row says which periods each total takes, if the report looks back" {
+  (filter, so_far) = each(
+    ("year = 2027", "each row dated in or before `2027-12` once. That's the last period that"),
+    ("year >= 2027", "each dated row once."),
+    ("year is null", "no rows, since the filters allow no dated period."),
+  )
+  text = section(
+    "Report r",
+    "report r\n show growth, customers_so_far\n by month\n where {filter}\n total",
+  )
+  expect text.contains("- `revenue` takes the rows of the periods that are listed.")
+  expect text.contains("- `previous(revenue)` takes the rows that the listed periods look back at.")
+  expect text.contains("- `running(signups)` takes {so_far}")
+}
+
 test "only sums and counts are said to add up" {
   (definition, is_additive) = each(
     ("revenue - refunded", true),

@@ -12,8 +12,8 @@ from collections import Counter
 
 from worlds import (
     Condition, Earlier, End, Field, Formula, Refused, Timeline, Total, World, add_look_backs,
-    are_same_rows, bare, expected_rows, look_backs, random_metrics, random_report, run, save, sources,
-    tabulate, totals, write_field,
+    are_same_rows, bare, calendar, expected_rows, is_allowed, look_backs, random_metrics, random_report,
+    run, save, sources, tabulate, totals, write_field,
 )
 
 FUNCTIONS = {
@@ -89,9 +89,20 @@ def read_timeline(columns, steps):
     return Timeline(at, period, [as_condition(bare(length), test) for length, test in tests])
 
 
+def closing_words(timeline):
+    """How the total row's `running` should be described. No filter names the calendar's last period."""
+    periods = calendar(timeline.period)
+    last = max((now for now in periods if is_allowed(now, timeline.conditions)), default=None)
+    if last == max(periods):
+        return "each dated row once"
+    return f"each row dated in or before `{last}` once" if last else "no rows"
+
+
 def follow_report(world, section):
     """Returns the names of a report's columns, and the rows that its steps give."""
     columns, steps = section.split("How it's calculated:")
+    columns, has_total, _ = columns.partition("- `is_total` is 1 in the total row")
+    assert bool(has_total) == ("Add the total row" in steps), section
     plans, totals = {}, {}
     for table, details in re.findall(r"Take the rows of \[`(\w+)`.*((?:\n    - .*)*)", steps):
         groups = re.findall(rf"Group them by {JOINED}\.", details)
@@ -111,8 +122,12 @@ def follow_report(world, section):
     metrics = re.findall(r"^- \[`(\w+)`", columns, flags=re.M)
     texts = [as_identifiers(formulas.get(name, name)) for name in metrics]
     shown = [Formula(text, {name: totals[name] for name in re.findall(NAME, text)}) for text in texts]
-    rows = tabulate(world, shown, lambda total: plans[id(total)], read_timeline(columns, steps))
-    return re.findall(r"^- `(\w+)` is", columns, flags=re.M) + metrics, rows
+    timeline = read_timeline(columns, steps)
+    rows = tabulate(world, shown, lambda total: plans[id(total)], timeline, has_total)
+    for closing in re.findall(r"`running\(.*\)` takes (.*)", steps):
+        assert closing.startswith(closing_words(timeline)), section
+    breakdowns = re.findall(r"^- `(\w+)` is", columns, flags=re.M)
+    return breakdowns + metrics + ["is_total"] * bool(has_total), rows
 
 
 def read_metric(world, sections, name):
@@ -140,6 +155,8 @@ def check_reports(world, database, sections, reports, tally):
         assert are_same_rows(found.fetchall(), rows), name
         tally["reports followed"] += 1
         tally["reports that look back"] += "Look back." in sections[f"Report {name}"]
+        tally["reports with a total row"] += "is_total" in columns
+        tally["total rows with `running`"] += bool(re.search(r"`running.*` takes", sections[f"Report {name}"]))
         tally["reports by a bare period"] += "each total's own date" in sections[f"Report {name}"]
 
 
@@ -257,6 +274,8 @@ def random_reports(rng, world, plain, metrics):
         except Refused:
             continue
         reports[name] = lines
+        if report.fields and number % 3 == 0:
+            reports[f"{name}_total"] = [f"{lines[0]}_total", *lines[1:], "  total"]
     return reports
 
 
@@ -294,7 +313,7 @@ def main():
             print(f"in world {seed}:", file=sys.stderr)
             raise
     print(dict(tally))
-    assert len(tally) == 13 and min(tally.values()) >= 20, "a kind of case was hardly tried"
+    assert len(tally) == 15 and min(tally.values()) >= 20, "a kind of case was hardly tried"
 
 
 main()
