@@ -15,6 +15,7 @@ report item_sales_by_store_region
   show item_sales
   by regions.name as region via seller.location
   by products.category
+  total
 
 report monthly_review
   about "Orders, refunds and signups each count toward the month in which they happened."

@@ -8,11 +8,12 @@ sqlite3 shop.db < "$example/data.sql"
 for query in out/*.sql; do sqlite3 -header shop.db < "$query"; done > found
 
 diff - found <<'END'
-region|category|item_sales
-North|books|55
-North|games|60
-South|books|45
-South|games|90
+region|category|item_sales|is_total
+North|books|55|0
+North|games|60|0
+South|books|45|0
+South|games|90|0
+||250|1
 month|revenue|refunded|net_revenue|average_order
 2026-11|145|40|105|72.5
 2026-12|90|5|85|45.0
