@@ -22,6 +22,10 @@ awk 'BEGIN {
 "$PROGRAM" build history.metrics --out out > written
 test "$(wc -l < written)" -eq 2001
 
+awk '{ print } /^report/ { print "  total" }' history.metrics > totaled.metrics
+"$PROGRAM" build totaled.metrics --out out > written
+test "$(grep -l is_total out/*.sql | wc -l)" -eq 2000
+
 cat > sales.metrics <<'END'
 table sales
   column shop number
@@ -33,6 +37,11 @@ report daily
   show so_far
   by day
   by sales.shop
+report daily_with_total
+  show so_far, sold
+  by day
+  by sales.shop
+  total
 END
 "$PROGRAM" build sales.metrics --out daily > /dev/null
 
@@ -44,3 +53,8 @@ sqlite3 sales.db "CREATE TABLE sales AS
 sqlite3 sales.db < daily/daily.sql > found
 test "$(wc -l < found)" -eq $((3652 * 50))
 test "$(tail -n 1 found)" = '2026-12-31|49|3603'
+
+sqlite3 sales.db < daily/daily_with_total.sql > found
+test "$(wc -l < found)" -eq $((3652 * 50 + 1))
+sold=$((3652 * 50 - 49 * 50 / 2))
+test "$(tail -n 1 found)" = "||$sold|$sold|1"
