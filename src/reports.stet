@@ -221,6 +221,14 @@ pub type Report {
   claim every source in @sources {
     every total in source.totals { total.earlier is none or source.keeps_every_period(total) }
   }
+  claim if @has_total_row { can_tell_total_row(@metrics, @breakdowns) }
+
+// Whether a total row would differ from the report's other rows, by a column that's only for that.
+spec fn can_tell_total_row(metrics: [Frozen<Metric>], breakdowns: [Breakdown]) -> Bool {
+  breakdowns.size > 0
+    and (every metric in metrics { metric.name != "is_total" })
+    and every breakdown in breakdowns { breakdown.name != "is_total" }
+}
 
 // The periods of a report that looks back. `column` is the name of its bare `by`, and `filters`
 // only choose which periods are listed.
@@ -324,6 +332,8 @@ fn read_alias(edit line: Line) -> Text? {
 }
 
 fn refuse_total_row(request: Request) {
+  claim succeeds == can_tell_total_row(request.metrics, request.breakdowns)
+
   if request.breakdowns.is_empty() {
     fail request.place.problem("`total` needs a `by` line. With none, the only row is the total")
   }
