@@ -31,7 +31,7 @@
 - Only a shown metric or a breakdown clashes with `is_total`. A formula may still use a metric of that name.
 - A report with no bare period ignores `dated` lines.
 - `year`, `quarter`, `month` and `day` are still a table's name before a `.`, and `previous`, `year_before` and `running` are still a metric's name unless a `(` follows.
-- The dictionary never says that the groups of a metric that looks back add up, since it has no overall value.
+- The dictionary never says that the groups of a metric that looks back add up, since it has no overall value. Its number in a total row is for that report's periods.
 - A sum or a count of no rows is 0. A minimum, a maximum or an average of none is NULL, and so is a division by 0.
 - A minimum or a maximum of a boolean is given as 0 or 1, since PostgreSQL has none of booleans.
 - A query writes `true` as `(1 = 1)` and `false` as `(1 = 0)`, since SQLite would take those words for a column of that name.
