@@ -71,3 +71,50 @@ README.md or NOTES.md allows each of these, or names it as a gap, but each can g
 4. **A longer rival path is ignored.** If an order has a promoted product, and also items that have products, then `revenue` by `products.category` goes by the promoted product. Only the dictionary says so.
 5. **A key that repeats in the data counts rows twice.** A second `(1, 'North')` in the example's regions turns North's revenue from 175 into 350. Only the dictionary's key query would show it.
 6. **Dates in SQLite that aren't exactly ISO dates.** An empty text, as a CSV import leaves for a missing date, counts in every period's `running`, and `previous` lists a month named `-01`. A `date` column that holds `2027-01-31 00:00:00` is in January `by month`, but fails `<= '2027-01-31'`.
+
+## 2027-01-07, a second review, at 703358e
+
+Two small bugs were found, both in the dictionary's words, and no new one in the SQL. The code hasn't changed since the review above, so its bugs and gaps still stand. Every query below was run in SQLite 3.40. None was run in PostgreSQL.
+
+Tried, with nothing wrong:
+- 38,000 random reports against the model of test/worlds.py, on databases that the tests don't build: with indexes, `ANALYZE`, `WITHOUT ROWID`, sorted and `UNION ALL` views, fractions, and text that looks like numbers.
+- 10,000 more by a `COLLATE NOCASE` column of mixed case, each with and without `total`. Links whose two ends have different collations.
+- 30,000 paths that refusals offered, each written back into its report. All were accepted, as rule 4 says.
+- 504 mixes of total, look back, bare period and bare filter with a total row, for SQLite's limit on nesting. Reports of 40 tables with a total row, and of 25 tables that look back without one. Each ran in under a second.
+- Builds that were killed, interrupted or stopped by a limit on file size, and then run again. A killed one can leave a hidden `.saving~` file, which the next doesn't remove. Odd folder and file names. A replaced file keeps its permissions.
+
+### Bug 3: the dictionary says "It can't be broken down" of a metric that can be
+Build the example with this file added:
+
+    table ads
+      column day date
+      column cost number
+    metric ad_spend = sum(ads.cost)
+      dated ads.day
+    metric cost_per_signup = ad_spend / signups
+    report cost
+      show cost_per_signup
+      by month
+
+Both totals are dated, so the metric can be broken down by year, quarter, month or day, and `cost` rightly gives a row for each month. Its entry should say so, or at least not deny it. It says **"It can't be broken down."**, just above "It's shown in `cost`". A reader would give up on a report that works.
+
+### Bug 4: the dictionary offers breakdowns for a metric that no report can show
+Build the example with this line added:
+
+    metric last_revenue_per_customer = previous(revenue) / customer_count
+
+The build passes. The entry says "Its report needs a bare period, such as `by month`", and "It can be broken down by the columns of `customers`, `regions`". But every report that shows it is refused:
+- With `by month`, alone or with `by customers.segment`: "can't go by a bare period, since customer_count has no `dated` line".
+- With no bare `by`: "looks back, so the report needs a bare period, such as `by month`".
+
+README.md expects a metric's listed breakdowns to be those that `check` accepts. So either the metric should be refused, or its entry should say that it can't be shown until `customer_count` is dated.
+
+### More for the owner to decide
+No rule forbids these, but each can mislead or lose something with no warning.
+
+7. **A NULL in one column drops the row's whole amount.** With orders whose `(amount, discount)` are `(100, NULL)`, `(9, 1)` and `(20, 0)`, `sum(orders.amount - orders.discount)` is 28, while the two sums' difference is 128. That's SQL's rule, but README.md, NOTES.md and the dictionary don't mention it, and a definition can't say that a NULL means 0.
+8. **Nothing checks a column's declared type, and README.md doesn't list that as unchecked.** The `.import --csv` of `sqlite3` makes every column text. With amounts of 100, 9 and 20, `max` is then 9, and the sum `where orders.amount >= 50` is 9. A boolean stored as the text `true` fails `= true`. Rule 1 depends on types too. If a text key has `'1'` and `'01'`, and the link's other end is declared `text` but stored as `INTEGER`, a sale of 10 is in both groups and totals 20. The dictionary's key query finds nothing.
+9. **A `where` doesn't follow the `via` of a `by` on the same column.** A headcount `by employees.name via manager` has the rows `Ann, 1` and `Bob, 2`, where Ann manages Bob. Add `where employees.name = 'Bob'`, and the only row is `Ann, 1`, since the filter goes by each person's own name. Should such a filter have to say `via manager` or `via itself`?
+10. **Rounding can turn a division by 0 into a huge number.** README.md warns only of last digits. In the example's tables, a paid order of 30.30 with refunds of 10.10 and 20.20 has a `net_revenue` of 3.6e-15. So `refunded / net_revenue` is 8.5e+15, not NULL.
+11. **`!=` drops the rows that have no match.** On the example's data, revenue is 145 `where customers.segment = 'business'` and 90 with `!=`, out of 250. The guest's order is in neither. NOTES.md has this rule, but the dictionary says only that such a row is counted in the NULL group.
+12. **A build that's given too few files removes the other queries.** Leave out example/reports.metrics, or give just an empty file, and all four queries are removed, with exit code 0. It does print their names. Two sets of definitions that share a folder would likewise remove each other's queries.
