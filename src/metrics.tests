@@ -143,6 +143,28 @@ test "only a dated number that doesn't look back can be looked back at" {
     == "m can't use {kind}(x), since x {reason}"
 }
 
+test "a formula that looks back is refused at its own line if it has an undated total" {
+  (written, undated) = each(
+    ("previous(sales) / b", "b"),
+    ("a - year_before(sales)", "a"),
+    ("so_far / b", "b"),
+    ("so_far * each_customer", "b"),
+    ("so_far + undated_mean", "undated_mean"),
+  )
+  definitions = with_shop("""
+    {two_totals}{dated_totals}
+    metric so_far = running(sales)
+    metric each_customer = sales / b
+    metric undated_mean = average(orders.amount)
+    metric m = {written}
+    """)
+  expect refusal(definitions)
+    == "m looks back, so no report could show it, since {undated} has no `dated` line"
+  _ = catalog_of(definitions) catch refused {
+    expect refused.problems[0].place.line == definitions.lines().size
+  }
+}
+
 test "a distinct count can be looked back at, but not added up over periods" {
   buyers = """
     metric buyers = count_distinct(orders.customer_id)
