@@ -22,6 +22,10 @@ pub type Metric {
   // The formula's names are those of its totals, so it can't divide anything else. And no total
   // is there without being used, to restrict the metric's breakdowns for nothing.
   claim every name: Text { @formula.mentions(name) == has_total(@totals, name) }
+  // A look back needs a bare period, which needs every total's date, or no report could show it.
+  claim if any total in @totals { total.earlier is not none } {
+    every total in @totals { total.date is not none }
+  }
 
 spec fn has_total(totals: [Total], name: Str) -> Bool {
   any total in totals { total.name == name }
