@@ -175,11 +175,20 @@ fn expand(derived: Derived, operands: Metrics) -> Metric {
     }
   }
 
+  used = totals_of(names, operands)
+  if used.any(total => total.earlier is not none)
+      and used.first_where(total => total.date is none) is some(undated) {
+    fail derived.place.problem(
+      "{derived.name} looks back, so no report could show it, "
+        + "since {undated.metric_name()} has no `dated` line"
+    )
+  }
+
   Metric {
     name: derived.name,
     about: derived.about,
     place: derived.place,
-    totals: totals_of(names, operands),
+    totals: used,
     formula,
     written: derived.written,
     look_backs: Set.of(names.flat_map(name => operands[name].look_backs)).keys(),

@@ -425,9 +425,11 @@ def add_look_backs(rng, metrics):
                 operands[f"{kind}({used})"] = Earlier(kind, metrics[used])
         text = random_arithmetic(rng, list(operands), "+-*/", rng.randrange(3))
         written = {name: operands[name] for name in re.findall(r"\w+\(m\d+\)|m\d+", text)}
-        if all(can_look_back(*used) for used in written.values() if isinstance(used, Earlier)):
+        formula = Formula(text, written)
+        has_dates = not look_backs(formula) or all(total.date for total in totals(formula))
+        if has_dates and all(can_look_back(*used) for used in written.values() if isinstance(used, Earlier)):
             definitions.append(f"metric m{len(metrics)} = {text}")
-            metrics[f"m{len(metrics)}"] = Formula(text, written)
+            metrics[f"m{len(metrics)}"] = formula
         else:
             refused.append([f"metric refused_look{len(refused)} = {text}"])
     return definitions, refused
@@ -622,7 +624,7 @@ def random_report(rng, world, metrics, name, has_bare_periods=False):
     if has_bare_periods:
         for _ in range(rng.choices([0, 1, 2], [10, 87, 3])[0]):
             fields.insert(rng.randint(0, len(fields)), bare(rng.choice(list(PERIODS))))
-        for period in rng.choices(list(PERIODS), [5, 3, 2, 1], k=rng.choice([0, 0, 1, 1, 2])):
+        for period in rng.choices(list(PERIODS), [4, 3, 2, 2], k=rng.choice([0, 0, 1, 1, 2])):
             conditions.insert(rng.randint(0, len(conditions)), random_test(rng, bare(period)))
     lines = [f"report {name}", f"  show {', '.join(names)}"]
     lines += [f"  by {write_field(f, f'as {alias}')}" for f, alias in zip(fields, ["n", "id", "due", "held"])]
