@@ -34,6 +34,32 @@ test "a metric's section lists only the breakdowns that all its totals support" 
   expect text.contains("of [`customers`](#table-customers), [`regions`](#table-regions).")
 }
 
+const unlinked = """
+  table ads
+    column day date
+    column cost number
+  table visits
+    column day date
+  table clicks
+  metric ad_spend = sum(ads.cost)
+    dated ads.day
+  metric visit_count = count(visits)
+    dated visits.day
+
+  """
+
+test "a metric that no column suits can go by a bare period if its totals are dated" {
+  written = each("ad_spend / signups", "previous(ad_spend) / signups", "running(visit_count)")
+  text = section("Metric m", "{unlinked}metric m = {written}")
+  expect text.ends_with("- It can go by a bare period, such as `by month`, but by no column.")
+}
+
+test "a metric that no `by` suits can't be broken down" {
+  written = each("ad_spend / customer_count", "count(clicks)")
+  expect section("Metric m", "{unlinked}metric m = {written}")
+    .ends_with("- It can't be broken down.")
+}
+
 test "a metric's section gives each total's date, and the path to it" {
   text = section("Metric m", "metric m = item_sales - refunded")
   expect text.contains(
