@@ -1,0 +1,70 @@
+#!/usr/bin/env python3
+"""Checks that the dictionary offers each metric just the breakdowns that `check` accepts.
+
+It tries a bare period, and every column by every path, on the random schemas of sketches.py.
+"""
+import random
+import re
+import sys
+from collections import Counter
+
+from sketches import Sketch
+from worlds import run, save, write_field
+
+
+def read_sections():
+    with open("out/dictionary.md") as file:
+        parts = re.split(r"^#+ (.*)\n", file.read(), flags=re.M)
+    return dict(zip(parts[1::2], parts[2::2]))
+
+
+def is_offered(section, field):
+    sentence = "".join(re.findall(r"It can be broken down by the columns of .*", section))
+    tables, _, exceptions = sentence.partition("apart from")
+    return f"(#table-{field.table})" in tables and f"`{field.table}.{field.column}`" not in exceptions
+
+
+def check_metric(sketch, name, section, tally):
+    metric = sketch.metrics[name]
+    uses = sketch.uses(metric)
+    start = [f"show {name}"] + ["by month"] * bool(metric.looked_at)
+    bare_refusal, *refusals = sketch.refusals(
+        [[f"show {name}", "by month"]] + [start + [f"by {write_field(field, '')}"] for field, _ in uses]
+    )
+    for (field, _), refusal in zip(uses, refusals):
+        assert is_offered(section, field) == (not refusal), (field, refusal, section)
+        tally["a column refused" if refusal else "a column offered"] += 1
+
+    usable = {field.table for (field, _), refusal in zip(uses, refusals) if not refusal}
+    assert set(re.findall(r"#table-(\w+)", section)) == usable, section
+    assert ("It can't be broken down" in section) == bool(bare_refusal and not usable), section
+    assert ("It can go by a bare period" in section) == (not bare_refusal and not usable), section
+    assert not (bare_refusal and "bare period" in section), section
+    if not usable:
+        tally["no breakdown" if bare_refusal else "just a bare period"] += 1
+    tally["a table whose columns are all refused"] += any(field.table not in usable for field, _ in uses)
+
+
+def try_sketch(seed, tally):
+    sketch = Sketch(random.Random(f"offers {seed}"))
+    save("shared", sketch.lines)
+    built = run("build", "shared", "--out", "out")
+    assert built.returncode == 0, built.stderr
+    sections = read_sections()
+    for name in sketch.metrics:
+        check_metric(sketch, name, sections[f"Metric {name}"], tally)
+
+
+def main():
+    tally = Counter()
+    for seed in range(int(sys.argv[1]) if len(sys.argv) > 1 else 300):
+        try:
+            try_sketch(seed, tally)
+        except Exception:
+            print(f"in sketch {seed}:", file=sys.stderr)
+            raise
+    print(dict(tally))
+    assert len(tally) == 5 and min(tally.values()) >= 20, "a kind of case was hardly tried"
+
+
+main()
