@@ -15,6 +15,7 @@
 8. Looking back gives exactly the metric's number for those earlier periods, whichever periods the report lists.
 9. A report with `total` has exactly one total row, and it comes last.
 10. Adding `total` leaves the other rows, their numbers and their order as they were.
+11. The dictionary never offers a breakdown that no report can use, nor denies one that works.
 
 ## Other rules
 - Rule 1 relies on each declared key being unique in the data.
@@ -43,7 +44,7 @@
 - If several named paths come to the same thing for a table, only its way to the nearest one's start can have a rival.
 - If a named path passes through a metric's table twice, that table takes what follows the first visit.
 - A total's filter that has two paths names one in the metric, so it means the same in every report.
-- The dictionary lists a table among a metric's breakdowns even if the report would need a `via` to reach it.
+- The dictionary lists a table among a metric's breakdowns even if the report would need a `via` to reach it, but not if the table has no column that the metric can use. With no table to list, it offers a bare period if every total is dated, and only otherwise says that the metric can't be broken down.
 - A period is text, such as `2027-01` or `2027-Q1`. Quarters are the calendar's. A period is cut from the database's own text for the date, so it follows the session's time zone.
 - A breakdown's column is named after its column or its period, unless it has an `as`.
 - Names are lower-case ASCII letters, digits and underscores, and can't be `true` or `false`. Text goes in either kind of quote, which is doubled to include it.

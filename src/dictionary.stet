@@ -203,15 +203,7 @@ fn describe_metric(metric: Metric, catalog: Catalog) -> List<Text> {
     }
   )
 
-  supported = supported_tables(metric, catalog).map(name => link_to("table", name))
-  facts.push(
-    if supported.is_empty() {
-      "It can't be broken down."
-    } else {
-      "It can be broken down by the columns of {supported.join(", ")}{describe_exceptions(metric)}."
-    }
-  )
-
+  facts.push(describe_breakdowns(metric, catalog))
   users = catalog.reports.filter_map(report => {
     if report.metrics.any(shown => shown.name == metric.name) {
       link_to("report", report.name)
@@ -231,11 +223,22 @@ fn describe_period(metric: Metric) -> Text {
   "Its report needs a bare period, such as {choices}. {looking_back}"
 }
 
-// A report can't use the date column of a total that it looks back at.
-fn describe_exceptions(metric: Metric) -> Text {
+fn describe_breakdowns(metric: Metric, catalog: Catalog) -> Text {
+  // A report can't use the date column of a total that it looks back at.
   looked_at = metric.totals.filter(total => total.earlier is not none)
-  dates = Set.of(looked_at.filter_map(total => total.date.map(date => "`{date.field}`"))).keys()
-  if dates.is_empty() { "" } else { ", apart from {dates.join(", ")}" }
+  dates = Set.of(looked_at.filter_map(total => total.date.map(date => "`{date.field}`")))
+  offered = supported_tables(metric, catalog).filter(table => {
+    catalog.tables[table].columns.any(column => not dates.has("`{table}.{column.name}`"))
+  })
+
+  if offered.is_empty() {
+    if metric.totals.any(total => total.date is none) { return "It can't be broken down." }
+    return "It can go by a bare period, such as `by month`, but by no column."
+  }
+
+  tables = offered.map(name => link_to("table", name)).join(", ")
+  exceptions = if dates.is_empty() { "" } else { ", apart from {dates.keys().join(", ")}" }
+  "It can be broken down by the columns of {tables}{exceptions}."
 }
 
 // This errs toward no, as it does for a sum that's multiplied by a number.

@@ -170,7 +170,7 @@ def check_look_back(section, described, metric):
     assert "groups add up" not in section and "don't add up its groups" in section, section
     assert ("not `by day`" in section) == any(e.kind != "running" for e in look_backs(metric)), section
     dates = {total.date[:2] for earlier in look_backs(metric) for total in totals(earlier)}
-    if "can't be broken down" not in section:
+    if "It can go by a bare period" not in section:
         exceptions = re.search("apart from (.*)", section)[1]
         assert set(re.findall(r"`(\w+)\.(\w+)`", exceptions)) == dates, section
 
@@ -205,9 +205,10 @@ def check_breakdowns(world, sections, metrics, tally):
     """Returns the reports of each metric by each table that it's said to support."""
     supported, unsupported = {}, []
     for name, metric in metrics.items():
-        (sentence,) = re.findall(r"It (?:can|can't) be broken down.*", sections[f"Metric {name}"])
+        (sentence,) = re.findall(r"It (?:can|can't) (?:be broken down|go by).*", sections[f"Metric {name}"])
         listed = re.findall(r"#table-(\w+)", sentence)
-        assert ("can't" in sentence) == (not listed), name
+        is_dated = all(total.date for total in totals(metric))
+        assert ("can't" in sentence) == (not listed and not is_dated), name
         for table in world.tables:
             lines = breakdown(world, name, metric, table)
             if table in listed:
