@@ -1,4 +1,4 @@
-import ./helpers { catalog_of, with_metrics }
+import ./helpers { catalog_of, shipped_link, with_calendar, with_metrics }
 
 // Returns the text below a heading.
 fn section(heading: Str, definitions: Str = "") -> Text {
@@ -58,6 +58,27 @@ test "a metric that no `by` suits can't be broken down" {
   written = each("ad_spend / customer_count", "count(clicks)")
   expect section("Metric m", "{unlinked}metric m = {written}")
     .ends_with("- It can't be broken down.")
+}
+
+// Returns what an entry says of the breakdowns for `previous(revenue)`.
+fn offers(definitions: Str) -> Text {
+  known = catalog_of(definitions)
+  entry = describe_metric(known.metrics["before"].value, known).join("\n")
+  entry.cut_text("It can be broken down by the columns of ").1 else panic("nothing is offered")
+}
+
+test "a metric that looks back isn't offered the calendar that's linked to its date" {
+  expect offers(with_calendar) == """
+    [`orders`](#table-orders), [`diary`](#table-diary), apart from `orders.placed_on`, `diary.day`.
+    - A breakdown's path from `orders` can't follow `placed`, which is on the date.
+    """
+}
+
+test "it's offered the rest of a calendar that another link leads to" {
+  expect offers(with_calendar + shipped_link).contains(
+    "[`calendar`](#table-calendar), [`fiscal_years`](#table-fiscal_years), "
+      + "apart from `orders.placed_on`, `diary.day`, `calendar.day`.\n"
+  )
 }
 
 test "a metric's section gives each total's date, and the path to it" {

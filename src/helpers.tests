@@ -18,6 +18,41 @@ const shop_bytes: [u8] = embed "../example/tables.metrics"
 // Returns the example's tables and links, followed by more definitions.
 pub fn with_shop(more: Str) -> Text { "{shop_bytes.utf8_lossy()}\n{more}" }
 
+// Orders are dated by the day they're placed. Their stores keep a diary of their own.
+pub const with_calendar = """
+  table fiscal_years
+    key id
+    column id number
+    column name text
+  table calendar
+    key day
+    column day date
+    column fiscal_year_id number
+    column weekend boolean
+  table diary
+    key store_id, day
+    column store_id number
+    column day date
+    column weather text
+  table orders
+    column store_id number
+    column placed_on date
+    column shipped_on date
+    column amount number
+  link fiscal: one fiscal_years(id) to many calendar(fiscal_year_id)
+  link placed: one calendar(day) to many orders(placed_on)
+  link entry: many orders(placed_on, store_id) to one diary(day, store_id)
+  metric revenue = sum(orders.amount)
+    dated orders.placed_on
+  metric before = previous(revenue)
+  metric by_calendar = sum(orders.amount)
+    dated calendar.day via placed
+  metric so_far = running(by_calendar)
+
+  """
+
+pub const shipped_link = "link shipped: one calendar(day) to many orders(shipped_on)\n"
+
 const metric_bytes: [u8] = embed "../example/metrics.metrics"
 
 // The same, with the example's metrics too.

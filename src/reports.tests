@@ -1,4 +1,4 @@
-import ./helpers { catalog_of, refusal, with_metrics }
+import ./helpers { catalog_of, refusal, shipped_link, with_calendar, with_metrics }
 
 fn report_with(details: [Str]) -> Text { with_metrics("report r\n  {details.join("\n  ")}") }
 
@@ -177,6 +177,64 @@ test "only `running` can go by day" {
 test "a report that looks back may use the date of a total that doesn't" {
   expect dated_refusal("show change, new_money\n by month\n by year(customers.joined_on)")
     == "accepted"
+}
+
+fn calendar_refusal(shown: Str, line: Str, more: Str = "") -> Text {
+  refusal("{with_calendar}{more}\nreport r\n show {shown}\n by month\n {line}")
+}
+
+test "a report that looks back can't use a calendar that's linked to the date" {
+  (shown, date) = each(("before", "orders.placed_on"), ("so_far", "calendar.day"))
+  line = each(
+    "where year(calendar.day) = 2027",
+    "where year(orders.placed_on) = 2027",
+    "where calendar.fiscal_year_id = 2027",
+    "by calendar.weekend",
+    "by fiscal_years.name",
+    "by diary.day",
+  )
+  message = calendar_refusal("revenue, {shown}", line)
+  expect message.starts_with("{shown} looks back, so the report can't filter or break down by")
+  expect message.contains("{date}, which dates")
+}
+
+test "a column that's matched with the date is refused by any path, or with none named" {
+  via = each("via placed", "via shipped", "")
+  expect calendar_refusal("before", "by calendar.day {via}", shipped_link)
+    .contains("orders.placed_on, which dates revenue")
+}
+
+test "a calendar is refused where another link has carried the date to it" {
+  second = """
+    table weeks
+      key day
+      column day date
+      column number number
+    link week: one weeks(day) to many {each("orders(placed_on)", "diary(day)")}
+    """
+  (shown, date) = each(("before", "orders.placed_on"), ("so_far", "calendar.day"))
+  expect calendar_refusal(shown, "where weeks.number = 1", second).contains("{date}, which dates")
+}
+
+test "a report that looks back may follow a link that isn't on the date alone" {
+  line = each(
+    "where calendar.weekend = true via shipped",
+    "by fiscal_years.name via shipped.fiscal",
+    "by orders.shipped_on",
+    "by diary.weather",
+  )
+  expect calendar_refusal("before", line, shipped_link) == "accepted"
+}
+
+test "a total's own `where` may use the calendar, as may a report that doesn't look back" {
+  weekends = """
+    metric weekends = sum(orders.amount)
+      where calendar.weekend = true
+      dated orders.placed_on
+    metric m = previous(weekends)
+    """
+  expect calendar_refusal("m", "where year = 2027", weekends) == "accepted"
+  expect calendar_refusal("revenue", "where year(calendar.day) = 2027") == "accepted"
 }
 
 test "a breakdown can't take the name of a total that's only looked back at" {
