@@ -3,6 +3,7 @@ import ./blocks { Block }
 import ./conditions { Condition, Filter, PeriodFilter }
 import ./fields { Field, JoinedField }
 import ./lines { Line, first_repeated }
+import ./links { End, Link }
 import ./look_backs { LookBack }
 import ./metrics { Metric, Metrics }
 import ./paths { JoinPath }
@@ -158,6 +159,49 @@ spec fn is_of_column(field: Field, date: Field) -> Bool {
   field.table == date.table and field.column.name == date.column.name
 }
 
+// Whether no filter or breakdown is looked up by the total's date, as a calendar's columns are.
+spec fn Source.avoids_calendars(self, total: Total, breakdowns: [Breakdown]) -> Bool {
+  total.date is some(date)
+    and (every filter in @filters { not is_looked_up_by(filter.joined, date.field) })
+    and every i, group in @groups {
+      breakdowns.get(i)?.grouping is some(:bare(_)) or not is_looked_up_by(group, date.field)
+    }
+}
+
+spec fn is_looked_up_by(joined: JoinedField, date: Field) -> Bool {
+  any step in joined.steps { is_only(step.from, date) or is_only(step.to, date) }
+}
+
+spec fn is_only(end: End, date: Field) -> Bool {
+  end.table.name == date.table and end.columns is [only] and only == date.column.name
+}
+
+// Whether no filter or breakdown is of a column that a link matches with the total's date.
+spec fn avoids_matches(
+  total: Total,
+  breakdowns: [Breakdown],
+  conditions: [Condition],
+  routes: Routes,
+) -> Bool {
+  total.date is some(date)
+    and (every condition in conditions { not are_linked(condition.field, date.field, routes) })
+    and every breakdown in breakdowns {
+      not (breakdown.grouping is :column(field) and are_linked(field, date.field, routes))
+    }
+}
+
+spec fn are_linked(field: Field, date: Field, routes: Routes) -> Bool {
+  any _, link in routes.links { matches(link, field, date) or matches(link, date, field) }
+}
+
+spec fn matches(link: Link, from: Field, to: Field) -> Bool {
+  link.to_one.from.table.name == from.table
+    and link.to_one.to.table.name == to.table
+    and any i, name in link.to_one.from.columns {
+      name == from.column.name and link.to_one.to.columns.get(i) == to.column.name
+    }
+}
+
 // Whether a report with these lines may use the total. Periods are declared longest first.
 spec fn is_allowed(
   total: Total,
@@ -221,6 +265,11 @@ pub type Report {
   claim every source in @sources {
     every total in source.totals { total.earlier is none or source.keeps_every_period(total) }
   }
+  claim every source in @sources {
+    every total in source.totals {
+      total.earlier is none or source.avoids_calendars(total, @breakdowns)
+    }
+  }
   claim if @has_total_row { can_tell_total_row(@metrics, @breakdowns) }
 
 // Whether a total row would differ from the report's other rows, by a column that's only for that.
@@ -260,6 +309,14 @@ pub fn read(block: Block, known_tables: Tables, routes: Routes, known_metrics: M
   claim if succeeds {
     every source in result.sources {
       source.takes_chosen_paths(result.breakdowns, result.conditions, routes)
+    }
+  }
+
+  claim if succeeds {
+    every metric in result.metrics {
+      every total in metric.totals {
+        total.earlier is none or avoids_matches(total, result.breakdowns, result.conditions, routes)
+      }
     }
   }
 

@@ -6,7 +6,11 @@ import ./paths { Edge, Graph, JoinPath, is_only_way, is_unbroken, itself, leads,
 
 // `graph` has the directions in which the links can be joined without repeating a row.
 // `either_way` has both directions of every link, and is only for refusing a path.
-pub type Routes { pub readonly graph: Graph, either_way: Graph, links: Map<Text, Link> }
+pub type Routes {
+  pub readonly graph: Graph,
+  either_way: Graph,
+  pub readonly links: Map<Text, Link>,
+}
   claim every edge: Edge {
     @either_way.edges.has(edge) == (@graph.edges.has(edge) or @graph.edges.has(edge.reversed()))
   }
