@@ -3,6 +3,8 @@
 ## Open questions
 1. What should a metric that looks back have in the total row? The ticket asks for every metric's total, but adding up a `running` column would count rows many times, against rule 1. So a look back there takes each earlier row once. For a sum, `previous` and `year_before` then give their column's sum, and `running` gives its closing number for all groups. The other choice is NULL, since the total row has no period.
 2. Should `running` close at the last period that the bare filters allow, even if that isn't listed? It does, so under `where year = 2027` it's the number at the end of 2027, even with no row above it. Closing at the last listed period would let another metric change it, against rule 6.
+3. Should a total that's `dated calendar.day via placed` be able to look back under `where calendar.weekend = true via shipped`? It's refused, since `shipped` is a link on `calendar.day` too, though it would lose no period. Writing `dated orders.placed_on` allows it.
+4. Should a calendar that's keyed by a store and a day be refused as well? Its day is, but its other columns aren't, since the link isn't on the date alone. So a `fiscal_year` there still removes earlier rows.
 
 ## Rules that must always hold
 1. No row is counted twice in a number, whatever is named. A sum is never taken after a join that can repeat its rows.
@@ -16,6 +18,7 @@
 9. A report with `total` has exactly one total row, and it comes last.
 10. Adding `total` leaves the other rows, their numbers and their order as they were.
 11. The dictionary never offers a breakdown that no report can use, nor denies one that works.
+12. A report's use of a linked calendar never cuts a look back short.
 
 ## Other rules
 - Rule 1 relies on each declared key being unique in the data.
@@ -26,6 +29,7 @@
 - A period that's listed only because of `previous` or `year_before` counts as one in which the report has a row, so `running` carries its groups there too.
 - A total's own `where` may test the column that dates it. That's part of the metric, so it applies to the earlier periods too. It can't use a bare period.
 - A report that looks back can't use the column that dates one of m's totals by any path, even one that would lose no period, such as a manager's `hired_on`.
+- Rule 12 follows the date through links. A column also holds the date if the `dated` path matches it with the date, as `orders.placed_on` does for `dated calendar.day`, or if a link on several columns carries the date on to it. A report that looks back can't use such a column by any path, or follow a link that has just that column at either end.
 - No period after 9999 is listed, so a date such as 9999-12-31 gets no row one period later.
 - The total row is worked out from the tables' rows, and not from the numbers above it. So rules 1 and 3 hold there too: a distinct count has a value once, however many groups have it, and a ratio or an average divides the overall totals.
 - In a report that looks back, the total row is for just the periods that its bare filters allow. A look back there isn't NULL for having no period, and a sum is 0 if there's nothing to look back at.
@@ -40,6 +44,7 @@
 - A report's filter applies to all of its metrics, on both sides of a ratio.
 - A path that comes back to a table, such as to an employee's manager, is taken only if it's named. A one-to-one link within one table is followed toward the end that's written first.
 - With no `via`, each metric's table takes its own only path, even if those differ. With one, no table falls back on a path that wasn't named.
+- A refusal offers the paths that are safe to join. A report that looks back may still be refused one of them, by rule 12.
 - Two different named paths that start at one table are refused. The path that's offered then replaces them, where any other is added to the list.
 - If several named paths come to the same thing for a table, only its way to the nearest one's start can have a rival.
 - If a named path passes through a metric's table twice, that table takes what follows the first visit.

@@ -1,14 +1,14 @@
 // Reports, and the plan for each: which tables are totaled, and what each one is joined to.
 import ./blocks { Block }
+import ./calendars { Ties, are_linked, column_of, is_looked_up_by }
 import ./conditions { Condition, Filter, PeriodFilter }
 import ./fields { Field, JoinedField }
 import ./lines { Line, first_repeated }
-import ./links { End, Link }
 import ./look_backs { LookBack }
 import ./metrics { Metric, Metrics }
 import ./paths { JoinPath }
 import ./periods { Period }
-import ./problems { Place }
+import ./problems { Place, Problem }
 import ./routes { Routes, all_end_at }
 import ./tables { Table, Tables }
 import ./totals { Total }
@@ -168,14 +168,6 @@ spec fn Source.avoids_calendars(self, total: Total, breakdowns: [Breakdown]) -> 
     }
 }
 
-spec fn is_looked_up_by(joined: JoinedField, date: Field) -> Bool {
-  any step in joined.steps { is_only(step.from, date) or is_only(step.to, date) }
-}
-
-spec fn is_only(end: End, date: Field) -> Bool {
-  end.table.name == date.table and end.columns is [only] and only == date.column.name
-}
-
 // Whether no filter or breakdown is of a column that a link matches with the total's date.
 spec fn avoids_matches(
   total: Total,
@@ -187,18 +179,6 @@ spec fn avoids_matches(
     and (every condition in conditions { not are_linked(condition.field, date.field, routes) })
     and every breakdown in breakdowns {
       not (breakdown.grouping is :column(field) and are_linked(field, date.field, routes))
-    }
-}
-
-spec fn are_linked(field: Field, date: Field, routes: Routes) -> Bool {
-  any _, link in routes.links { matches(link, field, date) or matches(link, date, field) }
-}
-
-spec fn matches(link: Link, from: Field, to: Field) -> Bool {
-  link.to_one.from.table.name == from.table
-    and link.to_one.to.table.name == to.table
-    and any i, name in link.to_one.from.columns {
-      name == from.column.name and link.to_one.to.columns.get(i) == to.column.name
     }
 }
 
@@ -351,8 +331,9 @@ pub fn read(block: Block, known_tables: Tables, routes: Routes, known_metrics: M
 
   if request.has_total_row { refuse_total_row(request) }
   refuse_repeated_columns(request)
-  refuse_look_backs(request)
+  refuse_look_backs(request, routes)
   sources = plan_sources(request, routes)
+  for source in sources { refuse_calendars(source, request, routes) }
   Report {
     name: block.name,
     about: block.about,
@@ -426,7 +407,7 @@ fn refuse_repeated_columns(request: Request) {
   }
 }
 
-fn refuse_look_backs(request: Request) {
+fn refuse_look_backs(request: Request, routes: Routes) {
   claim if succeeds {
     every metric in request.metrics {
       every total in metric.totals {
@@ -435,18 +416,31 @@ fn refuse_look_backs(request: Request) {
     }
   }
 
+  claim if succeeds {
+    every metric in request.metrics {
+      every total in metric.totals {
+        total.earlier is none
+          or avoids_matches(total, request.breakdowns, request.conditions, routes)
+      }
+    }
+  }
+
   for metric in request.metrics {
     for total in metric.totals {
-      if why_not_look_back(total, request) is some(reason) {
-        fail request.place.problem("{metric.name} looks back, so {reason}")
+      if why_not_look_back(total, request, routes) is some(reason) {
+        fail request.look_back_problem(metric.name, reason)
       }
     }
   }
 }
 
-fn why_not_look_back(total: Total, request: Request) -> Text? {
+fn why_not_look_back(total: Total, request: Request, routes: Routes) -> Text? {
   claim if result is none {
     is_allowed(total, request.breakdowns, request.conditions, request.period_filters)
+  }
+
+  claim if result is none and total.earlier is not none {
+    avoids_matches(total, request.breakdowns, request.conditions, routes)
   }
 
   earlier = try total.earlier
@@ -461,16 +455,55 @@ fn why_not_look_back(total: Total, request: Request) -> Text? {
     return "a filter on a bare {shorter.period.name} can't choose which {period.name}s are listed"
   }
 
-  date = known_date(total.date).field
-  if request.conditions.any(condition => condition.field.is_same_column(date))
-      or request.breakdowns.any(
-        breakdown => breakdown.grouping is :column(field) and field.is_same_column(date)
-      ) {
-    return "the report can't filter or break down by {date}, which dates {total.current().metric_name()}. "
-      + "That would lose the earlier rows. Use a bare period, as in `where year = 2027`"
+  ties = Ties(known_date(total.date), routes)
+  for condition in request.conditions {
+    if ties.has_column(column_of(condition.field)) { return why_not_use(condition.field, total) }
+  }
+
+  for breakdown in request.breakdowns {
+    if breakdown.grouping is :column(field) and ties.has_column(column_of(field)) {
+      return why_not_use(field, total)
+    }
   }
 
   none
+}
+
+// What a total reaches through its date depends on its paths, so this comes after those are chosen.
+fn refuse_calendars(source: Source, request: Request, routes: Routes) {
+  claim if succeeds {
+    every total in source.totals {
+      total.earlier is none or source.avoids_calendars(total, request.breakdowns)
+    }
+  }
+
+  total = source.totals.first_where(total => total.earlier is not none) else return
+  ties = Ties(known_date(source.date), routes)
+  user = request.metrics.first_where(metric => metric.totals.has(total))
+    else panic("a source takes only the totals that are needed")
+  for filter in source.filters {
+    if ties.has_link_to(filter.joined) {
+      fail request.look_back_problem(user.name, why_not_use(filter.joined.field, total))
+    }
+  }
+
+  for at, group in source.groups {
+    if request.breakdowns[at].grouping is :column(field) and ties.has_link_to(group) {
+      fail request.look_back_problem(user.name, why_not_use(field, total))
+    }
+  }
+}
+
+fn Request.look_back_problem(self, metric: Str, reason: Str) -> Problem {
+  @place.problem("{metric} looks back, so {reason}")
+}
+
+fn why_not_use(field: Field, total: Total) -> Text {
+  date = known_date(total.date).field
+  tie = if field.is_same_column(date) { "" } else { "{column_of(field)}, since it's linked to " }
+  "the report can't filter or break down by {tie}{date}, "
+    + "which dates {total.current().metric_name()}. "
+    + "That would lose the earlier rows. Use a bare period, as in `where year = 2027`"
 }
 
 // Gathers the totals by table and date. Two tables' totals are never taken from one join, where

@@ -41,7 +41,7 @@ pub fn Routes.new(links: [Link]) -> Routes {
   }
 }
 
-fn edge_of(step: Step) -> Edge {
+pub fn edge_of(step: Step) -> Edge {
   Edge { link: step.link, from: step.from.table.name, to: step.to.table.name }
 }
 

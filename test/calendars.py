@@ -68,7 +68,8 @@ def check_metric(rng, sketch, name, tally):
         rng.choice([f"by {write_field(field, '')}", f"where {write_field(field, 'is not null')}"])
         for field, _ in uses
     ]
-    refusals = sketch.refusals([[f"show {name}", "by month", line] for line in lines])
+    start = [f"show {name}"] + ["by month"] * all(total.date for total in metric.totals)
+    refusals = sketch.refusals([start + [line] for line in lines])
     for (field, paths), line, refusal in zip(uses, lines, refusals):
         is_harmful = any(would_lose_rows(total, field, paths[total.table]) for total in metric.looked_at)
         assert refusal or not is_harmful, f"{name} would lose its earlier rows with `{line}`"

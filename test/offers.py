@@ -18,7 +18,10 @@ def read_sections():
     return dict(zip(parts[1::2], parts[2::2]))
 
 
-def is_offered(section, field):
+def is_offered(section, field, paths):
+    closed = re.findall(r"path from `(\w+)` can't follow `(\w+)`", section)
+    if any(edge.link == link for source, link in closed for edge in paths[source]):
+        return False
     sentence = "".join(re.findall(r"It can be broken down by the columns of .*", section))
     tables, _, exceptions = sentence.partition("apart from")
     return f"(#table-{field.table})" in tables and f"`{field.table}.{field.column}`" not in exceptions
@@ -31,8 +34,8 @@ def check_metric(sketch, name, section, tally):
     bare_refusal, *refusals = sketch.refusals(
         [[f"show {name}", "by month"]] + [start + [f"by {write_field(field, '')}"] for field, _ in uses]
     )
-    for (field, _), refusal in zip(uses, refusals):
-        assert is_offered(section, field) == (not refusal), (field, refusal, section)
+    for (field, paths), refusal in zip(uses, refusals):
+        assert is_offered(section, field, paths) == (not refusal), (field, refusal, section)
         tally["a column refused" if refusal else "a column offered"] += 1
 
     usable = {field.table for (field, _), refusal in zip(uses, refusals) if not refusal}
