@@ -102,6 +102,7 @@ class World:
         }
         self.stored_columns = {table: stored_names(rng, self.columns[table]) for table in self.tables}
         self.is_typed = rng.random() < 0.5
+        self.collations = {}
 
     def key_values(self, table, number):
         return [number] if len(self.keys[table][0]) == 1 else list(divmod(number, 2))
@@ -169,6 +170,7 @@ class World:
             # SQLite converts values to a column's type, if it has one, before comparing them.
             columns = [
                 f"{quote(stored)} {TYPES.get(column, 'integer') * self.is_typed}"
+                + f" COLLATE {self.collations.get(column, 'BINARY')}"
                 for column, stored in self.stored_columns[table].items()
             ]
             columns += [f"{quote(name)} DEFAULT 5" for name in UNDESCRIBED]

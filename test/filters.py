@@ -1,0 +1,110 @@
+#!/usr/bin/env python3
+"""Compares the built program with the model as model.py does, on text that ignores case.
+
+It then adds filters that every row passes, to the totals and the reports, and expects the same rows.
+"""
+import operator
+import random
+import re
+import sys
+from collections import Counter
+
+from model import check_reports
+from worlds import (
+    VALUES, Refused, Total, World, add_look_backs, expected_rows, look_backs, random_metrics,
+    random_report, save, sources, totals, write_total,
+)
+
+
+def ignoring_case(compare):
+    return lambda left, right: compare(left.lower(), right.lower() if isinstance(right, str) else right)
+
+
+class NoCase(str):
+    """Text that the model compares as a COLLATE NOCASE column does."""
+
+    __eq__, __ne__, __lt__, __le__, __gt__, __ge__ = map(
+        ignoring_case, [operator.eq, operator.ne, operator.lt, operator.le, operator.gt, operator.ge]
+    )
+
+    def __hash__(self):
+        return hash(self.lower())
+
+
+VALUES["label"] = [None, *map(NoCase, ["a", "A", "b", "B", "C"])]
+
+
+def add_label_totals(rng, metrics):
+    """Adds totals of text, with the filters and dates of others. Returns their definitions."""
+    definitions = []
+    others = [metric for metric in metrics.values() if isinstance(metric, Total)]
+    for function in ["count_distinct", "min", "max"] * 2:
+        name, other = f"m{len(metrics)}", rng.choice(others)
+        metrics[name] = other._replace(function=function, amount=f"{other.table}.label")
+        definitions += write_total(name, metrics[name])
+    return definitions
+
+
+def with_idle_filters(definitions):
+    """No row's `id` is NULL."""
+    for line in definitions:
+        yield line
+        if total := re.match(r"metric \w+ = (?:sum|count|count_distinct|average|min|max)\(.*?([a-z]\w*)", line):
+            yield f"  where {total[1]}.id is not null"
+
+
+def kinds_tried(report):
+    """Names the kinds of case in a report that's accepted, so that none goes untried unnoticed."""
+    used = [total for metric in report.shown for total in totals(metric) if total.amount.endswith(".label")]
+    kinds = {f"{total.function} of text" + " with a filter" * bool(total.conditions) for total in used}
+    kinds = {kind for kind in kinds if not kind.startswith("count of")}
+    kinds.update("by text" for field in report.fields if field.column == "label")
+    kinds.update("where text" for c in report.conditions if c.field.column == "label")
+    if used and report.has_total and any(map(look_backs, report.shown)):
+        kinds.add("text in a total row that looks back")
+    return kinds
+
+
+def try_world(seed, tally):
+    rng = random.Random(f"filters {seed}")
+    world = World(rng)
+    world.collations["label"] = "NOCASE"
+    metrics, metric_lines, _ = random_metrics(rng, world)
+    metric_lines += add_label_totals(rng, metrics)
+    plain_metrics = dict(metrics)
+    metric_lines += add_look_backs(rng, metrics)[0]
+
+    accepted, written = {}, {}
+    for number in range(40):
+        name, is_dated = f"r{number}", number >= 10
+        report, lines = random_report(rng, world, metrics if is_dated else plain_metrics, name, is_dated)
+        report = report._replace(has_total=rng.random() < 0.5)
+        try:
+            accepted[name] = expected_rows(world, report)
+        except Refused:
+            continue
+        written[name] = report, lines + ["  total"] * report.has_total
+        tally.update(kinds_tried(report))
+
+    save("shared", world.definitions() + metric_lines)
+    for name, (_, lines) in written.items():
+        save(name, lines)
+    check_reports(seed, world, accepted, [])
+
+    save("shared", world.definitions() + list(with_idle_filters(metric_lines)))
+    for name, (report, lines) in written.items():
+        table, *others = {table for metric in report.shown for table in sources(metric)}
+        save(name, lines + [f"  where {table}.id is not null"] * (not others))
+    check_reports(seed, world, accepted, [])
+    tally["queries"] += len(accepted)
+
+
+def main():
+    tally = Counter()
+    for seed in range(int(sys.argv[1]) if len(sys.argv) > 1 else 150):
+        try_world(seed, tally)
+    print(dict(tally))
+    assert len(tally) == 10 and min(tally.values()) >= 20, "a kind of case was hardly tried"
+
+
+main()
