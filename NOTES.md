@@ -19,6 +19,7 @@
 10. Adding `total` leaves the other rows, their numbers and their order as they were.
 11. The dictionary never offers a breakdown that no report can use, nor denies one that works.
 12. A report's use of a linked calendar never cuts a look back short.
+13. A filter that every row passes changes no number.
 
 ## Other rules
 - Rule 1 relies on each declared key being unique in the data.
@@ -38,6 +39,7 @@
 - `year`, `quarter`, `month` and `day` are still a table's name before a `.`, and `previous`, `year_before` and `running` are still a metric's name unless a `(` follows.
 - The dictionary never says that the groups of a metric that looks back add up, since it has no overall value. Its number in a total row is for that report's periods.
 - A sum or a count of no rows is 0. A minimum, a maximum or an average of none is NULL, and so is a division by 0.
+- Values are compared as their column compares them, by its collation. If it takes two spellings for one value, a label, a minimum or a maximum may be either.
 - A minimum or a maximum of a boolean is given as 0 or 1, since PostgreSQL has none of booleans.
 - A query writes `true` as `(1 = 1)` and `false` as `(1 = 0)`, since SQLite would take those words for a column of that name.
 - As in SQL, a NULL passes only `is null`, so `!=` and `not in` leave it out.

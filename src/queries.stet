@@ -91,7 +91,7 @@ fn write_filters(filters: [Filter], joins: Joins) -> List<Text> {
 }
 
 // A metric's own filters go inside its total, where they can't affect another metric. So do any
-// tests of its rows' periods.
+// tests of its rows' periods. They can't be a CASE, whose value loses its collation in SQLite.
 fn write_total(total: Total, joins: Joins, period_tests: [Text] = []) -> Text {
   var value =
     total.amount.map(amount => amount.expression.write(:sql, name => joins.column([], name)))
@@ -100,18 +100,14 @@ fn write_total(total: Total, joins: Joins, period_tests: [Text] = []) -> Text {
   if total.kind() is :boolean { value = value.map(column => "CAST({column} AS INTEGER)") }
 
   tests = write_filters(total.filters, joins) + period_tests
-  amount = if tests.is_empty() {
-    value else "*"
-  } else {
-    "CASE WHEN {tests.join(" AND ")} THEN {value else "1"} END"
-  }
-
+  filter = if tests.is_empty() { "" } else { " FILTER (WHERE {tests.join(" AND ")})" }
+  amount = value else "*"
   match total.aggregate {
-    :sum => "COALESCE(SUM({amount}), 0)"
-    :count => "COUNT({amount})"
-    :count_distinct => "COUNT(DISTINCT {amount})"
-    :min => "MIN({amount})"
-    :max => "MAX({amount})"
+    :sum => "COALESCE(SUM({amount}){filter}, 0)"
+    :count => "COUNT({amount}){filter}"
+    :count_distinct => "COUNT(DISTINCT {amount}){filter}"
+    :min => "MIN({amount}){filter}"
+    :max => "MAX({amount}){filter}"
   }
 }
 

@@ -69,7 +69,9 @@ test "a min or a max of booleans is taken of 0 and 1, since PostgreSQL has no ot
       show all_new, any_new, known
     """)
   expect text.contains(`MIN(CAST("t"."is_new" AS INTEGER)) AS "all_new"`)
-  expect text.contains(`IS NOT NULL THEN CAST("t"."is_new" AS INTEGER) END) AS "any_new"`)
+  expect text.contains(
+    `MAX(CAST("t"."is_new" AS INTEGER)) FILTER (WHERE "t"."is_new" IS NOT NULL) AS "any_new"`
+  )
   expect text.contains(`COUNT("t"."is_new") AS "known"`)
 }
 
@@ -118,7 +120,7 @@ test "a report's filter covers every metric, and a metric's covers only itself" 
       where regions.name = 'North' via home
       where orders.amount > 5
     """)
-  expect text.contains(`COUNT(CASE WHEN "orders"."status" = 'paid' THEN 1 END) AS "order_count"`)
+  expect text.contains(`COUNT(*) FILTER (WHERE "orders"."status" = 'paid') AS "order_count"`)
   expect text.contains(`COUNT(*) AS "placed"`)
   expect text.contains(`WHERE "regions"."name" = 'North' AND "orders"."amount" > 5`)
 }
