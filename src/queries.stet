@@ -20,7 +20,11 @@ fn WithClause.add(edit self, wanted_name: Str, lines: [Text]) -> Text {
 
 // A subquery that has a column for each of these totals, which no other part has. Unless it's for
 // the total row, it also has one for each breakdown.
-data Part { name: Text, totals: List<Total> }
+//
+// `base` is the subquery that totals their source by group. SQLite copies a subquery at each
+// mention, with all that it mentions in turn. So what's written once for each column may only
+// mention a base, which reads nothing but tables.
+data Part { name: Text, base: Text, totals: List<Total> }
 
 // Returns the name of a subquery that has all of the parts' totals.
 fn WithClause.add_combined(edit self, wanted_name: Str, groups: [Text], parts: [Part]) -> Text {
@@ -33,9 +37,9 @@ pub fn write(report: Report) -> Text {
     taken: Set.of(report.sources.flat_map(source => joins_for(source).stored_names())),
   }
 
-  var parts = report.sources.map(source => Part {
-    name: clause.add("totals_of_{source.table.name}", total_source(source, report)),
-    totals: current_totals(source.totals),
+  var parts = report.sources.map(source => {
+    name = clause.add("totals_of_{source.table.name}", total_source(source, report))
+    Part { name, base: name, totals: current_totals(source.totals) }
   })
 
   timeline = report.timeline()
@@ -47,8 +51,8 @@ pub fn write(report: Report) -> Text {
   }
 
   ending = if report.has_total_row {
-    overall = add_overall(edit clause, report, last)
-    list_with_total_row(report, last, overall)
+    overall = add_overall(edit clause, report, parts)
+    list_with_total_row(report, last, overall, parts[0].base)
   } else {
     list_groups(report, last) + order_by(groups)
   }
@@ -119,12 +123,17 @@ fn add_later_rows(
   timeline: Timeline,
 ) {
   for index, source in report.sources {
+    base = parts[index].base
     for kind in LookBack.all {
       distance = kind.distance(timeline.period) else continue
       totals = source.looking_back(kind)
       if totals.is_empty() { continue }
-      lines = move_later(parts[index].name, totals, distance, report, timeline)
-      parts.push(Part { name: clause.add("{kind.name}_of_{source.table.name}", lines), totals })
+      lines = move_later(base, totals, distance, report, timeline)
+      parts.push(Part {
+        name: clause.add("{kind.name}_of_{source.table.name}", lines),
+        base,
+        totals,
+      })
     }
   }
 
@@ -134,8 +143,13 @@ fn add_later_rows(
   periods = clause.add("periods", list_periods(parts, timeline))
   for index, source in report.sources {
     if source.looking_back(:running).is_empty() { continue }
-    lines = carry_on(parts[index].name, periods, report, timeline)
-    parts.push(Part { name: clause.add("later_groups_of_{source.table.name}", lines), totals: [] })
+    base = parts[index].base
+    lines = carry_on(base, periods, report, timeline)
+    parts.push(Part {
+      name: clause.add("later_groups_of_{source.table.name}", lines),
+      base,
+      totals: [],
+    })
   }
 }
 
@@ -244,7 +258,7 @@ fn combine(groups: [Text], parts: [Part]) -> List<Text> {
     for at, owner in parts {
       for total in owner.totals {
         column = quote(total.name)
-        cells.push(if at == index { column } else { "{blank(total, owner.name)} AS {column}" })
+        cells.push(if at == index { column } else { "{blank(total, owner.base)} AS {column}" })
       }
     }
 
@@ -265,38 +279,40 @@ table is_zero_without_rows(aggregate: Aggregate) -> Bool {
   :min or :max                      => false
 }
 
-fn blank(total: Total, subquery_name: Str) -> Text {
+fn blank(total: Total, base: Str) -> Text {
   if is_zero_without_rows(total.aggregate) { return "0" }
-  null_like(quote(total.name), subquery_name)
+  null_like(quote(total.current().name), base)
 }
 
 // The empty subquery is a NULL of the column's own type. PostgreSQL would take two bare NULLs in a
 // UNION for text.
-fn null_like(column: Str, subquery_name: Str) -> Text {
-  "(SELECT {column} FROM {subquery_name} WHERE 1 = 0)"
-}
+fn null_like(column: Str, base: Str) -> Text { "(SELECT {column} FROM {base} WHERE 1 = 0)" }
 
 // Totals each source's rows again for the total row, since the groups' distinct counts can't be
 // added up. With no GROUP BY, each of these subqueries has one row, even if its source has none.
-fn add_overall(edit clause: WithClause, report: Report, totals_name: Str) -> Text {
+// `grouped` begins with a part for each source.
+fn add_overall(edit clause: WithClause, report: Report, grouped: [Part]) -> Text {
   timeline = report.timeline()
-  parts = report.sources.map(source => {
+  var parts = List<Part>()
+  for index, source in report.sources {
+    base = grouped[index].base
     joins = joins_for(source)
     columns = source.totals.map(total => {
-      tests = timeline.map(periods => counted_periods(total, joins, periods, totals_name)) else []
+      tests = timeline.map(periods => counted_periods(total, joins, periods, base)) else []
       "{write_total(total, joins, tests)} AS {quote(total.name)}"
     })
 
     lines = select(columns) + from_rows(source, joins)
-    Part { name: clause.add("overall_of_{source.table.name}", lines), totals: source.totals }
-  })
+    name = clause.add("overall_of_{source.table.name}", lines)
+    parts.push(Part { name, base, totals: source.totals })
+  }
 
   clause.add_combined("overall", [], parts)
 }
 
 // A report that looks back has every period's rows. This tests whether one counts toward the total
 // in any period that the filters allow. The total row then takes it once, however many those are.
-fn counted_periods(total: Total, joins: Joins, timeline: Timeline, totals_name: Str) -> List<Text> {
+fn counted_periods(total: Total, joins: Joins, timeline: Timeline, base: Str) -> List<Text> {
   date = total.date else panic("a report with a bare period has no undated total")
   own = write_field(date.by_period(timeline.period), joins)
   earlier = total.earlier else return listing_tests(own, timeline)
@@ -309,13 +325,18 @@ fn counted_periods(total: Total, joins: Joins, timeline: Timeline, totals_name: 
   period = quote(timeline.column)
   is_listed_later = listing_tests(distance.write_after(period), timeline)
   tests = [can_move(period, distance)] + is_listed_later
-  ["{own} IN (SELECT {period} FROM {totals_name} WHERE {tests.join(" AND ")})"]
+  ["{own} IN (SELECT {period} FROM {base} WHERE {tests.join(" AND ")})"]
 }
 
-fn list_with_total_row(report: Report, totals_name: Str, overall_name: Str) -> List<Text> {
+fn list_with_total_row(
+  report: Report,
+  totals_name: Str,
+  overall_name: Str,
+  base: Str,
+) -> List<Text> {
   groups = group_columns(report)
   flag = quote(total_flag)
-  blanks = groups.map(group => "{null_like(group, totals_name)} AS {group}")
+  blanks = groups.map(group => "{null_like(group, base)} AS {group}")
   list_groups(report, totals_name, ["0 AS {flag}"])
     + ["UNION ALL"]
     + select(blanks + calculate(report) + ["1 AS {flag}"])
