@@ -44,3 +44,10 @@ diff - found <<'END'
 2027-01|3|0|0
 NULL|3|0|1
 END
+
+# SQLite 3.40 may read just one row for each value of an index, though a later one passes the filter.
+printf 'report alone\n  show paid_buyers\n' > alone.metrics
+"$PROGRAM" build shop.metrics alone.metrics --out out > /dev/null
+sqlite3 shop.db "INSERT INTO orders SELECT email, 'canceled', placed_on FROM orders, generate_series(1, 50);
+  CREATE INDEX by_buyer ON orders (email, status); ANALYZE"
+test "$(sqlite3 shop.db < out/alone.sql)" = 3
