@@ -2,6 +2,7 @@
 """Compares the built program with the model as model.py does, on text that ignores case.
 
 It then adds filters that every row passes, to the totals and the reports, and expects the same rows.
+The text has an index, since SQLite takes shortcuts by those.
 """
 import operator
 import random
@@ -11,7 +12,7 @@ from collections import Counter
 
 from model import check_reports
 from worlds import (
-    VALUES, Refused, Total, World, add_look_backs, expected_rows, look_backs, random_metrics,
+    VALUES, Refused, Total, World, add_look_backs, expected_rows, look_backs, quote, random_metrics,
     random_report, save, sources, totals, write_total,
 )
 
@@ -32,6 +33,28 @@ class NoCase(str):
 
 
 VALUES["label"] = [None, *map(NoCase, ["a", "A", "b", "B", "C"])]
+
+
+class NoCaseWorld(World):
+    def __init__(self, rng):
+        super().__init__(rng)
+        self.collations["label"] = "NOCASE"
+        self.indexed = {table: rng.choice([["label"], ["label"], ["flag", "label"]]) for table in self.tables}
+
+    def database(self):
+        database = super().database()
+        for table, first in self.indexed.items():
+            *schema, name = map(quote, self.stored_tables[table])
+            columns = first + [column for column in self.columns[table] if column not in first]
+            stored = ", ".join(quote(self.stored_columns[table][column]) for column in columns)
+            database.execute(f"CREATE INDEX {'.'.join(schema + [f'index_{table}'])} ON {name} ({stored})")
+
+        # SQLite plans as it would if each value had thousands of rows.
+        database.execute("ANALYZE")
+        for schema in ("main", "crm"):
+            database.execute(f"UPDATE {schema}.sqlite_stat1 SET stat = '100000 20000 5000'")
+            database.execute(f"ANALYZE {schema}.sqlite_master")
+        return database
 
 
 def add_label_totals(rng, metrics):
@@ -67,8 +90,7 @@ def kinds_tried(report):
 
 def try_world(seed, tally):
     rng = random.Random(f"filters {seed}")
-    world = World(rng)
-    world.collations["label"] = "NOCASE"
+    world = NoCaseWorld(rng)
     metrics, metric_lines, _ = random_metrics(rng, world)
     metric_lines += add_label_totals(rng, metrics)
     plain_metrics = dict(metrics)
