@@ -109,7 +109,10 @@ fn write_total(total: Total, joins: Joins, period_tests: [Text] = []) -> Text {
   match total.aggregate {
     :sum => "COALESCE(SUM({amount}){filter}, 0)"
     :count => "COUNT({amount}){filter}"
-    :count_distinct => "COUNT(DISTINCT {amount}){filter}"
+    :count_distinct if tests.is_empty() => "COUNT(DISTINCT {amount})"
+
+    // With no other aggregate, SQLite 3.40 may test just one row of each value in an index.
+    :count_distinct => "COUNT(DISTINCT {amount}){filter} + 0 * COUNT(*)"
     :min => "MIN({amount}){filter}"
     :max => "MAX({amount}){filter}"
   }
