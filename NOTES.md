@@ -1,10 +1,8 @@
 # Notes
 
 ## Open questions
-1. What should a metric that looks back have in the total row? The ticket asks for every metric's total, but adding up a `running` column would count rows many times, against rule 1. So a look back there takes each earlier row once. For a sum, `previous` and `year_before` then give their column's sum, and `running` gives its closing number for all groups. The other choice is NULL, since the total row has no period.
-2. Should `running` close at the last period that the bare filters allow, even if that isn't listed? It does, so under `where year = 2027` it's the number at the end of 2027, even with no row above it. Closing at the last listed period would let another metric change it, against rule 6.
-3. Should a total that's `dated calendar.day via placed` be able to look back under `where calendar.weekend = true via shipped`? It's refused, since `shipped` is a link on `calendar.day` too, though it would lose no period. Writing `dated orders.placed_on` allows it.
-4. Should a calendar that's keyed by a store and a day be refused as well? Its day is, but its other columns aren't, since the link isn't on the date alone. So a `fiscal_year` there still removes earlier rows.
+1. Should a total that's `dated calendar.day via placed` be able to look back under `where calendar.weekend = true via shipped`? It's refused, since `shipped` is a link on `calendar.day` too, though it would lose no period. Writing `dated orders.placed_on` allows it.
+2. Should a calendar that's keyed by a store and a day be refused as well? Its day is, but its other columns aren't, since the link isn't on the date alone. So a `fiscal_year` there still removes earlier rows.
 
 ## Rules that must always hold
 1. No row is counted twice in a number, whatever is named. A sum is never taken after a join that can repeat its rows.
@@ -20,6 +18,8 @@
 11. The dictionary never offers a breakdown that no report can use, nor denies one that works.
 12. A report's use of a linked calendar never cuts a look back short.
 13. A filter that every row passes changes no number.
+14. A look back in the total row takes each earlier row once.
+15. In the total row, `running` closes at the last period that the filters allow, even if that isn't listed.
 
 ## Other rules
 - Rule 1 relies on each declared key being unique in the data.
@@ -33,7 +33,7 @@
 - Rule 12 follows the date through links. A column also holds the date if the `dated` path matches it with the date, as `orders.placed_on` does for `dated calendar.day`, or if a link on several columns carries the date on to it. A report that looks back can't use such a column by any path, or follow a link that has just that column at either end.
 - No period after 9999 is listed, so a date such as 9999-12-31 gets no row one period later.
 - The total row is worked out from the tables' rows, and not from the numbers above it. So rules 1 and 3 hold there too: a distinct count has a value once, however many groups have it, and a ratio or an average divides the overall totals.
-- In a report that looks back, the total row is for just the periods that its bare filters allow. A look back there isn't NULL for having no period, and a sum is 0 if there's nothing to look back at.
+- In a report that looks back, the total row is for just the periods that its bare filters allow. A look back there isn't NULL for having no period, and a sum is 0 if there's nothing to look back at. Those filters choose periods and not rows, so one can change a look back's total even if every row's date passes it.
 - Only a shown metric or a breakdown clashes with `is_total`. A formula may still use a metric of that name.
 - A report with no bare period ignores `dated` lines.
 - `year`, `quarter`, `month` and `day` are still a table's name before a `.`, and `previous`, `year_before` and `running` are still a metric's name unless a `(` follows.
