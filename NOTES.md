@@ -1,9 +1,5 @@
 # Notes
 
-## Open questions
-1. Should a total that's `dated calendar.day via placed` be able to look back under `where calendar.weekend = true via shipped`? It's refused, since `shipped` is a link on `calendar.day` too, though it would lose no period. Writing `dated orders.placed_on` allows it.
-2. Should a calendar that's keyed by a store and a day be refused as well? Its day is, but its other columns aren't, since the link isn't on the date alone. So a `fiscal_year` there still removes earlier rows.
-
 ## Rules that must always hold
 1. No row is counted twice in a number, whatever is named. A sum is never taken after a join that can repeat its rows.
 2. No row is lost in a join, or for having no date. The groups of a sum or a row count add up to its grand total.
@@ -16,7 +12,7 @@
 9. A report with `total` has exactly one total row, and it comes last.
 10. Adding `total` leaves the other rows, their numbers and their order as they were.
 11. The dictionary never offers a breakdown that no report can use, nor denies one that works.
-12. A report's use of a linked calendar never cuts a look back short.
+12. A report's use of a calendar that's linked on the date alone never cuts a look back short. A calendar that's keyed by a store and a day has only its day refused, so its other columns can still remove earlier rows.
 13. A filter that every row passes changes no number.
 14. A look back in the total row takes each earlier row once.
 15. In the total row, `running` closes at the last period that the filters allow, even if that isn't listed.
@@ -30,7 +26,7 @@
 - A period that's listed only because of `previous` or `year_before` counts as one in which the report has a row, so `running` carries its groups there too.
 - A total's own `where` may test the column that dates it. That's part of the metric, so it applies to the earlier periods too. It can't use a bare period.
 - A report that looks back can't use the column that dates one of m's totals by any path, even one that would lose no period, such as a manager's `hired_on`.
-- Rule 12 follows the date through links. A column also holds the date if the `dated` path matches it with the date, as `orders.placed_on` does for `dated calendar.day`, or if a link on several columns carries the date on to it. A report that looks back can't use such a column by any path, or follow a link that has just that column at either end.
+- Rule 12 follows the date through links. A column also holds the date if the `dated` path matches it with the date, as `orders.placed_on` does for `dated calendar.day`, or if a link on several columns carries the date on to it. A report that looks back can't use such a column by any path, or follow a link that has just that column at either end. So with `dated calendar.day via placed`, it's refused a filter `via shipped`, though that would lose no period.
 - No period after 9999 is listed, so a date such as 9999-12-31 gets no row one period later.
 - The total row is worked out from the tables' rows, and not from the numbers above it. So rules 1 and 3 hold there too: a distinct count has a value once, however many groups have it, and a ratio or an average divides the overall totals.
 - In a report that looks back, the total row is for just the periods that its bare filters allow. A look back there isn't NULL for having no period, and a sum is 0 if there's nothing to look back at. Those filters choose periods and not rows, so one can change a look back's total even if every row's date passes it.
