@@ -39,6 +39,11 @@ test "a breakdown is refused if any metric can't support it" {
     .starts_with("revenue can't be broken down by regions.name: more than one join path")
 }
 
+test "a `where` doesn't follow the `via` of a `by`" {
+  expect report_refusal(["show revenue", "by regions.name via home", "where regions.name != 'a'"])
+    .starts_with("revenue can't be filtered by regions.name: more than one join path")
+}
+
 test "a report's other mistakes are refused" {
   expect report_refusal(["by stores.name"]) == "a report needs a `show` line"
   expect report_refusal(["show profit"]) == "there's no metric named profit"
@@ -224,6 +229,11 @@ test "a report that looks back may follow a link that isn't on the date alone" {
     "by diary.weather",
   )
   expect calendar_refusal("before", line, shipped_link) == "accepted"
+}
+
+test "a total that's dated by the calendar's day can't follow any link on that day" {
+  expect calendar_refusal("so_far", "where calendar.weekend = true via shipped", shipped_link)
+    .contains("calendar.weekend, since it's linked to calendar.day, which dates by_calendar")
 }
 
 test "a total's own `where` may use the calendar, as may a report that doesn't look back" {

@@ -2,6 +2,7 @@
 # Runs reports that go by each total's own date, look back or have a total row, and compares with
 # the owner's numbers.
 set -eu
+. "$(dirname "$0")/support/expect.sh"
 
 cat > shop.metrics <<'END'
 table regions
@@ -105,12 +106,6 @@ INSERT INTO refunds VALUES (2, '2027-01-05', 10), (2, '2027-01-06', 30), (3, '20
 END
 
 "$PROGRAM" build shop.metrics --out out > /dev/null
-
-# Compares a report's rows with standard input. SQLite writes a whole quotient as 40.0.
-expect_rows() {
-  sqlite3 -header -nullvalue NULL shop.db < "out/$1.sql" | sed -E 's/\.0(\||$)/\1/g' > found
-  diff - found
-}
 
 expect_rows monthly_review <<'END'
 month|revenue|shipped|refunded|later_refunded|net_revenue|signups
