@@ -9,7 +9,8 @@ import ./look_backs { Earlier }
 import ./markdown_text { code, escape }
 import ./metrics { Metric }
 import ./paths
-import ./reports { Breakdown, Report, Source, Timeline, total_flag }
+import ./reports { Report, Source, Timeline }
+import ./requests { Breakdown, total_flag }
 import ./routes { Routes }
 import ./tables { Table }
 import ./totals { Total, current_totals }

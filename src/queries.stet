@@ -5,7 +5,8 @@ import ./fields { JoinedField }
 import ./joins { Joins, quote, unused_name }
 import ./look_backs { LookBack }
 import ./periods { Period }
-import ./reports { Report, Source, Timeline, total_flag }
+import ./reports { Report, Source, Timeline }
+import ./requests { total_flag }
 import ./totals { Aggregate, Total, current_totals }
 
 // The subqueries that are written so far, and the names that a new one can't have.

@@ -3,59 +3,17 @@ import ./blocks { Block }
 import ./calendars { Ties, are_linked, column_of, is_looked_up_by }
 import ./conditions { Condition, Filter, PeriodFilter }
 import ./fields { Field, JoinedField }
-import ./lines { Line, first_repeated }
+import ./lines { first_repeated }
 import ./look_backs { LookBack }
 import ./metrics { Metric, Metrics }
-import ./paths { JoinPath }
 import ./periods { Period }
-import ./problems { Place, Problem }
-import ./routes { Routes, all_end_at }
+import ./problems { Problem }
+import ./requests {
+  Breakdown, Request, bare_period, filters_for_rows, has_bare_period, looks_back, total_flag,
+}
+import ./routes { Routes }
 import ./tables { Table, Tables }
 import ./totals { Total }
-
-// A bare period is that of each total's own date.
-pub type Grouping = column(Field) | bare(Period)
-
-// `name` is its column's name in the report.
-pub type Breakdown {
-  pub readonly name: Text,
-  pub readonly grouping: Grouping,
-  via: List<JoinPath>,
-  place: Place,
-}
-  claim if @grouping is :column(field) { all_end_at(@via, field.table) }
-
-// The column that tells a total row from the NULL group.
-pub const total_flag = "is_total"
-
-// What a report's lines ask for.
-data Request {
-  place: Place,
-  metrics: List<Frozen<Metric>> = [],
-  breakdowns: List<Breakdown> = [],
-  conditions: List<Condition> = [],
-  period_filters: List<PeriodFilter> = [],
-  has_total_row: Bool = false,
-}
-
-fn has_bare_period(breakdowns: [Breakdown], period_filters: [PeriodFilter]) -> Bool {
-  breakdowns.any(breakdown => breakdown.grouping is :bare(_)) or not period_filters.is_empty()
-}
-
-fn bare_period(breakdowns: [Breakdown]) -> Period? {
-  breakdowns
-    .filter_map(breakdown => if breakdown.grouping is :bare(period) { period } else { none })
-    .first()
-}
-
-fn looks_back(metrics: [Frozen<Metric>]) -> Bool {
-  metrics.any(metric => metric.totals.any(total => total.earlier is not none))
-}
-
-// A report that looks back needs the rows of periods that it doesn't list.
-fn filters_for_rows(metrics: [Frozen<Metric>], period_filters: [PeriodFilter]) -> [PeriodFilter] {
-  if looks_back(metrics) { period_filters[..0] } else { period_filters }
-}
 
 // A table that's totaled on its own. If the report has a bare period, then that's of `date`, and
 // the table has a source for each date that its totals go by.
@@ -279,12 +237,6 @@ pub fn Report.timeline(self) -> Timeline? {
   panic("a report that looks back is refused if it has no bare `by`")
 }
 
-// report revenue_by_region
-//   show revenue, order_count
-//   by regions.name as region via buyer.home
-//   by month
-//   where year(orders.placed_at) = 2027
-//   total
 pub fn read(block: Block, known_tables: Tables, routes: Routes, known_metrics: Metrics) -> Report {
   claim if succeeds {
     every source in result.sources {
@@ -300,30 +252,7 @@ pub fn read(block: Block, known_tables: Tables, routes: Routes, known_metrics: M
     }
   }
 
-  block.head.finish()
-  var request = Request { place: block.head.place }
-  for detail in block.details {
-    var line = copy detail
-    if line.eat("show") {
-      request.metrics.append(read_metrics(edit line, known_metrics))
-    } else if line.eat("by") {
-      request.breakdowns.push(read_breakdown(edit line, known_tables, routes))
-    } else if line.eat("where") {
-      if fields.eat_bare_period(edit line) is some(period) {
-        request.period_filters.push(conditions.read_period_filter(edit line, period))
-      } else {
-        request.conditions.push(conditions.read(edit line, known_tables, routes))
-      }
-    } else if line.eat("total") {
-      if request.has_total_row { fail line.problem("a report can have only one `total` line") }
-      request.has_total_row = true
-    } else {
-      fail line.expected("`show`, `by`, `where`, `total` or `about`")
-    }
-
-    line.finish()
-  }
-
+  request = requests.read(block, known_tables, routes, known_metrics)
   if request.metrics.is_empty() { fail block.head.problem("a report needs a `show` line") }
   if request.breakdowns.filter(breakdown => breakdown.grouping is :bare(_)) is [_, second, ..] {
     fail second.place.problem("a report can have only one `by` with a bare period")
@@ -344,29 +273,6 @@ pub fn read(block: Block, known_tables: Tables, routes: Routes, known_metrics: M
     sources,
     has_total_row: request.has_total_row,
   }
-}
-
-fn read_metrics(edit line: Line, known_metrics: Metrics) -> List<Frozen<Metric>> {
-  line.names("a metric").map(name => {
-    known_metrics.get(name) else fail line.problem("there's no metric named {name}")
-  })
-}
-
-fn read_breakdown(edit line: Line, known_tables: Tables, routes: Routes) -> Breakdown {
-  if fields.eat_bare_period(edit line) is some(period) {
-    name = read_alias(edit line) else period.name
-    fields.refuse_via(edit line, period)
-    return Breakdown { name, grouping: :bare(period), via: [], place: line.place }
-  }
-
-  field = fields.read(edit line, known_tables)
-  name = read_alias(edit line) else field.default_name()
-  via = routes.read_via(edit line, field.table)
-  Breakdown { name, grouping: :column(field), via, place: line.place }
-}
-
-fn read_alias(edit line: Line) -> Text? {
-  if line.eat("as") { line.name("a name for the column") } else { none }
 }
 
 fn refuse_total_row(request: Request) {
@@ -428,7 +334,7 @@ fn refuse_look_backs(request: Request, routes: Routes) {
   for metric in request.metrics {
     for total in metric.totals {
       if why_not_look_back(total, request, routes) is some(reason) {
-        fail request.look_back_problem(metric.name, reason)
+        fail look_back_problem(request, metric.name, reason)
       }
     }
   }
@@ -483,19 +389,19 @@ fn refuse_calendars(source: Source, request: Request, routes: Routes) {
     else panic("a source takes only the totals that are needed")
   for filter in source.filters {
     if ties.has_link_to(filter.joined) {
-      fail request.look_back_problem(user.name, why_not_use(filter.joined.field, total))
+      fail look_back_problem(request, user.name, why_not_use(filter.joined.field, total))
     }
   }
 
   for at, group in source.groups {
     if request.breakdowns[at].grouping is :column(field) and ties.has_link_to(group) {
-      fail request.look_back_problem(user.name, why_not_use(field, total))
+      fail look_back_problem(request, user.name, why_not_use(field, total))
     }
   }
 }
 
-fn Request.look_back_problem(self, metric: Str, reason: Str) -> Problem {
-  @place.problem("{metric} looks back, so {reason}")
+fn look_back_problem(request: Request, metric: Str, reason: Str) -> Problem {
+  request.place.problem("{metric} looks back, so {reason}")
 }
 
 fn why_not_use(field: Field, total: Total) -> Text {
