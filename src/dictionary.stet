@@ -9,9 +9,10 @@ import ./look_backs { Earlier }
 import ./markdown_text { code, escape }
 import ./metrics { Metric }
 import ./paths
-import ./reports { Report, Source, Timeline }
+import ./reports { Report, Timeline }
 import ./requests { Breakdown, total_flag }
 import ./routes { Routes }
+import ./sources { Source }
 import ./tables { Table }
 import ./totals { Total, current_totals }
 

@@ -5,8 +5,9 @@ import ./fields { JoinedField }
 import ./joins { Joins, quote, unused_name }
 import ./look_backs { LookBack }
 import ./periods { Period }
-import ./reports { Report, Source, Timeline }
+import ./reports { Report, Timeline }
 import ./requests { total_flag }
+import ./sources { Source }
 import ./totals { Aggregate, Total, current_totals }
 
 // The subqueries that are written so far, and the names that a new one can't have.
