@@ -4,16 +4,7 @@ import ./fields { Field, JoinedField }
 import ./links { End, Link, Step }
 import ./paths { Edge }
 import ./routes { Routes, edge_of }
-
-pub data ColumnName { table: Text, name: Text }
-
-pub ColumnName is Shown {
-  fn text(self) -> Text { "{@table}.{@name}" }
-}
-
-pub fn column_of(field: Field) -> ColumnName {
-  ColumnName { table: field.table, name: field.column.name }
-}
+import ./tables { ColumnName }
 
 // Whether some link matches these two columns, with either at either end.
 pub spec fn are_linked(field: Field, date: Field, routes: Routes) -> Bool {
@@ -42,16 +33,16 @@ spec fn is_only(end: End, date: Field) -> Bool {
 pub type Ties { holders: List<ColumnName>, matched: List<ColumnName> }
 
 pub fn Ties.new(date: JoinedField, routes: Routes) -> Ties {
-  claim result.has_column(column_of(date.field))
+  claim result.has_column(date.field.column_name())
   claim every field: Field {
-    if are_linked(field, date.field, routes) { result.has_column(column_of(field)) }
+    if are_linked(field, date.field, routes) { result.has_column(field.column_name()) }
   }
 
   claim every joined: JoinedField {
     if is_looked_up_by(joined, date.field) { result.has_link_to(joined) }
   }
 
-  column = column_of(date.field)
+  column = date.field.column_name()
   var matched = List<ColumnName>()
   for _, link in routes.links {
     matched.append(across(link.to_one.from, link.to_one.to, column))
@@ -62,10 +53,10 @@ pub fn Ties.new(date: JoinedField, routes: Routes) -> Ties {
 }
 
 fn holders_of(date: JoinedField, routes: Routes) -> List<ColumnName> {
-  claim result.has(column_of(date.field))
+  claim result.has(date.field.column_name())
 
   // A total that's dated by a calendar's key has that date in the column that's joined to it too.
-  var holders: List<ColumnName> = [column_of(date.field)]
+  var holders: List<ColumnName> = [date.field.column_name()]
   for step in reverse date.steps {
     holders.push(across(step.to, step.from, holders[holders.size - 1]).first() else break)
   }
@@ -97,10 +88,8 @@ fn across(near: End, far: End, column: ColumnName) -> List<ColumnName> {
 
   var found = List<ColumnName>()
   if near.table.name != column.table { return found }
-  for at, name in near.columns {
-    if name == column.name {
-      found.push(ColumnName { table: far.table.name, name: far.columns[at] })
-    }
+  for at in 0..near.columns.size {
+    if near.column_name(at) == column { found.push(far.column_name(at)) }
   }
 
   found
@@ -129,6 +118,5 @@ pub fn Ties.edges(self, routes: Routes) -> List<Edge> {
 fn Ties.has_step(self, step: Step) -> Bool { @is_date(step.from) or @is_date(step.to) }
 
 fn Ties.is_date(self, end: End) -> Bool {
-  end.columns is [only]
-    and @holders.any(holder => holder.table == end.table.name and holder.name == only)
+  end.columns.size == 1 and @holders.has(end.column_name(0))
 }

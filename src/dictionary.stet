@@ -1,5 +1,5 @@
 // Writes the data dictionary, a Markdown page that explains each report and metric.
-import ./calendars { ColumnName, Ties, column_of }
+import ./calendars { Ties }
 import ./catalog { Catalog }
 import ./conditions { Filter }
 import ./fields { JoinedField }
@@ -13,7 +13,7 @@ import ./reports { Report, Timeline }
 import ./requests { Breakdown, total_flag }
 import ./routes { Routes }
 import ./sources { Source }
-import ./tables { Table }
+import ./tables { ColumnName, Table }
 import ./totals { Total, current_totals }
 
 const introduction = """
@@ -231,7 +231,7 @@ fn describe_breakdowns(metric: Metric, catalog: Catalog) -> List<Text> {
   sources = Set.of(metric.totals.map(total => total.table.name)).keys()
   reaches = sources.map(source => reach_of(source, metric, catalog.routes))
   var offered = List<Text>()
-  var exceptions = Set.of(dates_looked_at(metric.totals).map(date => column_of(date.field)))
+  var exceptions = Set.of(dates_looked_at(metric.totals).map(date => date.field.column_name()))
   for table in reaches[0].tables {
     if not reaches.all(reach => reach.tables.has(table)) { continue }
     columns = catalog.tables[table].columns

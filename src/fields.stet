@@ -4,7 +4,7 @@ import ./links { Step, is_chain }
 import ./paths { JoinPath }
 import ./periods { Period }
 import ./routes { Routes, all_end_at, stands_for }
-import ./tables { Column, Tables }
+import ./tables { Column, ColumnName, Tables }
 
 pub data Field { table: Text, column: Column, period: Period? = none }
 
@@ -72,10 +72,8 @@ pub Field is Shown {
   }
 }
 
-// Whether they're of one column, whatever their periods.
-pub fn Field.is_same_column(self, other: Field) -> Bool {
-  @table == other.table and @column.name == other.column.name
-}
+// This leaves out the period, so `month(orders.placed_at)` is of the same column as the whole date.
+pub fn Field.column_name(self) -> ColumnName { ColumnName { table: @table, name: @column.name } }
 
 pub fn Field.default_name(self) -> Text {
   if @period is some(period) { period.name } else { @column.name }

@@ -2,9 +2,13 @@
 import ./blocks { Block }
 import ./lines { Line, first_repeated }
 import ./paths { itself }
-import ./tables { Table, Tables }
+import ./tables { ColumnName, Table, Tables }
 
 pub data End { table: Frozen<Table>, columns: List<Text> }
+
+pub fn End.column_name(self, at: Size) -> ColumnName {
+  ColumnName { table: @table.name, name: @columns[at] }
+}
 
 // A join that gives each row of `from` one row of `to` at most. Queries are joined only by Steps.
 pub type Step { pub readonly link: Text, pub readonly from: End, pub readonly to: End }

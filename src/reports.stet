@@ -1,6 +1,6 @@
 // Reports, and the plan for each: which tables are totaled, and what each one is joined to.
 import ./blocks { Block }
-import ./calendars { Ties, are_linked, column_of }
+import ./calendars { Ties, are_linked }
 import ./conditions { Condition, PeriodFilter }
 import ./fields { Field }
 import ./lines { first_repeated }
@@ -250,11 +250,11 @@ fn why_not_look_back(total: Total, request: Request, routes: Routes) -> Text? {
 
   ties = Ties(known_date(total.date), routes)
   for condition in request.conditions {
-    if ties.has_column(column_of(condition.field)) { return why_not_use(condition.field, total) }
+    if ties.has_column(condition.field.column_name()) { return why_not_use(condition.field, total) }
   }
 
   for breakdown in request.breakdowns {
-    if breakdown.grouping is :column(field) and ties.has_column(column_of(field)) {
+    if breakdown.grouping is :column(field) and ties.has_column(field.column_name()) {
       return why_not_use(field, total)
     }
   }
@@ -293,7 +293,8 @@ fn look_back_problem(request: Request, metric: Str, reason: Str) -> Problem {
 
 fn why_not_use(field: Field, total: Total) -> Text {
   date = known_date(total.date).field
-  tie = if field.is_same_column(date) { "" } else { "{column_of(field)}, since it's linked to " }
+  column = field.column_name()
+  tie = if column == date.column_name() { "" } else { "{column}, since it's linked to " }
   "the report can't filter or break down by {tie}{date}, "
     + "which dates {total.current().metric_name()}. "
     + "That would lose the earlier rows. Use a bare period, as in `where year = 2027`"

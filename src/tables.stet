@@ -7,6 +7,13 @@ pub type ColumnType = number | text | boolean | date | timestamp
 // `stored_as` is the column's name in the database.
 pub data Column { name: Text, kind: ColumnType, stored_as: Text, about: Text }
 
+// Columns are compared by this, since a name alone could be of any table.
+pub data ColumnName { table: Text, name: Text }
+
+pub ColumnName is Shown {
+  fn text(self) -> Text { "{@table}.{@name}" }
+}
+
 // No two rows have the same values in all of a key's columns. `stored_as` has the parts of the
 // table's name in the database, such as a schema and a table.
 pub data Table {
