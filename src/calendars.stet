@@ -30,14 +30,23 @@ spec fn is_only(end: End, date: Field) -> Bool {
 
 // `holders` are the date's column and the others that have the same date once they're joined.
 // `matched` are those that a link matches with the date's column.
-pub type Ties { holders: List<ColumnName>, matched: List<ColumnName> }
+pub type Ties {
+  pub readonly date: JoinedField,
+  holders: List<ColumnName>,
+  matched: List<ColumnName>,
+}
+  claim @holders.has(@date.field.column_name())
+
+// Whether it rules out every column that one of these links matches with the date.
+pub spec fn Ties.has_matches(self, routes: Routes) -> Bool {
+  every field: Field {
+    if are_linked(field, @date.field, routes) { @has_column(field.column_name()) }
+  }
+}
 
 pub fn Ties.new(date: JoinedField, routes: Routes) -> Ties {
+  claim result.date == date and result.has_matches(routes)
   claim result.has_column(date.field.column_name())
-  claim every field: Field {
-    if are_linked(field, date.field, routes) { result.has_column(field.column_name()) }
-  }
-
   claim every joined: JoinedField {
     if is_looked_up_by(joined, date.field) { result.has_link_to(joined) }
   }
@@ -49,7 +58,7 @@ pub fn Ties.new(date: JoinedField, routes: Routes) -> Ties {
     matched.append(across(link.to_one.to, link.to_one.from, column))
   }
 
-  Ties { holders: holders_of(date, routes), matched }
+  Ties { date, holders: holders_of(date, routes), matched }
 }
 
 fn holders_of(date: JoinedField, routes: Routes) -> List<ColumnName> {

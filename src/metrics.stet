@@ -206,7 +206,7 @@ fn Metric.looking_back(self, kind: LookBack, user: Derived) -> Metric {
 
   earlier = Earlier { kind, of: @name }
   for total in @totals {
-    if why_not_look_back(total, kind) is some(reason) {
+    if why_no_earlier_value(total, kind) is some(reason) {
       fail user.place.problem("{user.name} can't use {earlier}, since {@name} {reason}")
     }
   }
@@ -221,7 +221,8 @@ fn Metric.looking_back(self, kind: LookBack, user: Derived) -> Metric {
   }
 }
 
-fn why_not_look_back(total: Total, kind: LookBack) -> Text? {
+// Says why no formula may look back at this total, whatever the report.
+fn why_no_earlier_value(total: Total, kind: LookBack) -> Text? {
   if total.earlier is not none { return "already looks back" }
   if total.kind() is not :number { return "isn't a number" }
   if total.date is none {

@@ -6,7 +6,7 @@ import ./lines { Line }
 import ./metrics { Metric, Metrics }
 import ./paths { JoinPath }
 import ./periods { Period }
-import ./problems { Place }
+import ./problems { Place, Problem }
 import ./routes { Routes, all_end_at }
 import ./tables { Tables }
 
@@ -33,6 +33,10 @@ pub data Request {
   conditions: List<Condition> = [],
   period_filters: List<PeriodFilter> = [],
   has_total_row: Bool = false,
+}
+
+pub fn Request.look_back_problem(self, metric: Str, reason: Str) -> Problem {
+  @place.problem("{metric} looks back, so {reason}")
 }
 
 pub fn has_bare_period(breakdowns: [Breakdown], period_filters: [PeriodFilter]) -> Bool {
