@@ -1,5 +1,5 @@
-// Finds what links tie to a total's date, as they do a calendar table. A report that filtered or
-// broke down by any of that would lose the earlier rows that it looks back at.
+// Finds what links tie to a total's date, as they do a calendar table. That's what a look back is
+// refused, by date_rule.stet.
 import ./fields { Field, JoinedField }
 import ./links { End, Link, Step }
 import ./paths { Edge }

@@ -6,9 +6,11 @@
 import ./calendars { Ties, are_linked }
 import ./conditions { Condition }
 import ./fields { Field, JoinedField }
+import ./paths { Edge }
 import ./requests { Breakdown, Request }
 import ./routes { Routes }
 import ./sources { Source, is_of_column, known_date }
+import ./tables { ColumnName }
 import ./totals { Total }
 
 // It has the ties of each date that's looked back by. Finding those goes through every link.
@@ -24,6 +26,26 @@ fn DateRule.add(edit self, date: JoinedField, routes: Routes) {
   claim if (old self).has_seen(routes) { @has_seen(routes) }
 
   if not @ties.any(ties => ties.date == date) { @ties.push(Ties(date, routes)) }
+}
+
+// Returns the rule for those of the totals that look back.
+pub fn for_totals(totals: [Total], routes: Routes) -> DateRule {
+  var rule = DateRule()
+  for date in dates_looked_at(totals) { rule.add(date, routes) }
+  rule
+}
+
+pub fn dates_looked_at(totals: [Total]) -> List<JoinedField> {
+  totals.filter(total => total.earlier is not none).filter_map(total => total.date)
+}
+
+pub fn DateRule.rules_out(self, column: ColumnName) -> Bool {
+  @ties.any(ties => ties.has_column(column))
+}
+
+// Returns each direction of the links that rule out all that's beyond them.
+pub fn DateRule.closed_edges(self, routes: Routes) -> List<Edge> {
+  @ties.flat_map(ties => ties.edges(routes))
 }
 
 fn DateRule.ties_of(self, date: JoinedField) -> read Ties {

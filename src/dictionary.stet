@@ -1,5 +1,4 @@
 // Writes the data dictionary, a Markdown page that explains each report and metric.
-import ./calendars { Ties }
 import ./catalog { Catalog }
 import ./conditions { Filter }
 import ./fields { JoinedField }
@@ -8,12 +7,11 @@ import ./links { End, Link }
 import ./look_backs { Earlier }
 import ./markdown_text { code, escape }
 import ./metrics { Metric }
-import ./paths
+import ./offers { Columns, Offer }
 import ./reports { Report, Timeline }
 import ./requests { Breakdown, total_flag }
-import ./routes { Routes }
 import ./sources { Source }
-import ./tables { ColumnName, Table }
+import ./tables { Table }
 import ./totals { Total, current_totals }
 
 const introduction = """
@@ -207,7 +205,7 @@ fn describe_metric(metric: Metric, catalog: Catalog) -> List<Text> {
     }
   )
 
-  facts.append(describe_breakdowns(metric, catalog))
+  facts.append(describe_offer(offers.for_metric(metric, catalog.tables, catalog.routes)))
   users = catalog.reports.filter_map(report => {
     if report.metrics.any(shown => shown.name == metric.name) {
       link_to("report", report.name)
@@ -227,61 +225,21 @@ fn describe_period(metric: Metric) -> Text {
   "Its report needs a bare period, such as {choices}. {looking_back}"
 }
 
-fn describe_breakdowns(metric: Metric, catalog: Catalog) -> List<Text> {
-  sources = Set.of(metric.totals.map(total => total.table.name)).keys()
-  reaches = sources.map(source => reach_of(source, metric, catalog.routes))
-  var offered = List<Text>()
-  var exceptions = Set.of(dates_looked_at(metric.totals).map(date => date.field.column_name()))
-  for table in reaches[0].tables {
-    if not reaches.all(reach => reach.tables.has(table)) { continue }
-    columns = catalog.tables[table].columns
-    tied = columns
-      .map(column => ColumnName { table, name: column.name })
-      .filter(column => reaches.any(reach => reach.ties.any(ties => ties.has_column(column))))
-    if tied.size == columns.size { continue }
-    offered.push(link_to("table", table))
-    exceptions.extend(tied)
+fn describe_offer(offer: Offer) -> List<Text> {
+  match offer {
+    :nothing => ["It can't be broken down."]
+    :only_bare_period => ["It can go by a bare period, such as `by month`, but by no column."]
+    :columns(columns) => [describe_columns(columns)] + columns.closed_links.map(closed => {
+      "A breakdown's path from `{closed.source}` can't follow `{closed.link}`, which is on the date."
+    })
   }
-
-  if offered.is_empty() {
-    if metric.totals.any(total => total.date is none) { return ["It can't be broken down."] }
-    return ["It can go by a bare period, such as `by month`, but by no column."]
-  }
-
-  apart = if exceptions.is_empty() {
-    ""
-  } else {
-    ", apart from {exceptions.map(column => "`{column}`").join(", ")}"
-  }
-
-  var facts: List<Text> = ["It can be broken down by the columns of {offered.join(", ")}{apart}."]
-  for at, reach in reaches {
-    for link in reach.closed_links {
-      facts.push(
-        "A breakdown's path from `{sources[at]}` can't follow `{link}`, which is on the date."
-      )
-    }
-  }
-
-  facts
 }
 
-// The tables that one of a metric's tables can be joined to. If the metric looks back at its
-// totals, `ties` has what's tied to their dates, and `closed_links` has the links that it stops at
-// for that.
-data Reach { tables: Set<Text>, ties: List<Ties>, closed_links: List<Text> }
-
-fn reach_of(source: Str, metric: Metric, routes: Routes) -> Reach {
-  own = metric.totals.filter(total => total.table.name == source)
-  ties = dates_looked_at(own).map(date => Ties(date, routes))
-  closed = ties.flat_map(tied => tied.edges(routes))
-  tables = Set.of(paths.explore(routes.graph, source, closed).map(arrival => arrival.table))
-  met = closed.filter(edge => tables.has(edge.from)).map(edge => edge.link)
-  Reach { tables, ties, closed_links: Set.of(met).keys() }
-}
-
-fn dates_looked_at(totals: [Total]) -> List<JoinedField> {
-  totals.filter(total => total.earlier is not none).filter_map(total => total.date)
+fn describe_columns(columns: Columns) -> Text {
+  offered = columns.tables.map(table => link_to("table", table)).join(", ")
+  exceptions = columns.exceptions.map(column => "`{column}`").join(", ")
+  apart = if exceptions.is_empty() { "" } else { ", apart from {exceptions}" }
+  "It can be broken down by the columns of {offered}{apart}."
 }
 
 // This errs toward no, as it does for a sum that's multiplied by a number.
