@@ -20,13 +20,30 @@ fn WithClause.add(edit self, wanted_name: Str, lines: [Text]) -> Text {
   name
 }
 
-// A subquery that has a column for each of these totals, which no other part has. Unless it's for
-// the total row, it also has one for each breakdown.
+// The subquery that totals a source by group.
 //
-// `base` is the subquery that totals their source by group. SQLite copies a subquery at each
-// mention, with all that it mentions in turn. So what's written once for each column may only
-// mention a base, which reads nothing but tables.
+// SQLite copies a subquery at each mention, with all that it mentions in turn. So what's written
+// once for each column may only mention a base, which reads nothing but tables.
+data Base { source: read Source, name: Text }
+
+// A subquery that has a column for each of these totals, which no other part has. Unless it's for
+// the total row, it also has one for each breakdown. `base` is the name of their source's base.
 data Part { name: Text, base: Text, totals: List<Total> }
+
+fn Base.as_part(self) -> Part {
+  Part { name: @name, base: @name, totals: current_totals(@source.totals) }
+}
+
+// Adds another subquery for the base's source. `purpose` begins its name.
+fn Base.add_part(
+  self,
+  edit clause: WithClause,
+  purpose: Str,
+  lines: [Text],
+  totals: [Total],
+) -> Part {
+  Part { name: clause.add("{purpose}_of_{@source.table.name}", lines), base: @name, totals }
+}
 
 // Returns the name of a subquery that has all of the parts' totals.
 fn WithClause.add_combined(edit self, wanted_name: Str, groups: [Text], parts: [Part]) -> Text {
@@ -39,13 +56,13 @@ pub fn write(report: Report) -> Text {
     taken: Set.of(report.sources.flat_map(source => joins_for(source).stored_names())),
   }
 
-  var parts = report.sources.map(source => {
-    name = clause.add("totals_of_{source.table.name}", total_source(source, report))
-    Part { name, base: name, totals: current_totals(source.totals) }
-  })
-
+  bases = add_bases(edit clause, report)
   timeline = report.timeline()
-  if timeline is some(periods) { add_later_rows(edit clause, edit parts, report, periods) }
+  var parts = bases.map(base => base.as_part())
+  if timeline is some(periods) {
+    parts.append(add_later_parts(edit clause, bases, report, periods))
+  }
+
   groups = group_columns(report)
   var last = clause.add_combined("totals", groups, parts)
   if timeline is some(periods) {
@@ -53,13 +70,25 @@ pub fn write(report: Report) -> Text {
   }
 
   ending = if report.has_total_row {
-    overall = add_overall(edit clause, report, parts)
-    list_with_total_row(report, last, overall, parts[0].base)
+    overall = add_overall(edit clause, report, bases)
+    list_with_total_row(report, last, overall, bases)
   } else {
     list_groups(report, last) + order_by(groups)
   }
 
   "WITH {clause.subqueries.join(",\n")}\n{ending.join("\n")};\n"
+}
+
+fn add_bases(edit clause: WithClause, report: Report) -> List<Base> {
+  from report
+
+  var bases = List<Base>()
+  for source in report.sources {
+    name = clause.add("totals_of_{source.table.name}", total_source(source, report))
+    bases.push(Base { source, name })
+  }
+
+  bases
 }
 
 fn joins_for(source: Source) -> Joins {
@@ -120,42 +149,44 @@ fn write_total(total: Total, joins: Joins, period_tests: [Text] = []) -> Text {
   }
 }
 
-// `parts` begins with one for each source. This adds those that carry its groups to later periods.
-fn add_later_rows(
+// Returns the parts that carry the bases' groups to later periods.
+fn add_later_parts(
   edit clause: WithClause,
-  edit parts: List<Part>,
+  bases: [Base],
   report: Report,
   timeline: Timeline,
-) {
-  for index, source in report.sources {
-    base = parts[index].base
+) -> List<Part> {
+  moved = add_moved_parts(edit clause, bases, report, timeline)
+
+  // With no other breakdown, a period that has any row already has its only one.
+  running = bases.filter(base => not base.source.looking_back(:running).is_empty())
+  if running.is_empty() or report.breakdowns.size == 1 { return moved }
+  with_rows = bases.map(base => base.name) + moved.map(part => part.name)
+  periods = clause.add("periods", list_periods(with_rows, timeline))
+  moved + running.map(base => {
+    base.add_part(edit clause, "later_groups", carry_on(base.name, periods, report, timeline), [])
+  })
+}
+
+// Returns a part for each source's `previous`, and another for its `year_before`.
+fn add_moved_parts(
+  edit clause: WithClause,
+  bases: [Base],
+  report: Report,
+  timeline: Timeline,
+) -> List<Part> {
+  var parts = List<Part>()
+  for base in bases {
     for kind in LookBack.all {
       distance = kind.distance(timeline.period) else continue
-      totals = source.looking_back(kind)
+      totals = base.source.looking_back(kind)
       if totals.is_empty() { continue }
-      lines = move_later(base, totals, distance, report, timeline)
-      parts.push(Part {
-        name: clause.add("{kind.name}_of_{source.table.name}", lines),
-        base,
-        totals,
-      })
+      lines = move_later(base.name, totals, distance, report, timeline)
+      parts.push(base.add_part(edit clause, kind.name, lines, totals))
     }
   }
 
-  // With no other breakdown, a period that has any row already has its only one.
-  has_running = report.sources.any(source => not source.looking_back(:running).is_empty())
-  if not has_running or report.breakdowns.size == 1 { return }
-  periods = clause.add("periods", list_periods(parts, timeline))
-  for index, source in report.sources {
-    if source.looking_back(:running).is_empty() { continue }
-    base = parts[index].base
-    lines = carry_on(base, periods, report, timeline)
-    parts.push(Part {
-      name: clause.add("later_groups_of_{source.table.name}", lines),
-      base,
-      totals: [],
-    })
-  }
+  parts
 }
 
 // Each period's totals are put in the period that looks back at them.
@@ -178,13 +209,13 @@ fn move_later(
 // This leaves out the NULL period, and any that would be moved past the year 9999.
 fn can_move(period: Str, distance: Period) -> Text { "{period} < '{distance.last}'" }
 
-// Finds the periods in which the report has any row.
-fn list_periods(parts: [Part], timeline: Timeline) -> List<Text> {
+// Finds the periods in which any of these has a row.
+fn list_periods(subqueries: [Text], timeline: Timeline) -> List<Text> {
   period = quote(timeline.column)
   var stacked = List<Text>()
-  for index, part in parts {
+  for index, name in subqueries {
     if index > 0 { stacked.push("UNION ALL") }
-    stacked.push("SELECT {period} FROM {part.name}")
+    stacked.push("SELECT {period} FROM {name}")
   }
 
   ["SELECT DISTINCT {period}", "FROM ("]
@@ -295,22 +326,18 @@ fn null_like(column: Str, base: Str) -> Text { "(SELECT {column} FROM {base} WHE
 
 // Totals each source's rows again for the total row, since the groups' distinct counts can't be
 // added up. With no GROUP BY, each of these subqueries has one row, even if its source has none.
-// `grouped` begins with a part for each source.
-fn add_overall(edit clause: WithClause, report: Report, grouped: [Part]) -> Text {
+fn add_overall(edit clause: WithClause, report: Report, bases: [Base]) -> Text {
   timeline = report.timeline()
-  var parts = List<Part>()
-  for index, source in report.sources {
-    base = grouped[index].base
-    joins = joins_for(source)
-    columns = source.totals.map(total => {
-      tests = timeline.map(periods => counted_periods(total, joins, periods, base)) else []
+  parts = bases.map(base => {
+    joins = joins_for(base.source)
+    columns = base.source.totals.map(total => {
+      tests = timeline.map(periods => counted_periods(total, joins, periods, base.name)) else []
       "{write_total(total, joins, tests)} AS {quote(total.name)}"
     })
 
-    lines = select(columns) + from_rows(source, joins)
-    name = clause.add("overall_of_{source.table.name}", lines)
-    parts.push(Part { name, base, totals: source.totals })
-  }
+    lines = select(columns) + from_rows(base.source, joins)
+    base.add_part(edit clause, "overall", lines, base.source.totals)
+  })
 
   clause.add_combined("overall", [], parts)
 }
@@ -337,11 +364,14 @@ fn list_with_total_row(
   report: Report,
   totals_name: Str,
   overall_name: Str,
-  base: Str,
+  bases: [Base],
 ) -> List<Text> {
   groups = group_columns(report)
   flag = quote(total_flag)
-  blanks = groups.map(group => "{null_like(group, base)} AS {group}")
+
+  // Every base has a column for each breakdown, so any of them gives that column's type.
+  base = bases.first() else panic("a report has a total, and so a source")
+  blanks = groups.map(group => "{null_like(group, base.name)} AS {group}")
   list_groups(report, totals_name, ["0 AS {flag}"])
     + ["UNION ALL"]
     + select(blanks + calculate(report) + ["1 AS {flag}"])
