@@ -68,14 +68,14 @@ fn offers(definitions: Str) -> Text {
 }
 
 test "a metric that looks back isn't offered the calendar that's linked to its date" {
-  expect offers(with_calendar) == """
+  expect offers(with_calendar("")) == """
     [`orders`](#table-orders), [`diary`](#table-diary), apart from `orders.placed_on`, `diary.day`.
     - A breakdown's path from `orders` can't follow `placed`, which is on the date.
     """
 }
 
 test "it's offered the rest of a calendar that another link leads to" {
-  expect offers(with_calendar + shipped_link).contains(
+  expect offers(with_calendar(shipped_link)).contains(
     "[`calendar`](#table-calendar), [`fiscal_years`](#table-fiscal_years), "
       + "apart from `orders.placed_on`, `diary.day`, `calendar.day`.\n"
   )

@@ -18,8 +18,13 @@ const shop_bytes: [u8] = embed "../example/tables.metrics"
 // Returns the example's tables and links, followed by more definitions.
 pub fn with_shop(more: Str) -> Text { "{shop_bytes.utf8_lossy()}\n{more}" }
 
+const metric_bytes: [u8] = embed "../example/metrics.metrics"
+
+// The same, with the example's metrics too.
+pub fn with_metrics(more: Str) -> Text { with_shop("{metric_bytes.utf8_lossy()}\n{more}") }
+
 // Orders are dated by the day they're placed. Their stores keep a diary of their own.
-pub const with_calendar = """
+const calendar_shop = """
   table fiscal_years
     key id
     column id number
@@ -48,12 +53,9 @@ pub const with_calendar = """
   metric by_calendar = sum(orders.amount)
     dated calendar.day via placed
   metric so_far = running(by_calendar)
-
   """
 
+// Returns a shop that has a calendar table, followed by more definitions.
+pub fn with_calendar(more: Str) -> Text { "{calendar_shop}\n{more}" }
+
 pub const shipped_link = "link shipped: one calendar(day) to many orders(shipped_on)\n"
-
-const metric_bytes: [u8] = embed "../example/metrics.metrics"
-
-// The same, with the example's metrics too.
-pub fn with_metrics(more: Str) -> Text { with_shop("{metric_bytes.utf8_lossy()}\n{more}") }

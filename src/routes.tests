@@ -1,4 +1,4 @@
-import ./helpers { catalog_of, with_shop }
+import ./helpers { catalog_of, refusal, with_shop }
 import ./problems { Place }
 
 const staff = """
@@ -148,6 +148,124 @@ test "a path that ends at the table is suggested as `itself`" {
   expect route("staff", "staff", "via badge, badge.manager")
     == "more than one join path leads from staff to staff. "
       + "Name one, such as `via itself` or `via manager`"
+}
+
+// Orders reach products through their items, which repeats them, or by their store's featured one.
+const featuring = """
+  table categories
+    key id
+    column id number
+    column name text
+  table products
+    key id
+    column id number
+    column category_id number
+    column name text
+  table stores
+    key id
+    column id number
+    column featured_id number
+    column name text
+  table orders
+    key id
+    column id number
+    column store_id number
+    column amount number
+  table items
+    column order_id number
+    column product_id number
+  link category: one categories(id) to many products(category_id)
+  link featured: one products(id) to many stores(featured_id)
+  link seller: one stores(id) to many orders(store_id)
+  link item_order: one orders(id) to many items(order_id)
+  link item_product: one products(id) to many items(product_id)
+  metric revenue = sum(orders.amount)
+  metric order_count = count(orders)
+
+  """
+
+test "revenue doesn't go by a store's featured product unless that's named" {
+  (definition, safe_path) = each(
+    ("report r\n show revenue\n by products.name", "seller.featured"),
+    ("report r\n show revenue\n by categories.name via category", "seller.featured.category"),
+    ("report r\n show revenue\n where products.name = 'Emma'", "seller.featured"),
+    ("metric m = sum(orders.amount)\n where categories.name = 'books'", "seller.featured.category"),
+  )
+  message = refusal(featuring + definition)
+  expect message.contains("(link item_order)") and message.ends_with("`via {safe_path}`")
+}
+
+test "revenue goes by a store's featured product if that's named" {
+  breakdown = each(
+    "products.name via seller.featured",
+    "categories.name via featured.category",
+    "categories.name via category, featured.category",
+    "stores.name",
+  )
+  expect refusal("{featuring}report r\n show revenue, order_count\n by {breakdown}") == "accepted"
+}
+
+// Employees are at the end of `head`, and can also reach its start by their department.
+const staffing = """
+  table cities
+    key id
+    column id number
+    column name text
+  table employees
+    key id
+    column id number
+    column name text
+    column department_id number
+    column city_id number
+  table departments
+    key id
+    column id number
+    column head_id number
+    column budget number
+  table badges
+    key employee_id
+    column employee_id number
+  link home: one cities(id) to many employees(city_id)
+  link department: one departments(id) to many employees(department_id)
+  link head: one employees(id) to many departments(head_id)
+  link holder: one employees(id) to one badges(employee_id)
+  metric headcount = count(employees)
+  metric badge_count = count(badges)
+  metric budget = sum(departments.budget)
+  metric budget_per_head = budget / headcount
+
+  """
+
+test "headcount by department head has to say whose names it means" {
+  (definition, readings) = each(
+    (
+      "report r\n show budget_per_head\n by employees.name via head",
+      "`department.head` or `itself`",
+    ),
+    (
+      "report r\n show headcount\n by cities.name via head.home",
+      "`department.head.home` or `home`",
+    ),
+    (
+      "report r\n show headcount\n where employees.id = 1 via holder, head",
+      "`department.head` or `itself`",
+    ),
+    (
+      "metric m = count(employees)\n where cities.id = 1 via head.home",
+      "`department.head.home` or `home`",
+    ),
+  )
+  expect refusal(staffing + definition).ends_with(readings)
+}
+
+test "a table that can only reach a path's start by that path has one reading" {
+  expect refusal("{staffing}report r\n show badge_count, headcount\n by employees.name via holder")
+    == "accepted"
+}
+
+test "`itself` doesn't serve a report's other tables" {
+  expect refusal("{staffing}report r\n show budget, headcount\n by employees.name via itself")
+    .starts_with("budget can't be broken down by employees.name: no path that `via` names")
 }
 
 fn offers(refusal: NoRoute) -> List<Text> {
