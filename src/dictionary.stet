@@ -230,7 +230,8 @@ fn describe_offer(offer: Offer) -> List<Text> {
     :nothing => ["It can't be broken down."]
     :only_bare_period => ["It can go by a bare period, such as `by month`, but by no column."]
     :columns(columns) => [describe_columns(columns)] + columns.closed_links.map(closed => {
-      "A breakdown's path from `{closed.source}` can't follow `{closed.link}`, which is on the date."
+      "A breakdown's path from `{closed.source}` can't follow `{closed.link}`, "
+        + "which is on the date."
     })
   }
 }
