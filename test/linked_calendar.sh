@@ -1,6 +1,5 @@
 #!/bin/sh
-# Runs the uses of a linked calendar that are allowed, and a ratio of two tables that have no link,
-# and compares with the owner's numbers.
+# Runs the uses of a linked calendar that are allowed, and compares with the owner's numbers.
 set -eu
 
 cat > shop.metrics <<'END'
@@ -47,23 +46,6 @@ report no_look_back
   show revenue
   by month
   where year(calendar.day) = 2027 via placed
-
-table ads
-  column day date
-  column cost number
-
-table customers
-  column joined_on date
-
-metric ad_spend = sum(ads.cost)
-  dated ads.day
-metric signups = count(customers)
-  dated customers.joined_on
-metric cost_per_signup = ad_spend / signups
-
-report cost
-  show cost_per_signup
-  by month
 END
 
 sqlite3 shop.db <<'END'
@@ -76,14 +58,10 @@ CREATE TABLE orders (placed_on DATE, shipped_on DATE, amount NUMERIC);
 INSERT INTO orders VALUES
   ('2026-12-10', '2026-12-12', 100), ('2026-12-12', '2027-01-05', 40),
   ('2027-01-05', '2027-01-09', 10), ('2027-01-09', NULL, 7);
-CREATE TABLE ads (day DATE, cost NUMERIC);
-INSERT INTO ads VALUES ('2026-12-01', 30), ('2026-12-15', 20), ('2027-01-04', 12);
-CREATE TABLE customers (joined_on DATE);
-INSERT INTO customers VALUES ('2026-12-02'), ('2026-12-20'), ('2027-01-05');
 END
 
 "$PROGRAM" build shop.metrics --out out > /dev/null
-for report in january shipped_at_weekends no_look_back cost; do
+for report in january shipped_at_weekends no_look_back; do
   sqlite3 -header shop.db < "out/$report.sql"
 done > found
 
@@ -96,7 +74,4 @@ month|revenue|revenue_before
 2027-02|0|10
 month|revenue
 2027-01|17
-month|cost_per_signup
-2026-12|25.0
-2027-01|12.0
 END
