@@ -1,10 +1,10 @@
 #!/usr/bin/env python3
-"""Compares the built program with the model as model.py does, on bare periods and looking back."""
+"""Compares the built program with the model as random_reports.py does, on bare periods and looking back."""
 import random
 import sys
 from collections import Counter
 
-from model import check_metrics, check_reports
+from random_reports import check_metrics, check_reports
 from worlds import (
     Refused, World, add_look_backs, expected_rows, look_backs, random_metrics, random_report, save,
     totals,

@@ -1,10 +1,10 @@
 #!/usr/bin/env python3
-"""Compares total rows with the model as model.py does, and each report with its twin that has none."""
+"""Compares total rows with the model as random_reports.py does, and each report with its twin that has none."""
 import random
 import sys
 from collections import Counter
 
-from model import check_reports
+from random_reports import check_reports
 from worlds import (
     Earlier, Formula, Refused, World, add_look_backs, expected_rows, look_backs, random_metrics,
     random_report, save, sources, totals,

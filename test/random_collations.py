@@ -1,5 +1,5 @@
 #!/usr/bin/env python3
-"""Compares the built program with the model as model.py does, on text that ignores case.
+"""Compares the built program with the model as random_reports.py does, on text that ignores case.
 
 It then adds filters that every row passes, to the totals and the reports, and expects the same rows.
 The text has an index, since SQLite takes shortcuts by those.
@@ -10,7 +10,7 @@ import re
 import sys
 from collections import Counter
 
-from model import check_reports
+from random_reports import check_reports
 from worlds import (
     VALUES, Refused, Total, World, add_look_backs, expected_rows, look_backs, quote, random_metrics,
     random_report, save, sources, totals, write_total,
