@@ -7,14 +7,19 @@ The text has an index, since SQLite takes shortcuts by those.
 import operator
 import random
 import re
-import sys
-from collections import Counter
 
 from random_reports import check_reports
+from support.trials import at_least, run_trials
 from worlds import (
     VALUES, Refused, Total, World, add_look_backs, expected_rows, look_backs, quote, random_metrics,
     random_report, save, sources, totals, write_total,
 )
+
+MINIMUMS = at_least(20, [
+    "queries", "by text", "where text", "text in a total row that looks back",
+    "count_distinct of text", "min of text", "max of text",
+    "count_distinct of text with a filter", "min of text with a filter", "max of text with a filter",
+])
 
 
 def ignoring_case(compare):
@@ -121,12 +126,4 @@ def try_world(seed, tally):
     tally["queries"] += len(accepted)
 
 
-def main():
-    tally = Counter()
-    for seed in range(int(sys.argv[1]) if len(sys.argv) > 1 else 150):
-        try_world(seed, tally)
-    print(dict(tally))
-    assert len(tally) == 10 and min(tally.values()) >= 20, "a kind of case was hardly tried"
-
-
-main()
+run_trials(try_world, 150, MINIMUMS)

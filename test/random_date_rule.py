@@ -4,11 +4,15 @@
 It tries every column by every path, as a breakdown or as a filter.
 """
 import random
-import sys
-from collections import Counter
 
 from sketches import Sketch
+from support.trials import at_least, run_trials
 from worlds import write_field
+
+MINIMUMS = at_least(20, [
+    "allowed", "harmful", "the date", "matched with the date", "holds the date",
+    "through a link on the date", "through a link on a column that holds the date",
+])
 
 
 def origin(path, column):
@@ -81,19 +85,11 @@ def check_metric(rng, sketch, name, tally):
         tally["harmful"] += is_harmful
 
 
-def main():
-    tally = Counter()
-    for seed in range(int(sys.argv[1]) if len(sys.argv) > 1 else 500):
-        rng = random.Random(f"calendars {seed}")
-        sketch = Sketch(rng)
-        try:
-            for name in sketch.metrics:
-                check_metric(rng, sketch, name, tally)
-        except Exception:
-            print(f"in sketch {seed}:", file=sys.stderr)
-            raise
-    print(dict(tally))
-    assert len(tally) == 7 and min(tally.values()) >= 20, "a kind of case was hardly tried"
+def try_sketch(seed, tally):
+    rng = random.Random(f"calendars {seed}")
+    sketch = Sketch(rng)
+    for name in sketch.metrics:
+        check_metric(rng, sketch, name, tally)
 
 
-main()
+run_trials(try_sketch, 500, MINIMUMS)

@@ -7,9 +7,8 @@ the queries return in SQLite, and with what `check` accepts.
 import random
 import re
 import sqlite3
-import sys
-from collections import Counter
 
+from support.trials import at_least, run_trials
 from worlds import (
     Condition, Earlier, End, Field, Formula, Refused, Timeline, Total, World, add_look_backs,
     are_same_rows, bare, calendar, expected_rows, is_allowed, look_backs, random_metrics, random_report,
@@ -32,6 +31,13 @@ LOOK_BACKS = {
 EARLIER = r"- `(.*)` is `(.*)` worked out on the rows dated in ([^.]*)\."
 JOINED = r"`([^`]*)`(?: \(following (.*?)\))?"
 NAME = r"\w+\(m\w+\)|m\w+"
+MINIMUMS = at_least(20, [
+    "reports followed", "reports by a bare period", "reports that look back",
+    "reports with a total row", "total rows with `running`",
+    "metrics followed", "metrics that look back", "breakdowns accepted", "breakdowns refused",
+    "groups of a Total added up", "groups of a Formula added up",
+    "links to many rows", "links to at most one row", "repeats in a key of 1", "repeats in a key of 2",
+])
 
 calculator = sqlite3.connect(":memory:")
 
@@ -305,16 +311,4 @@ def try_world(seed, tally):
     check_keys(world, database, sections, tally)
 
 
-def main():
-    tally = Counter()
-    for seed in range(int(sys.argv[1]) if len(sys.argv) > 1 else 150):
-        try:
-            try_world(seed, tally)
-        except Exception:
-            print(f"in world {seed}:", file=sys.stderr)
-            raise
-    print(dict(tally))
-    assert len(tally) == 15 and min(tally.values()) >= 20, "a kind of case was hardly tried"
-
-
-main()
+run_trials(try_world, 150, MINIMUMS)

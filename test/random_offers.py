@@ -5,11 +5,15 @@ It tries a bare period, and every column by every path, on the random schemas of
 """
 import random
 import re
-import sys
-from collections import Counter
 
 from sketches import Sketch
+from support.trials import at_least, run_trials
 from worlds import run, save, write_field
+
+MINIMUMS = at_least(20, [
+    "a column offered", "a column refused", "a table whose columns are all refused",
+    "just a bare period", "no breakdown",
+])
 
 
 def read_sections():
@@ -58,16 +62,4 @@ def try_sketch(seed, tally):
         check_metric(sketch, name, sections[f"Metric {name}"], tally)
 
 
-def main():
-    tally = Counter()
-    for seed in range(int(sys.argv[1]) if len(sys.argv) > 1 else 300):
-        try:
-            try_sketch(seed, tally)
-        except Exception:
-            print(f"in sketch {seed}:", file=sys.stderr)
-            raise
-    print(dict(tally))
-    assert len(tally) == 5 and min(tally.values()) >= 20, "a kind of case was hardly tried"
-
-
-main()
+run_trials(try_sketch, 300, MINIMUMS)

@@ -1,14 +1,31 @@
 #!/usr/bin/env python3
 """Compares the built program with the model as random_reports.py does, on bare periods and looking back."""
 import random
-import sys
-from collections import Counter
 
 from random_reports import check_metrics, check_reports
+from support.trials import at_least, run_trials
 from worlds import (
-    Refused, World, add_look_backs, expected_rows, look_backs, random_metrics, random_report, save,
-    totals,
+    LOOK_BACKS, PERIODS, Refused, World, add_look_backs, expected_rows, look_backs, random_metrics,
+    random_report, save, totals,
 )
+
+MINIMUMS = at_least(10, [
+    "queries", "the NULL period", "a date by a join", "two dates for one table",
+    *(f"{line} {period}" for line in ["by", "where"] for period in PERIODS),
+    *(f"{kind} by {period}" for kind in LOOK_BACKS for period in ["year", "quarter", "month"]),
+    *(f"{kind} of {function}" for kind in LOOK_BACKS for function in ["sum", "count", "average", "min", "max"]),
+    *(
+        f"{kind} with a {line}"
+        for kind in LOOK_BACKS for line in ["second breakdown", "bare filter", "column filter"]
+    ),
+    "running by day", "previous of count_distinct", "year_before of count_distinct",
+
+    # The rest are refused.
+    "no path", "several paths", "two readings", "a rival path", "a loop that wasn't named",
+    "a look back refused", "a total has no date", "two bare breakdowns", "looking back by day",
+    "looking back with no bare breakdown", "looking back with a shorter filter",
+    "looking back with the date's column",
+])
 
 
 def kinds_tried(world, report, rows):
@@ -57,12 +74,4 @@ def try_world(seed, tally):
     tally["queries"] += len(accepted)
 
 
-def main():
-    tally = Counter()
-    for seed in range(int(sys.argv[1]) if len(sys.argv) > 1 else 400):
-        try_world(seed, tally)
-    print(dict(tally))
-    assert len(tally) == 60 and min(tally.values()) >= 10, "a kind of case was hardly tried"
-
-
-main()
+run_trials(try_world, 400, MINIMUMS)

@@ -7,8 +7,8 @@ memory, and its limit on references to a table, go by the query's size with thos
 import random
 import re
 import sqlite3
-import sys
 
+from support.trials import run_trials
 from worlds import LOOK_BACKS, run, save
 
 
@@ -42,7 +42,7 @@ def random_definitions(rng, database):
     return lines, shown
 
 
-def try_report(seed):
+def try_report(seed, tally):
     rng, database = random.Random(f"widths {seed}"), sqlite3.connect(":memory:")
     lines, shown = random_definitions(rng, database)
     details = [f"  show {', '.join(shown)}", f"  by {rng.choice(['year', 'quarter', 'month'])}"]
@@ -58,7 +58,7 @@ def try_report(seed):
     assert growth <= 10, f"in report {seed}, `total` makes the query {growth:.0f} times as large"
     *rows, last = database.execute(totaled)
     assert rows == [row + (0,) for row in database.execute(plain)] and last[-1] == 1, seed
-    return growth
+    tally["reports"] += 1
 
 
-print(max(try_report(seed) for seed in range(int(sys.argv[1]) if len(sys.argv) > 1 else 100)))
+run_trials(try_report, 100, {"reports": 100})

@@ -5,15 +5,32 @@ The program has to refuse the same definitions, and its queries have to give the
 """
 import random
 import re
-import sys
-from collections import Counter
 
+from support.trials import at_least, run_trials
 from worlds import (
-    TYPES, Formula, Refused, World, are_same_rows, expected_rows, random_metrics, random_report, run,
-    save, sources, value_type,
+    COMPARISONS, PERIODS, TYPES, Formula, Refused, World, are_same_rows, expected_rows, random_metrics,
+    random_report, run, save, sources, value_type,
 )
 
 FORMULA_KINDS = {"parentheses": r"\(.* .*\)", "number": r"\b\d", "minus": r"-m", "alias": r"^m\d+$"}
+MINIMUMS = at_least(100, [
+    "queries", "several sources in groups", "named paths", "a metric's filter or date refused",
+    "no path", "several paths", "two readings", "a rival path", "a loop that wasn't named",
+]) | at_least(20, [
+    *FORMULA_KINDS,
+    *(f"`{test}`" for test in [*COMPARISONS, "in", "not", "is"]),
+    *(f"whole {kind}" for kind in ["number", *TYPES.values()]),
+    *(f"{period} {kind}" for period in PERIODS for kind in ["date", "timestamp"]),
+    *(
+        f"{function} of {kind}, beside another source"
+        for function in ["min", "max"] for kind in ["number", *TYPES.values()]
+    ),
+    *(
+        ends + where
+        for ends in ["one to many", "many to one", "one to one"] for where in ["", " in one table"]
+    ),
+    "itself", "itself, beside another source", "renamed column", "renamed table",
+])
 
 
 def kinds_tried(world, report):
@@ -76,7 +93,7 @@ def check_reports(seed, world, accepted, refused):
         assert are_same_rows(found, expected), (seed, name, found, expected)
 
 
-def try_world(seed, tally, kinds):
+def try_world(seed, tally):
     rng = random.Random(seed)
     world = World(rng)
     metrics, metric_lines, refused_metrics = random_metrics(rng, world)
@@ -92,7 +109,7 @@ def try_world(seed, tally, kinds):
             tables = {table for metric in report.shown for table in sources(metric)}
             tally["several sources in groups"] += len(tables) > 1 and len(accepted[name]) > 1
             tally["named paths"] += any(field.via for field in report.fields)
-            kinds.update(kinds_tried(world, report))
+            tally.update(kinds_tried(world, report))
         except Refused as reason:
             refused[name] = str(reason)
             tally[str(reason)] += 1
@@ -101,14 +118,5 @@ def try_world(seed, tally, kinds):
     tally["queries"] += len(accepted)
 
 
-def main():
-    tally, kinds = Counter(), Counter()
-    for seed in range(int(sys.argv[1]) if len(sys.argv) > 1 else 800):
-        try_world(seed, tally, kinds)
-    print(dict(tally), dict(kinds))
-    assert len(tally) == 9 and min(tally.values()) >= 100, "a kind of case was hardly tried"
-    assert len(kinds) == 46 and min(kinds.values()) >= 20, "a kind of query was hardly tried"
-
-
 if __name__ == "__main__":
-    main()
+    run_trials(try_world, 800, MINIMUMS)

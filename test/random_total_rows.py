@@ -1,14 +1,22 @@
 #!/usr/bin/env python3
 """Compares total rows with the model as random_reports.py does, and each report with its twin that has none."""
 import random
-import sys
-from collections import Counter
 
 from random_reports import check_reports
+from support.trials import at_least, run_trials
 from worlds import (
-    Earlier, Formula, Refused, World, add_look_backs, expected_rows, look_backs, random_metrics,
-    random_report, save, sources, totals,
+    LOOK_BACKS, Earlier, Formula, Refused, World, add_look_backs, expected_rows, look_backs,
+    random_metrics, random_report, save, sources, totals,
 )
+
+MINIMUMS = at_least(10, [
+    "queries", "no other row", "the NULL group", "several breakdowns", "several sources",
+    "a column added up", "a look back added up", "refused for having no breakdown",
+    "sum", "count", "count_distinct", "average", "min", "max",
+    *(f"{kind} of {function}" for kind in LOOK_BACKS for function in ["sum", "count", "average", "min", "max"]),
+    *(f"{kind} where {period}" for kind in LOOK_BACKS for period in ["year", "quarter", "month"]),
+    "running where day", "previous of count_distinct", "year_before of count_distinct",
+])
 
 
 def adds_up(metric):
@@ -85,12 +93,4 @@ def try_world(seed, tally):
     tally["queries"] += len(reports)
 
 
-def main():
-    tally = Counter()
-    for seed in range(int(sys.argv[1]) if len(sys.argv) > 1 else 750):
-        try_world(seed, tally)
-    print(dict(tally))
-    assert len(tally) == 41 and min(tally.values()) >= 10, "a kind of case was hardly tried"
-
-
-main()
+run_trials(try_world, 750, MINIMUMS)
