@@ -1,5 +1,5 @@
 #!/usr/bin/env python3
-"""Compares the built program with the model as random_reports.py does, on text that ignores case.
+"""Compares the built program with the model, on text that ignores case.
 
 It then adds filters that every row passes, to the totals and the reports, and expects the same rows.
 The text has an index, since SQLite takes shortcuts by those.
@@ -8,11 +8,12 @@ import operator
 import random
 import re
 
-from random_reports import check_reports
+from support.comparisons import compare_reports
+from support.program import save
 from support.trials import at_least, run_trials
 from worlds import (
     VALUES, Refused, Total, World, add_look_backs, expected_rows, look_backs, quote, random_metrics,
-    random_report, save, sources, totals, write_total,
+    random_report, sources, totals, write_total,
 )
 
 MINIMUMS = at_least(20, [
@@ -116,13 +117,13 @@ def try_world(seed, tally):
     save("shared", world.definitions() + metric_lines)
     for name, (_, lines) in written.items():
         save(name, lines)
-    check_reports(seed, world, accepted, [])
+    compare_reports(world, accepted, [])
 
     save("shared", world.definitions() + list(with_idle_filters(metric_lines)))
     for name, (report, lines) in written.items():
         table, *others = {table for metric in report.shown for table in sources(metric)}
         save(name, lines + [f"  where {table}.id is not null"] * (not others))
-    check_reports(seed, world, accepted, [])
+    compare_reports(world, accepted, [])
     tally["queries"] += len(accepted)
 
 

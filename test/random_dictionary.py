@@ -8,11 +8,13 @@ import random
 import re
 import sqlite3
 
+from support.comparisons import are_same_rows
+from support.program import build, read_sections, rows_of, run, run_query, save
 from support.trials import at_least, run_trials
 from worlds import (
-    Condition, Earlier, End, Field, Formula, Refused, Timeline, Total, World, add_look_backs,
-    are_same_rows, bare, calendar, expected_rows, is_allowed, look_backs, random_metrics, random_report,
-    run, save, sources, tabulate, totals, write_field,
+    Condition, Earlier, End, Field, Formula, Refused, Timeline, Total, World, add_look_backs, bare,
+    calendar, expected_rows, is_allowed, look_backs, random_metrics, random_report, sources,
+    tabulate, totals, write_field,
 )
 
 FUNCTIONS = {
@@ -40,13 +42,6 @@ MINIMUMS = at_least(20, [
 ])
 
 calculator = sqlite3.connect(":memory:")
-
-
-def read_sections():
-    """Returns the text below each heading, such as "Metric m0"."""
-    with open("out/dictionary.md") as file:
-        parts = re.split(r"^#+ (.*)\n", file.read(), flags=re.M)
-    return {heading.replace("\\", ""): text for heading, text in zip(parts[1::2], parts[2::2])}
 
 
 def read_field(world, start, text, hops):
@@ -148,17 +143,12 @@ def read_metric(world, sections, name):
     })
 
 
-def run_query(database, name):
-    with open(f"out/{name}.sql") as file:
-        return database.execute(file.read())
-
-
-def check_reports(world, database, sections, reports, tally):
+def check_report_sections(world, database, sections, reports, tally):
     for name in reports:
         columns, rows = follow_report(world, sections[f"Report {name}"])
-        found = run_query(database, name)
-        assert [column[0] for column in found.description] == columns, name
-        assert are_same_rows(found.fetchall(), rows), name
+        found_columns, found = run_query(database, name)
+        assert found_columns == columns, name
+        assert are_same_rows(found, rows), name
         tally["reports followed"] += 1
         tally["reports that look back"] += "Look back." in sections[f"Report {name}"]
         tally["reports with a total row"] += "is_total" in columns
@@ -181,7 +171,7 @@ def check_look_back(section, described, metric):
         assert set(re.findall(r"`(\w+)\.(\w+)`", exceptions)) == dates, section
 
 
-def check_metrics(world, database, sections, metrics, reports, tally):
+def check_metric_sections(world, database, sections, metrics, reports, tally):
     for name in metrics:
         described = read_metric(world, sections, name)
         if look_backs(described):
@@ -189,7 +179,7 @@ def check_metrics(world, database, sections, metrics, reports, tally):
             tally["metrics that look back"] += 1
         else:
             rows = tabulate(world, [described], lambda total: ([], []))
-            assert are_same_rows(run_query(database, f"all_{name}").fetchall(), rows), name
+            assert are_same_rows(rows_of(database, f"all_{name}"), rows), name
         dates = re.findall(rf"is dated by {JOINED}\.", sections[f"Metric {name}"])
         assert {(text, *re.findall(r"`(\w+)` to", hops)) for text, hops in dates} == {
             (f"{t.date.table}.{t.date.column}", *(edge.link for edge in world.path(t.table, t.date)))
@@ -240,8 +230,8 @@ def check_sums(database, sections, metrics, breakdowns, tally):
         assert adds_up != ("don't add up its groups" in sections[f"Metric {name}"]), name
         assert adds_up or not (isinstance(metric, Total) and metric.function in ("sum", "count")), name
         if adds_up:
-            groups = [value for _, value in run_query(database, report)]
-            assert run_query(database, f"all_{name}").fetchall() == [(sum(groups),)], report
+            groups = [value for _, value in rows_of(database, report)]
+            assert rows_of(database, f"all_{name}") == [(sum(groups),)], report
             tally[f"groups of a {type(metric).__name__} added up"] += len(groups) > 1
 
 
@@ -286,10 +276,9 @@ def random_reports(rng, world, plain, metrics):
     return reports
 
 
-def build(reports):
+def build_reports(reports):
     save("reports", sum(reports.values(), []))
-    built = run("build", "shared", "reports", "--out", "out")
-    assert built.returncode == 0, built.stderr
+    build("shared", "reports")
 
 
 def try_world(seed, tally):
@@ -300,12 +289,12 @@ def try_world(seed, tally):
     plain = {name: metric for name, metric in metrics.items() if not look_backs(metric)}
     save("shared", world.definitions() + metric_lines + look_back_lines)
     reports = random_reports(rng, world, plain, metrics)
-    build(reports)
+    build_reports(reports)
     database, sections = world.database(), read_sections()
-    check_reports(world, database, sections, reports, tally)
-    check_metrics(world, database, sections, metrics, reports, tally)
+    check_report_sections(world, database, sections, reports, tally)
+    check_metric_sections(world, database, sections, metrics, reports, tally)
     breakdowns = check_breakdowns(world, sections, plain, tally)
-    build(reports | breakdowns)
+    build_reports(reports | breakdowns)
     check_sums(database, sections, metrics, breakdowns, tally)
     check_links(world, sections["Links"], tally)
     check_keys(world, database, sections, tally)

@@ -7,19 +7,14 @@ import random
 import re
 
 from sketches import Sketch
+from support.program import build, read_sections, save
 from support.trials import at_least, run_trials
-from worlds import run, save, write_field
+from worlds import write_field
 
 MINIMUMS = at_least(20, [
     "a column offered", "a column refused", "a table whose columns are all refused",
     "just a bare period", "no breakdown",
 ])
-
-
-def read_sections():
-    with open("out/dictionary.md") as file:
-        parts = re.split(r"^#+ (.*)\n", file.read(), flags=re.M)
-    return dict(zip(parts[1::2], parts[2::2]))
 
 
 def is_offered(section, field, paths):
@@ -55,8 +50,7 @@ def check_metric(sketch, name, section, tally):
 def try_sketch(seed, tally):
     sketch = Sketch(random.Random(f"offers {seed}"))
     save("shared", sketch.lines)
-    built = run("build", "shared", "--out", "out")
-    assert built.returncode == 0, built.stderr
+    build("shared")
     sections = read_sections()
     for name in sketch.metrics:
         check_metric(sketch, name, sections[f"Metric {name}"], tally)

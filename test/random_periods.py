@@ -1,12 +1,13 @@
 #!/usr/bin/env python3
-"""Compares the built program with the model as random_reports.py does, on bare periods and looking back."""
+"""Compares the built program with the model, on bare periods and looking back."""
 import random
 
-from random_reports import check_metrics, check_reports
+from support.comparisons import compare_metrics, compare_reports
+from support.program import save
 from support.trials import at_least, run_trials
 from worlds import (
     LOOK_BACKS, PERIODS, Refused, World, add_look_backs, expected_rows, look_backs, random_metrics,
-    random_report, save, totals,
+    random_report, totals,
 )
 
 MINIMUMS = at_least(10, [
@@ -54,9 +55,9 @@ def try_world(seed, tally):
     metrics, metric_lines, refused_metrics = random_metrics(rng, world)
     look_back_lines, refused_look_backs = add_look_backs(rng, metrics)
     definitions = world.definitions() + metric_lines + look_back_lines
-    check_metrics(seed, definitions, refused_metrics)
+    compare_metrics(definitions, refused_metrics)
     for lines in refused_look_backs:
-        check_metrics(seed, definitions, [lines])
+        compare_metrics(definitions, [lines])
     tally["a look back refused"] += len(refused_look_backs)
 
     accepted, refused = {}, []
@@ -70,7 +71,7 @@ def try_world(seed, tally):
             refused.append(name)
             tally[str(reason)] += 1
 
-    check_reports(seed, world, accepted, refused)
+    compare_reports(world, accepted, refused)
     tally["queries"] += len(accepted)
 
 

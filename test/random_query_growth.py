@@ -8,8 +8,9 @@ import random
 import re
 import sqlite3
 
+from support.program import build, read_query, save
 from support.trials import run_trials
-from worlds import LOOK_BACKS, run, save
+from worlds import LOOK_BACKS
 
 
 def size_with_copies(query):
@@ -49,15 +50,13 @@ def try_report(seed, tally):
     details += [f"  by regions.name as name{number}" for number in range(rng.choice([0, 1, 1, 6]))]
     details += ["  where year >= 2027"] * rng.randrange(2)
     save("wide", lines + ["report plain", *details, "report totaled", *details, "  total"])
-    built = run("build", "wide", "--out", "out")
-    assert built.returncode == 0, (seed, built.stderr)
+    build("wide")
 
-    with open("out/plain.sql") as plain_file, open("out/totaled.sql") as totaled_file:
-        plain, totaled = plain_file.read(), totaled_file.read()
+    plain, totaled = read_query("plain"), read_query("totaled")
     growth = size_with_copies(totaled) / size_with_copies(plain)
-    assert growth <= 10, f"in report {seed}, `total` makes the query {growth:.0f} times as large"
+    assert growth <= 10, f"`total` makes the query {growth:.0f} times as large"
     *rows, last = database.execute(totaled)
-    assert rows == [row + (0,) for row in database.execute(plain)] and last[-1] == 1, seed
+    assert rows == [row + (0,) for row in database.execute(plain)] and last[-1] == 1, totaled
     tally["reports"] += 1
 
 

@@ -6,10 +6,12 @@ The program has to refuse the same definitions, and its queries have to give the
 import random
 import re
 
+from support.comparisons import compare_metrics, compare_reports
+from support.program import save
 from support.trials import at_least, run_trials
 from worlds import (
-    COMPARISONS, PERIODS, TYPES, Formula, Refused, World, are_same_rows, expected_rows, random_metrics,
-    random_report, run, save, sources, value_type,
+    COMPARISONS, PERIODS, TYPES, Formula, Refused, World, expected_rows, random_metrics,
+    random_report, sources, value_type,
 )
 
 FORMULA_KINDS = {"parentheses": r"\(.* .*\)", "number": r"\b\d", "minus": r"-m", "alias": r"^m\d+$"}
@@ -56,48 +58,11 @@ def kinds_tried(world, report):
     return kinds
 
 
-def check_form(query):
-    """Checks what SQLite's answers can't show, since it allows more than PostgreSQL does."""
-    assert not re.search(r"(?<!IS )(?<!IS NOT )\bNULL\b", query), f"a NULL has no type in {query}"
-    totaling, ending = query.split("\n)\nSELECT\n")
-    assert "/" not in totaling and "GROUP BY" not in ending, f"a division isn't last in {query}"
-    assert ending.count("/") == ending.count("/ NULLIF("), f"a divisor may be 0 in {query}"
-
-
-def expect_refused(seed, accepted, refused):
-    """Checks files that have one definition each."""
-    checked = run("check", "shared", *accepted, *refused)
-    named = [line.split(":")[0] for line in checked.stderr.splitlines()]
-    assert named == list(refused), (seed, refused, checked.stderr)
-    assert checked.returncode == (1 if refused else 0), seed
-
-
-def check_metrics(seed, definitions, refused):
-    save("shared", definitions)
-    for number, lines in enumerate(refused):
-        save(f"m{number}", lines)
-    expect_refused(seed, [], [f"m{number}" for number in range(len(refused))])
-
-
-def check_reports(seed, world, accepted, refused):
-    """`accepted` has the rows that each of those reports should give."""
-    expect_refused(seed, accepted, refused)
-    built = run("build", "shared", *accepted, "--out", "out")
-    assert built.returncode == 0, (seed, built.stderr)
-    database = world.database()
-    for name, expected in accepted.items():
-        with open(f"out/{name}.sql") as file:
-            query = file.read()
-        check_form(query)
-        found = database.execute(query).fetchall()
-        assert are_same_rows(found, expected), (seed, name, found, expected)
-
-
 def try_world(seed, tally):
     rng = random.Random(seed)
     world = World(rng)
     metrics, metric_lines, refused_metrics = random_metrics(rng, world)
-    check_metrics(seed, world.definitions() + metric_lines, refused_metrics)
+    compare_metrics(world.definitions() + metric_lines, refused_metrics)
     tally["a metric's filter or date refused"] += len(refused_metrics)
 
     accepted, refused = {}, {}
@@ -114,9 +79,8 @@ def try_world(seed, tally):
             refused[name] = str(reason)
             tally[str(reason)] += 1
 
-    check_reports(seed, world, accepted, refused)
+    compare_reports(world, accepted, refused)
     tally["queries"] += len(accepted)
 
 
-if __name__ == "__main__":
-    run_trials(try_world, 800, MINIMUMS)
+run_trials(try_world, 800, MINIMUMS)

@@ -1,12 +1,13 @@
 #!/usr/bin/env python3
-"""Compares total rows with the model as random_reports.py does, and each report with its twin that has none."""
+"""Compares total rows with the model, and each report with its twin that has none."""
 import random
 
-from random_reports import check_reports
+from support.comparisons import compare_reports
+from support.program import run_query, save
 from support.trials import at_least, run_trials
 from worlds import (
     LOOK_BACKS, Earlier, Formula, Refused, World, add_look_backs, expected_rows, look_backs,
-    random_metrics, random_report, save, sources, totals,
+    random_metrics, random_report, sources, totals,
 )
 
 MINIMUMS = at_least(10, [
@@ -43,22 +44,16 @@ def kinds_tried(report, rows):
     return kinds
 
 
-def run_query(database, name):
-    with open(f"out/{name}.sql") as file:
-        cursor = database.execute(file.read())
-    return [column[0] for column in cursor.description], cursor.fetchall()
-
-
-def check_twins(seed, database, name, report, tally):
+def check_twins(database, name, report, tally):
     """This doesn't use the model. It compares by `repr`, which tells 1 from 1.0."""
     plain_columns, plain = run_query(database, f"{name}_plain")
     columns, (*rows, last) = run_query(database, name)
-    assert columns == plain_columns + ["is_total"], (seed, name)
-    assert repr(rows) == repr([row + (0,) for row in plain]), (seed, name)
-    assert set(last[: len(report.fields)]) == {None} and last[-1] == 1, (seed, name)
+    assert columns == plain_columns + ["is_total"], name
+    assert repr(rows) == repr([row + (0,) for row in plain]), name
+    assert set(last[: len(report.fields)]) == {None} and last[-1] == 1, name
     for at, metric in enumerate(report.shown, len(report.fields)):
         if adds_up(metric):
-            assert last[at] == sum(row[at] or 0 for row in rows), (seed, name)
+            assert last[at] == sum(row[at] or 0 for row in rows), name
             tally["a look back added up" if look_backs(metric) else "a column added up"] += 1
 
 
@@ -86,10 +81,10 @@ def try_world(seed, tally):
         accepted[f"{name}_plain"], reports[name] = expected_rows(world, plain), report
         tally.update(kinds_tried(report, accepted[name]))
 
-    check_reports(seed, world, accepted, refused)
+    compare_reports(world, accepted, refused)
     database = world.database()
     for name, report in reports.items():
-        check_twins(seed, database, name, report, tally)
+        check_twins(database, name, report, tally)
     tally["queries"] += len(reports)
 
 

@@ -6,7 +6,8 @@ import itertools
 import re
 from collections import namedtuple
 
-from worlds import LOOK_BACKS, Edge, Field, World, run, save, write_field
+from support.program import run, save
+from worlds import LOOK_BACKS, Edge, Field, World, write_field
 
 COLUMNS = {"day": "date", "paid": "date", "id": "number"}
 

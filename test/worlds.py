@@ -7,10 +7,8 @@ import ast
 import datetime
 import functools
 import operator
-import os
 import re
 import sqlite3
-import subprocess
 from collections import namedtuple
 from fractions import Fraction
 
@@ -631,24 +629,3 @@ def random_report(rng, world, metrics, name, has_bare_periods=False):
     lines = [f"report {name}", f"  show {', '.join(names)}"]
     lines += [f"  by {write_field(f, f'as {alias}')}" for f, alias in zip(fields, ["n", "id", "due", "held"])]
     return Report([metrics[n] for n in names], fields, conditions), lines + write_conditions(conditions)
-
-
-def is_same(found, expected):
-    if isinstance(expected, Fraction) and found is not None:
-        return abs(found - expected) <= 1e-9 * max(1, abs(expected))
-    return found == expected
-
-
-def are_same_rows(found, expected):
-    if [len(row) for row in found] != [len(row) for row in expected]:
-        return False
-    return all(all(map(is_same, *rows)) for rows in zip(found, expected))
-
-
-def save(name, lines):
-    with open(name, "w") as file:
-        file.write("\n".join(lines) + "\n")
-
-
-def run(*arguments):
-    return subprocess.run([os.environ["PROGRAM"], *arguments], capture_output=True, text=True)
