@@ -9,12 +9,11 @@ import random
 import re
 
 from support.comparisons import compare_reports
+from support.definitions import Total, look_backs, quote, sources, totals, write_schema, write_total
+from support.model import Refused, expected_rows
 from support.program import save
 from support.trials import at_least, run_trials
-from worlds import (
-    VALUES, Refused, Total, World, add_look_backs, expected_rows, look_backs, quote, random_metrics,
-    random_report, sources, totals, write_total,
-)
+from worlds import VALUES, World, add_look_backs, random_metrics, random_report
 
 MINIMUMS = at_least(20, [
     "queries", "by text", "where text", "text in a total row that looks back",
@@ -114,12 +113,12 @@ def try_world(seed, tally):
         written[name] = report, lines + ["  total"] * report.has_total
         tally.update(kinds_tried(report))
 
-    save("shared", world.definitions() + metric_lines)
+    save("shared", write_schema(world) + metric_lines)
     for name, (_, lines) in written.items():
         save(name, lines)
     compare_reports(world, accepted, [])
 
-    save("shared", world.definitions() + list(with_idle_filters(metric_lines)))
+    save("shared", write_schema(world) + list(with_idle_filters(metric_lines)))
     for name, (report, lines) in written.items():
         table, *others = {table for metric in report.shown for table in sources(metric)}
         save(name, lines + [f"  where {table}.id is not null"] * (not others))

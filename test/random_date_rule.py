@@ -6,8 +6,8 @@ It tries every column by every path, as a breakdown or as a filter.
 import random
 
 from sketches import Sketch
+from support.definitions import write_field
 from support.trials import at_least, run_trials
-from worlds import write_field
 
 MINIMUMS = at_least(20, [
     "allowed", "harmful", "the date", "matched with the date", "holds the date",

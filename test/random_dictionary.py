@@ -9,13 +9,16 @@ import re
 import sqlite3
 
 from support.comparisons import are_same_rows
+from support.definitions import (
+    Condition, Earlier, End, Field, Formula, Total, bare, look_backs, sources, totals, write_field,
+    write_schema,
+)
+from support.model import (
+    Refused, Timeline, all_paths, calendar, chosen_path, expected_rows, is_allowed, tabulate,
+)
 from support.program import build, read_sections, rows_of, run, run_query, save
 from support.trials import at_least, run_trials
-from worlds import (
-    Condition, Earlier, End, Field, Formula, Refused, Timeline, Total, World, add_look_backs, bare,
-    calendar, expected_rows, is_allowed, look_backs, random_metrics, random_report, sources,
-    tabulate, totals, write_field,
-)
+from worlds import World, add_look_backs, random_metrics, random_report
 
 FUNCTIONS = {
     "the number of rows of": "count",
@@ -182,7 +185,7 @@ def check_metric_sections(world, database, sections, metrics, reports, tally):
             assert are_same_rows(rows_of(database, f"all_{name}"), rows), name
         dates = re.findall(rf"is dated by {JOINED}\.", sections[f"Metric {name}"])
         assert {(text, *re.findall(r"`(\w+)` to", hops)) for text, hops in dates} == {
-            (f"{t.date.table}.{t.date.column}", *(edge.link for edge in world.path(t.table, t.date)))
+            (f"{t.date.table}.{t.date.column}", *(edge.link for edge in chosen_path(world, t.table, t.date)))
             for t in totals(metrics[name]) if t.date
         }, name
         users = [report for report, lines in reports.items() if name in re.findall(r"\w+", lines[1])]
@@ -192,7 +195,7 @@ def check_metric_sections(world, database, sections, metrics, reports, tally):
 
 def breakdown(world, name, metric, table):
     """Writes a report that helps as much as it can, by naming a path from each table that has one."""
-    ways = [world.all_paths(source, table)[:1] for source in dict.fromkeys(sources(metric))]
+    ways = [all_paths(world.edges, source, table)[:1] for source in dict.fromkeys(sources(metric))]
     field = Field(table, "label", None, [path for way in ways for path in way])
     return [f"report {name}_by_{table}", f"  show {name}", f"  by {write_field(field, '')}"]
 
@@ -287,7 +290,7 @@ def try_world(seed, tally):
     metrics, metric_lines, _ = random_metrics(rng, world)
     look_back_lines, _ = add_look_backs(rng, metrics)
     plain = {name: metric for name, metric in metrics.items() if not look_backs(metric)}
-    save("shared", world.definitions() + metric_lines + look_back_lines)
+    save("shared", write_schema(world) + metric_lines + look_back_lines)
     reports = random_reports(rng, world, plain, metrics)
     build_reports(reports)
     database, sections = world.database(), read_sections()

@@ -7,9 +7,9 @@ import random
 import re
 
 from sketches import Sketch
+from support.definitions import write_field
 from support.program import build, read_sections, save
 from support.trials import at_least, run_trials
-from worlds import write_field
 
 MINIMUMS = at_least(20, [
     "a column offered", "a column refused", "a table whose columns are all refused",

@@ -3,12 +3,11 @@
 import random
 
 from support.comparisons import compare_metrics, compare_reports
+from support.definitions import LOOK_BACKS, look_backs, totals, write_schema
+from support.model import PERIODS, Refused, chosen_path, expected_rows
 from support.program import save
 from support.trials import at_least, run_trials
-from worlds import (
-    LOOK_BACKS, PERIODS, Refused, World, add_look_backs, expected_rows, look_backs, random_metrics,
-    random_report, totals,
-)
+from worlds import World, add_look_backs, random_metrics, random_report
 
 MINIMUMS = at_least(10, [
     "queries", "the NULL period", "a date by a join", "two dates for one table",
@@ -37,7 +36,7 @@ def kinds_tried(world, report, rows):
         if not field.table:
             kinds.add(f"by {field.period}")
             kinds.update("the NULL period" for row in rows if row[at] is None)
-            kinds.update("a date by a join" for total in used if world.path(total.table, total.date))
+            kinds.update("a date by a join" for total in used if chosen_path(world, total.table, total.date))
             if any(a.table == b.table and a.date.column != b.date.column for a in used for b in used):
                 kinds.add("two dates for one table")
             for earlier in (earlier for metric in report.shown for earlier in look_backs(metric)):
@@ -54,7 +53,7 @@ def try_world(seed, tally):
     world = World(rng)
     metrics, metric_lines, refused_metrics = random_metrics(rng, world)
     look_back_lines, refused_look_backs = add_look_backs(rng, metrics)
-    definitions = world.definitions() + metric_lines + look_back_lines
+    definitions = write_schema(world) + metric_lines + look_back_lines
     compare_metrics(definitions, refused_metrics)
     for lines in refused_look_backs:
         compare_metrics(definitions, [lines])

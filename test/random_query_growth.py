@@ -8,9 +8,9 @@ import random
 import re
 import sqlite3
 
+from support.definitions import LOOK_BACKS
 from support.program import build, read_query, save
 from support.trials import run_trials
-from worlds import LOOK_BACKS
 
 
 def size_with_copies(query):

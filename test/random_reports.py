@@ -1,5 +1,5 @@
 #!/usr/bin/env python3
-"""Compares the built program with the model in worlds.py, on random schemas, data and reports.
+"""Compares the built program with support/model.py, on random schemas, data and reports.
 
 The program has to refuse the same definitions, and its queries have to give the same rows in SQLite.
 """
@@ -7,12 +7,11 @@ import random
 import re
 
 from support.comparisons import compare_metrics, compare_reports
+from support.definitions import TYPES, Formula, sources, value_type, write_schema
+from support.model import COMPARISONS, PERIODS, Refused, chosen_path, expected_rows
 from support.program import save
 from support.trials import at_least, run_trials
-from worlds import (
-    COMPARISONS, PERIODS, TYPES, Formula, Refused, World, expected_rows, random_metrics,
-    random_report, sources, value_type,
-)
+from worlds import World, random_metrics, random_report
 
 FORMULA_KINDS = {"parentheses": r"\(.* .*\)", "number": r"\b\d", "minus": r"-m", "alias": r"^m\d+$"}
 MINIMUMS = at_least(100, [
@@ -50,7 +49,7 @@ def kinds_tried(world, report):
             kinds.add("itself" + ", beside another source" * (len(tables) > 1))
         if world.stored_columns[field.table][field.column] != field.column:
             kinds.add("renamed column")
-        for edge in (edge for table in tables for edge in world.path(table, field)):
+        for edge in (edge for table in tables for edge in chosen_path(world, table, field)):
             (ends,) = (link.ends for link in world.links if link.name == edge.link)
             kinds.add(f"{ends[0].count} to {ends[1].count}" + " in one table" * (edge.start == edge.end))
             if world.stored_tables[edge.end] != [edge.end]:
@@ -62,7 +61,7 @@ def try_world(seed, tally):
     rng = random.Random(seed)
     world = World(rng)
     metrics, metric_lines, refused_metrics = random_metrics(rng, world)
-    compare_metrics(world.definitions() + metric_lines, refused_metrics)
+    compare_metrics(write_schema(world) + metric_lines, refused_metrics)
     tally["a metric's filter or date refused"] += len(refused_metrics)
 
     accepted, refused = {}, {}

@@ -3,12 +3,13 @@
 import random
 
 from support.comparisons import compare_reports
+from support.definitions import (
+    LOOK_BACKS, Earlier, Formula, look_backs, sources, totals, write_schema,
+)
+from support.model import Refused, expected_rows
 from support.program import run_query, save
 from support.trials import at_least, run_trials
-from worlds import (
-    LOOK_BACKS, Earlier, Formula, Refused, World, add_look_backs, expected_rows, look_backs,
-    random_metrics, random_report, sources, totals,
-)
+from worlds import World, add_look_backs, random_metrics, random_report
 
 MINIMUMS = at_least(10, [
     "queries", "no other row", "the NULL group", "several breakdowns", "several sources",
@@ -63,7 +64,7 @@ def try_world(seed, tally):
     metrics, metric_lines, _ = random_metrics(rng, world)
     plain_metrics = dict(metrics)
     look_back_lines, _ = add_look_backs(rng, metrics)
-    save("shared", world.definitions() + metric_lines + look_back_lines)
+    save("shared", write_schema(world) + metric_lines + look_back_lines)
 
     accepted, refused, reports = {}, [], {}
     for number in range(40):

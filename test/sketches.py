@@ -6,8 +6,9 @@ import itertools
 import re
 from collections import namedtuple
 
+from support.definitions import LOOK_BACKS, Edge, Field, write_field
+from support.model import all_paths
 from support.program import run, save
-from worlds import LOOK_BACKS, Edge, Field, World, write_field
 
 COLUMNS = {"day": "date", "paid": "date", "id": "number"}
 
@@ -19,8 +20,6 @@ Metric = namedtuple("Metric", "totals looked_at")
 
 
 class Sketch:
-    all_paths = World.all_paths
-
     def __init__(self, rng):
         self.tables = [f"t{number}" for number in range(rng.randint(3, 5))]
         self.columns = {t: rng.sample(list(COLUMNS), rng.choice([0, 1, 2, 3, 3, 3])) for t in self.tables}
@@ -58,7 +57,7 @@ class Sketch:
         name, table = f"m{len(self.metrics)}", rng.choice(self.tables)
         dates = [
             Field(end, column, None, [path])
-            for end in self.tables for path in self.all_paths(table, end) for column in self.of_type(end, "date")
+            for end in self.tables for path in all_paths(self.edges, table, end) for column in self.of_type(end, "date")
         ]
         date = rng.choice(dates) if dates and rng.random() < 0.9 else None
         self.lines.append(f"metric {name} = count({table})")
@@ -79,7 +78,7 @@ class Sketch:
         return [
             (Field(table, column, None, list(via)), dict(zip(sources, via)))
             for table in self.tables
-            for via in itertools.product(*(self.all_paths(source, table) for source in sources))
+            for via in itertools.product(*(all_paths(self.edges, source, table) for source in sources))
             for column in self.columns[table]
         ]
 
