@@ -10,10 +10,11 @@ import re
 
 from support.comparisons import compare_reports
 from support.definitions import Total, look_backs, quote, sources, totals, write_schema, write_total
+from support.draws import add_look_backs, random_metrics, random_report
 from support.model import Refused, expected_rows
 from support.program import save
 from support.trials import at_least, run_trials
-from worlds import VALUES, World, add_look_backs, random_metrics, random_report
+from support.worlds import VALUES, World
 
 MINIMUMS = at_least(20, [
     "queries", "by text", "where text", "text in a total row that looks back",
@@ -37,13 +38,12 @@ class NoCase(str):
         return hash(self.lower())
 
 
-VALUES["label"] = [None, *map(NoCase, ["a", "A", "b", "B", "C"])]
+LABELS = [None, *map(NoCase, ["a", "A", "b", "B", "C"])]
 
 
 class NoCaseWorld(World):
     def __init__(self, rng):
-        super().__init__(rng)
-        self.collations["label"] = "NOCASE"
+        super().__init__(rng, VALUES | {"label": LABELS}, {"label": "NOCASE"})
         self.indexed = {table: rng.choice([["label"], ["label"], ["flag", "label"]]) for table in self.tables}
 
     def database(self):

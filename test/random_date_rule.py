@@ -1,12 +1,12 @@
 #!/usr/bin/env python3
-"""Checks which columns a report that looks back may use, on the random schemas of sketches.py.
+"""Checks which columns a report that looks back may use, on the random schemas of support/sketches.py.
 
 It tries every column by every path, as a breakdown or as a filter.
 """
 import random
 
-from sketches import Sketch
 from support.definitions import write_field
+from support.sketches import Sketch
 from support.trials import at_least, run_trials
 
 MINIMUMS = at_least(20, [

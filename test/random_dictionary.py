@@ -13,12 +13,13 @@ from support.definitions import (
     Condition, Earlier, End, Field, Formula, Total, bare, look_backs, sources, totals, write_field,
     write_schema,
 )
+from support.draws import add_look_backs, random_metrics, random_report
 from support.model import (
     Refused, Timeline, all_paths, calendar, chosen_path, expected_rows, is_allowed, tabulate,
 )
 from support.program import build, read_sections, rows_of, run, run_query, save
 from support.trials import at_least, run_trials
-from worlds import World, add_look_backs, random_metrics, random_report
+from support.worlds import World
 
 FUNCTIONS = {
     "the number of rows of": "count",

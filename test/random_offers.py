@@ -1,14 +1,14 @@
 #!/usr/bin/env python3
 """Checks that the dictionary offers each metric just the breakdowns that `check` accepts.
 
-It tries a bare period, and every column by every path, on the random schemas of sketches.py.
+It tries a bare period, and every column by every path, on the random schemas of support/sketches.py.
 """
 import random
 import re
 
-from sketches import Sketch
 from support.definitions import write_field
 from support.program import build, read_sections, save
+from support.sketches import Sketch
 from support.trials import at_least, run_trials
 
 MINIMUMS = at_least(20, [

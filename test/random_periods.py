@@ -4,10 +4,11 @@ import random
 
 from support.comparisons import compare_metrics, compare_reports
 from support.definitions import LOOK_BACKS, look_backs, totals, write_schema
+from support.draws import add_look_backs, random_metrics, random_report
 from support.model import PERIODS, Refused, chosen_path, expected_rows
 from support.program import save
 from support.trials import at_least, run_trials
-from worlds import World, add_look_backs, random_metrics, random_report
+from support.worlds import World
 
 MINIMUMS = at_least(10, [
     "queries", "the NULL period", "a date by a join", "two dates for one table",

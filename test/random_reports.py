@@ -8,10 +8,11 @@ import re
 
 from support.comparisons import compare_metrics, compare_reports
 from support.definitions import TYPES, Formula, sources, value_type, write_schema
+from support.draws import random_metrics, random_report
 from support.model import COMPARISONS, PERIODS, Refused, chosen_path, expected_rows
 from support.program import save
 from support.trials import at_least, run_trials
-from worlds import World, random_metrics, random_report
+from support.worlds import World
 
 FORMULA_KINDS = {"parentheses": r"\(.* .*\)", "number": r"\b\d", "minus": r"-m", "alias": r"^m\d+$"}
 MINIMUMS = at_least(100, [

@@ -6,10 +6,11 @@ from support.comparisons import compare_reports
 from support.definitions import (
     LOOK_BACKS, Earlier, Formula, look_backs, sources, totals, write_schema,
 )
+from support.draws import add_look_backs, random_metrics, random_report
 from support.model import Refused, expected_rows
 from support.program import run_query, save
 from support.trials import at_least, run_trials
-from worlds import World, add_look_backs, random_metrics, random_report
+from support.worlds import World
 
 MINIMUMS = at_least(10, [
     "queries", "no other row", "the NULL group", "several breakdowns", "several sources",
