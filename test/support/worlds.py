@@ -21,6 +21,7 @@ VALUES = {
 UNDESCRIBED = """true false null nulls last is not in and case when then else end distinct sum count
     min max coalesce nullif substr cast varchar integer stacked rowid m0 m1 m7 m8""".split()
 
+
 def stored_names(rng, names):
     """Gives names for the database. Shuffled ones make a query that mixes them up run, but wrongly."""
     spell = rng.choice([None, str, str.title, lambda name: f'the "{name}"'])
