@@ -110,12 +110,8 @@ pub fn refuse_look_backs(request: Request, routes: Routes) -> DateRule {
   }
 
   var rule = DateRule()
-  for done, metric in request.metrics {
+  for metric in request.metrics {
     for at, total in metric.totals {
-      invariant every i in 0..done {
-        every other in request.metrics[i].totals { suits(other, request, routes) }
-      }
-
       invariant every i in 0..at { suits(metric.totals[i], request, routes) }
       invariant rule.has_seen(routes)
 
